@@ -1,0 +1,69 @@
+// One nozzle's valve, which has to rest between its openings.
+import ./jet { Jet, Opening }
+import ./water { Flow }
+
+pub const rest_ms = 200
+
+pub type Valve { pub readonly openings: List<Opening> = [] }
+  // Each opening closes, and the valve has its rest, before any later one opens.
+  claim every later in 0..@openings.size {
+    every earlier in 0..later {
+      @openings[earlier].closes() + rest_ms <= @openings[later].opens()
+    }
+  }
+  // That would still be so if any delay were taken back.
+  claim every later in 0..@openings.size {
+    every earlier in 0..later { leaves_rest(@openings[earlier], @openings[later].jet) }
+  }
+
+fn leaves_rest(earlier: Opening, later: Jet) -> Bool { earlier.end() + rest_ms <= later.launch() }
+
+pub fn Valve.new() -> Valve { Valve {} }
+
+// Adds a jet after the others, or returns false if the valve wouldn't have rested by then.
+pub fn Valve.admit(edit self, jet: Jet) -> Bool {
+  claim result == every other in old @openings { other.end() + rest_ms <= jet.launch() }
+  claim @openings == if result { old @openings + [Opening { jet }] } else { old @openings }
+
+  if @openings.last() is some(last) and not leaves_rest(last, jet) { return false }
+  @openings.push(Opening { jet })
+  true
+}
+
+// Gives an opening as much of this delay as leaves the valve its rest.
+pub fn Valve.set_delay(edit self, index: Size, wanted: Int) {
+  require index < @openings.size
+  claim @openings.size == old @openings.size
+  claim every i in 0..@openings.size { @openings[i].jet == (old @openings)[i].jet }
+
+  opening = @openings[index]
+  var most = water.max_rise_ms
+  if @openings.get(index + 1) is some(next) {
+    most = min(most, opening.delay + next.jet.launch() - rest_ms - opening.end())
+  }
+
+  @openings[index].delay = wanted.clamp(0, most)
+}
+
+// The jet whose water is leaving the nozzle at this time, if there is one.
+pub fn Valve.jet_at(self, time: Int) -> Jet? {
+  claim every opening in @openings {
+    if opening.runs_at(time) { result == opening.jet }
+  }
+
+  claim if result is some(jet) {
+    any opening in @openings { opening.runs_at(time) and opening.jet == jet }
+  }
+
+  // The openings are in order, so only the last one to have started can be running.
+  prove every later in 0..@openings.size {
+    every earlier in 0..later { @openings[earlier].end() < @openings[later].start() }
+  }
+
+  started = @openings.partition_point(opening => opening.start() <= time)
+  if started == 0 or @openings[started - 1].end() <= time { return none }
+  @openings[started - 1].jet
+}
+
+// The flow that the valve is asking of the pump at this time.
+pub fn Valve.asked_at(self, time: Int) -> Flow { @jet_at(time)?.flow else 0 }
