@@ -1,0 +1,52 @@
+// The music's grid of bars and beats, and where that falls on the show's clock.
+import ./jet { Time }
+
+pub const min_tempo = 40
+pub const max_tempo = 200
+
+// A tempo is in beats a minute.
+pub type Tempo = Int where min_tempo <= it <= max_tempo, "Choose a tempo from 40 to 200."
+
+// Cues are placed on steps, which are half beats, counted from 0.
+pub const steps_per_beat = 2
+pub const steps_per_bar = 8
+
+pub const max_bars = 200
+
+pub type Step = Int where 0 <= it < max_bars * steps_per_bar
+
+// The clock starts this long before the music, since a jet on the first beat needs time to rise.
+pub const lead_in_ms = 2000
+
+const minute_ms = 60_000
+
+// When a step falls. Each is worked out from the start, so that rounding never adds up to a drift.
+pub fn time_of(step: Int, tempo: Tempo) -> Time {
+  require 0 <= step <= 2 * max_bars * steps_per_bar
+
+  lead_in_ms + step * minute_ms / (tempo * steps_per_beat)
+}
+
+// The step that's closest to this time.
+pub fn nearest_step(time: Int, tempo: Tempo) -> Step {
+  within_show(((time - lead_in_ms) * tempo * steps_per_beat + minute_ms / 2).floor_div(minute_ms))
+}
+
+pub fn within_show(step: Int) -> Step { step.clamp(0, max_bars * steps_per_bar - 1) }
+
+// A step as a musician would count it.
+pub fn name(step: Step) -> Text {
+  half = if step % steps_per_beat == 0 { "" } else { "½" }
+  "bar {step / steps_per_bar + 1}, beat {step % steps_per_bar / steps_per_beat + 1}{half}"
+}
+
+expect time_of(0, 120) == 2000
+expect time_of(8, 120) == 4000
+expect time_of(1400, 70) == 602_000
+expect [0, 2124, 2125].map(time => nearest_step(time, 120)) == [0, 0, 1]
+expect name(0) == "bar 1, beat 1"
+expect name(15) == "bar 2, beat 4½"
+
+test "a step is the nearest one to its own time" (step: Step, tempo: Tempo) {
+  expect nearest_step(time_of(step, tempo), tempo) == step
+}

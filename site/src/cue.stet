@@ -1,0 +1,83 @@
+// A cue is what the designer places: a moment when water should peak, and how high.
+import json { Json }
+import ./beat { Step, Tempo }
+import ./jet { Jet, Time }
+import ./nozzles { Nozzle }
+import ./water { Height }
+
+// A burst runs for this long, and so does each jet of a sweep.
+pub const burst_ms = 300
+
+pub const max_length = 64
+
+// How many steps a sweep or a plume lasts.
+pub type Length = Int where 1 <= it <= max_length
+
+// A sweep is a burst from each nozzle in turn, from the cue's own to the `last`.
+pub type Shape = burst | sweep(last: Nozzle, length: Length) | plume(length: Length)
+
+pub table Kind | label: Str {
+  burst        | "Burst"
+  sweep        | "Sweep"
+  plume        | "Plume"
+}
+
+// The color of the lamp under the water.
+pub table Light | label: Str | color: Literal {
+  ice           | "Ice"      | "#cfeaff"
+  aqua          | "Aqua"     | "#3fd4f5"
+  jade          | "Jade"     | "#5fe8b0"
+  gold          | "Gold"     | "#ffd879"
+  rose          | "Rose"     | "#ff8fc4"
+  violet        | "Violet"   | "#ae9bff"
+}
+
+pub data Cue { shape: Shape, nozzle: Nozzle, step: Step, height: Height, light: Light = :ice }
+pub Cue is Json
+
+pub fn Cue.kind(self) -> Kind {
+  match @shape {
+    :burst => :burst
+    :sweep(_, _) => :sweep
+    :plume(_) => :plume
+  }
+}
+
+// How many steps there are from its first peak to its last.
+pub fn Cue.length(self) -> Int {
+  match @shape {
+    :burst => 0
+    :sweep(_, length) | :plume(length) => length
+  }
+}
+
+pub fn Cue.last_step(self) -> Int { @step + @length() }
+
+pub fn Cue.last_nozzle(self) -> Nozzle {
+  if @shape is :sweep(last, _) { last } else { @nozzle }
+}
+
+pub fn Cue.name(self) -> Text {
+  place = if @shape is :sweep(last, _) {
+    "from {nozzles.name(@nozzle)} to {nozzles.name(last)}"
+  } else {
+    "on {nozzles.name(@nozzle)}"
+  }
+
+  "{@kind().label} {place} at {beat.name(@step)}"
+}
+
+// The jets that play this cue, which is at `position` in its show.
+pub fn Cue.jets(self, position: Size, tempo: Tempo) -> List<Jet> {
+  first_peak = beat.time_of(@step, tempo)
+  span = beat.time_of(@last_step(), tempo) - first_peak
+  duration = if @shape is :plume(_) { span } else { burst_ms }
+  flow = water.flow_for(@height)
+  across = @last_nozzle() - @nozzle
+  hops = across.abs()
+
+  List.filled_by(hops + 1, hop => {
+    nozzle = @nozzle + hop * across.sign()
+    Jet { cue: position, nozzle, flow, peak: first_peak + span * hop / max(hops, 1), duration }
+  })
+}
