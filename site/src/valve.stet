@@ -45,6 +45,24 @@ pub fn Valve.set_delay(edit self, index: Size, wanted: Int) {
   @openings[index].delay = wanted.clamp(0, most)
 }
 
+// How many of the openings have started by this time.
+fn Valve.count_started(self, time: Int) -> Int {
+  claim 0 <= result <= @openings.size
+  claim every i in 0..@openings.size { (i < result) == (@openings[i].start() <= time) }
+
+  @openings.partition_point(opening => opening.start() <= time)
+}
+
+// The moments when water starts, after `from` and up to `to`.
+pub fn Valve.starts_between(self, from: Int, to: Int) -> List<Int> {
+  require from <= to
+  claim every opening in @openings {
+    if from < opening.start() <= to { result.has(opening.start()) }
+  }
+
+  @openings[@count_started(from)..@count_started(to)].map(opening => opening.start())
+}
+
 // The jet whose water is leaving the nozzle at this time, if there is one.
 pub fn Valve.jet_at(self, time: Int) -> Jet? {
   claim every opening in @openings {
@@ -55,12 +73,8 @@ pub fn Valve.jet_at(self, time: Int) -> Jet? {
     any opening in @openings { opening.runs_at(time) and opening.jet == jet }
   }
 
-  // The openings are in order, so only the last one to have started can be running.
-  prove every later in 0..@openings.size {
-    every earlier in 0..later { @openings[earlier].end() < @openings[later].start() }
-  }
-
-  started = @openings.partition_point(opening => opening.start() <= time)
+  // Only the last one to have started can be running.
+  started = @count_started(time)
   if started == 0 or @openings[started - 1].end() <= time { return none }
   @openings[started - 1].jet
 }

@@ -1,0 +1,65 @@
+// The valves and their pump together, and what flows through them at each moment.
+import ./jet { Jet, Opening }
+import ./nozzles { Nozzle }
+import ./pump { Capacity }
+import ./valve { Valve }
+import ./water { Flow }
+
+pub data Fountain { capacity: Capacity, valves: List<Valve> } where valves.size == nozzles.count
+
+pub fn Fountain.new(capacity: Capacity) -> Fountain {
+  Fountain { capacity, valves: List.filled(nozzles.count, Valve()) }
+}
+
+// What all of the open valves are asking of the pump.
+pub fn Fountain.demand_at(self, time: Int) -> Int { @valves.sum(valve => valve.asked_at(time)) }
+
+// What leaves each nozzle.
+pub fn Fountain.flows_at(self, time: Int) -> List<Flow> {
+  // Total flow never exceeds the pump's capacity.
+  claim result.sum() <= @capacity
+  claim result.size == nozzles.count
+  claim every nozzle, valve in @valves {
+    result[nozzle] == pump.share(valve.asked_at(time), @demand_at(time), @capacity)
+  }
+
+  pump.deliver(@valves.map(valve => valve.asked_at(time)), @capacity)
+}
+
+// The greatest demand from `start` until just before `end`. Demand only grows when a jet starts, so
+// those are the only other moments to look at.
+pub fn Fountain.worst_demand(self, start: Int, end: Int) -> Int {
+  require start < end
+  claim every time in start..end { @demand_at(time) <= result }
+
+  moments = [start] + @valves.flat_map(valve => valve.starts_between(start, end - 1))
+  worst = moments.map(time => @demand_at(time)).max() else panic("there's at least one moment")
+  prove every time in moments { @demand_at(time) <= worst }
+
+  prove every time in start..end { @demand_at(time) <= worst } by {
+    demand_peaks_at_a_start(self, start, time, worst)
+  }
+
+  worst
+}
+
+proof fn demand_peaks_at_a_start(fountain: Fountain, start: Int, time: Int, limit: Int) {
+  require start <= time and fountain.demand_at(start) <= limit
+  require every valve in fountain.valves {
+    every opening in valve.openings {
+      if start < opening.start() <= time { fountain.demand_at(opening.start()) <= limit }
+    }
+  }
+
+  claim fountain.demand_at(time) <= limit
+  decreases time - start
+
+  is_a_start = any valve in fountain.valves {
+    any it in valve.openings { it.start() == time }
+  }
+
+  if time > start and not is_a_start {
+    demand_peaks_at_a_start(fountain, start, time - 1, limit)
+    sum_le(fountain.valves, valve => valve.asked_at(time), valve => valve.asked_at(time - 1))
+  }
+}
