@@ -1,0 +1,56 @@
+// Works backward from a show's peaks to its valve times, and says what becomes of each jet.
+import ./fountain { Fountain }
+import ./jet { Jet, Opening }
+import ./pump
+import ./show { Show }
+import ./water { Flow }
+
+// `lowest` is the least flow that the jet gets. It has no opening, and no flow, if it's skipped
+// because its valve hasn't rested.
+pub data Outcome { jet: Jet, opening: Opening?, lowest: Flow }
+
+pub fn Outcome.falls_short(self) -> Bool { @lowest < @jet.flow }
+
+pub data Plan { fountain: Fountain, outcomes: List<Outcome>, shortfalls: List<Outcome> }
+
+// The jet's valve opens for it, and it gets all of its flow for as long as it runs.
+spec fn plays_in_full(fountain: Fountain, jet: Jet) -> Bool {
+  any opening in fountain.valves[jet.nozzle].openings {
+    opening.jet == jet and every time in opening.start()..opening.end() {
+      fountain.flows_at(time)[jet.nozzle] == jet.flow
+    }
+  }
+}
+
+pub fn Plan.new(show: Show) -> Plan {
+  claim every time: Int { result.fountain.flows_at(time).sum() <= show.capacity }
+
+  // Every jet that falls short is named.
+  claim every jet in show.jets() {
+    plays_in_full(result.fountain, jet) or any named in result.shortfalls { named.jet == jet }
+  }
+
+  jets = show.jets()
+  fountain = assign(jets, show.capacity)
+  outcomes = jets.map(jet => outcome_of(fountain, jet))
+  Plan { fountain, shortfalls: outcomes.filter(outcome => outcome.falls_short()), outcomes }
+}
+
+// Where two jets are too close for one valve, the one that peaks first is kept.
+fn assign(jets: [Jet], capacity: pump.Capacity) -> Fountain {
+  claim result.capacity == capacity
+
+  var fountain = Fountain(capacity)
+  for jet in jets { _ = fountain.valves[jet.nozzle].admit(jet) }
+  fountain
+}
+
+fn outcome_of(fountain: Fountain, jet: Jet) -> Outcome {
+  claim result.jet == jet
+  claim result.falls_short() or plays_in_full(fountain, jet)
+
+  opening = fountain.valves[jet.nozzle].openings.first_where(it => it.jet == jet)
+    else return Outcome { jet, opening: none, lowest: 0 }
+  demand = fountain.worst_demand(opening.start(), opening.end())
+  Outcome { jet, opening, lowest: pump.share(jet.flow, demand, fountain.capacity) }
+}

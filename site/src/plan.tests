@@ -1,0 +1,38 @@
+import ./cue { Cue }
+import ./sketches { Sketch, burst }
+
+test "a taller jet opens earlier for the same beat" {
+  plan = Plan(Show { cues: [burst(0, 0, 20), burst(1, 0, 120)] })
+
+  // These take 639 ms and 1,564 ms to rise, and the valve takes 80 ms more.
+  expect plan.outcomes.map(it => it.opening?.opens() else 0) == [1281, 356]
+  expect plan.shortfalls.is_empty()
+}
+
+test "bursts that the pump can just feed aren't named, and a tenth of a liter less names them" {
+  cues: List<Cue> = [burst(0, 0, 50), burst(1, 0, 50), burst(2, 0, 50), burst(3, 8, 50)]
+  expect Plan(Show { capacity: 2973, cues }).shortfalls.is_empty()
+  expect Plan(Show { capacity: 2972, cues }).shortfalls.map(it => (it.jet.cue, it.lowest))
+    == [(0, 990), (1, 990), (2, 990)]
+}
+
+test "a burst that's too soon for its valve is skipped and named" {
+  plan = Plan(Show { cues: [burst(0, 1, 50), burst(0, 0, 50), burst(0, 2, 50), burst(0, 2, 50)] })
+  expect plan.shortfalls.map(it => (it.jet.cue, it.opening is none)) == [(0, true), (3, true)]
+}
+
+test "each jet's lowest flow is what a check of every millisecond finds" (sketch: Sketch) {
+  show = sketch.show()
+  plan = Plan(show)
+  openings = plan.outcomes.filter_map(it => it.opening)
+  for outcome in plan.outcomes {
+    opening = outcome.opening else continue
+    var lowest: Int = outcome.jet.flow
+    for time in opening.start()..opening.end() {
+      demand = openings.sum(other => if other.runs_at(time) { other.jet.flow } else { 0 })
+      lowest = min(lowest, outcome.jet.flow * show.capacity / demand)
+    }
+
+    expect outcome.lowest == lowest
+  }
+}
