@@ -26,6 +26,16 @@ pub fn Fountain.flows_at(self, time: Int) -> List<Flow> {
   pump.deliver(@valves.map(valve => valve.asked_at(time)), @capacity)
 }
 
+// When an opening's first water really reaches the top.
+pub fn Fountain.first_peak(self, opening: Opening) -> Int {
+  claim result <= opening.jet.peak + opening.delay
+
+  flow = pump.share(opening.jet.flow, @demand_at(opening.start()), @capacity)
+  opening.start() + water.rise_ms(flow)
+}
+
+pub fn Fountain.early_ms(self, opening: Opening) -> Int { opening.jet.peak - @first_peak(opening) }
+
 // The greatest demand from `start` until just before `end`. Demand only grows when a jet starts, so
 // those are the only other moments to look at.
 pub fn Fountain.worst_demand(self, start: Int, end: Int) -> Int {

@@ -3,6 +3,7 @@ import ./fountain { Fountain }
 import ./jet { Jet, Opening }
 import ./pump
 import ./show { Show }
+import ./timing
 import ./water { Flow }
 
 // `lowest` is the least flow that the jet gets. It has no opening, and no flow, if it's skipped
@@ -13,17 +14,21 @@ pub fn Outcome.falls_short(self) -> Bool { @lowest < @jet.flow }
 
 pub data Plan { fountain: Fountain, outcomes: List<Outcome>, shortfalls: List<Outcome> }
 
-// The jet's valve opens for it, and it gets all of its flow for as long as it runs.
+// The jet's valve opens for it, it peaks on time, and it gets all of its flow for as long as it
+// runs.
 spec fn plays_in_full(fountain: Fountain, jet: Jet) -> Bool {
   any opening in fountain.valves[jet.nozzle].openings {
-    opening.jet == jet and every time in opening.start()..opening.end() {
-      fountain.flows_at(time)[jet.nozzle] == jet.flow
-    }
+    opening.jet == jet
+      and fountain.first_peak(opening) == jet.peak
+      and every time in opening.start()..opening.end() {
+        fountain.flows_at(time)[jet.nozzle] == jet.flow
+      }
   }
 }
 
 pub fn Plan.new(show: Show) -> Plan {
   claim every time: Int { result.fountain.flows_at(time).sum() <= show.capacity }
+  claim timing.is_never_late(result.fountain)
 
   // Every jet that falls short is named.
   claim every jet in show.jets() {
@@ -31,7 +36,7 @@ pub fn Plan.new(show: Show) -> Plan {
   }
 
   jets = show.jets()
-  fountain = assign(jets, show.capacity)
+  fountain = timing.retime(assign(jets, show.capacity))
   outcomes = jets.map(jet => outcome_of(fountain, jet))
   Plan { fountain, shortfalls: outcomes.filter(outcome => outcome.falls_short()), outcomes }
 }
@@ -39,13 +44,22 @@ pub fn Plan.new(show: Show) -> Plan {
 // Where two jets are too close for one valve, the one that peaks first is kept.
 fn assign(jets: [Jet], capacity: pump.Capacity) -> Fountain {
   claim result.capacity == capacity
+  claim timing.is_never_late(result)
 
   var fountain = Fountain(capacity)
-  for jet in jets { _ = fountain.valves[jet.nozzle].admit(jet) }
+  for jet in jets {
+    invariant every valve in fountain.valves {
+      every it in valve.openings { it.delay == 0 }
+    }
+
+    _ = fountain.valves[jet.nozzle].admit(jet)
+  }
+
   fountain
 }
 
 fn outcome_of(fountain: Fountain, jet: Jet) -> Outcome {
+  proved require timing.is_never_late(fountain)
   claim result.jet == jet
   claim result.falls_short() or plays_in_full(fountain, jet)
 

@@ -1,0 +1,59 @@
+// A jet that sags has less far to rise, so it would peak ahead of its beat. This delays such jets
+// until they're back on it.
+import ./fountain { Fountain }
+import ./jet { Opening }
+
+// Moving a jet changes which others it shares the pump with, so the delays are found in rounds.
+// Most shows settle in one or two, and some never do.
+const max_rounds = 8
+
+pub spec fn is_never_late(fountain: Fountain) -> Bool {
+  every valve in fountain.valves {
+    every opening in valve.openings { fountain.first_peak(opening) <= opening.jet.peak }
+  }
+}
+
+pub fn retime(undelayed: Fountain) -> Fountain {
+  claim if is_never_late(undelayed) { is_never_late(result) }
+  claim result.capacity == undelayed.capacity
+
+  var fountain = undelayed
+  for _ in 0..max_rounds {
+    next = aim_at_beats(fountain)
+    if next == fountain { break }
+    fountain = next
+  }
+
+  // Where the rounds haven't settled, a jet is better early than late.
+  for _ in 0..max_rounds {
+    if not has_late_jet(fountain) { return fountain }
+    fountain = without_late_delays(fountain)
+  }
+
+  undelayed
+}
+
+fn has_late_jet(fountain: Fountain) -> Bool {
+  fountain.valves.any(valve => valve.openings.any(opening => fountain.early_ms(opening) < 0))
+}
+
+fn aim_at_beats(fountain: Fountain) -> Fountain {
+  with_delays(fountain, opening => opening.delay + fountain.early_ms(opening))
+}
+
+fn without_late_delays(fountain: Fountain) -> Fountain {
+  with_delays(fountain, opening => if fountain.early_ms(opening) < 0 { 0 } else { opening.delay })
+}
+
+fn with_delays(fountain: Fountain, delay_for: fn(Opening) -> Int) -> Fountain {
+  claim result.capacity == fountain.capacity
+
+  var next = copy fountain
+  for nozzle, valve in fountain.valves {
+    for index, opening in valve.openings {
+      next.valves[nozzle].set_delay(index, delay_for(opening))
+    }
+  }
+
+  next
+}
