@@ -1,0 +1,59 @@
+// The valve schedule as it's shown and exported.
+import csv
+import fields
+import ./fountain { Fountain }
+import ./nozzles
+import ./schedule { Action }
+import ./show { Show }
+import ./units { Seconds, Tenths }
+
+// `setting` is the flow that the valve asks for from this time on, in liters a minute.
+pub data Row {
+  number: Int,
+  time: Seconds,
+  valve: Int,
+  nozzle: Text,
+  action: Action,
+  setting: Tenths,
+  peak: Seconds,
+  cue: Text,
+}
+
+pub Row is fields.Fields
+
+pub fn rows(show: Show, fountain: Fountain) -> List<Row> {
+  var rows = List<Row>()
+  for command in schedule.commands(fountain) {
+    jet = command.jet
+    rows.push(Row {
+      number: rows.size + 1,
+      time: units.seconds(command.time),
+      valve: jet.nozzle + 1,
+      nozzle: nozzles.name(jet.nozzle),
+      action: command.action,
+      setting: units.liters_a_minute(if command.action == :open { jet.flow } else { 0 }),
+      peak: units.seconds(jet.peak),
+      cue: show.cues[jet.cue].name(),
+    })
+  }
+
+  rows
+}
+
+pub fn to_csv(rows: [Row]) -> Text {
+  var out = csv.Writer.for_programs(',')
+  out.write_row(["time_s", "valve", "nozzle", "action", "setting_l_min", "peak_s", "cue"])
+  for row in rows {
+    out.write_row([
+      "{row.time}",
+      "{row.valve}",
+      row.nozzle,
+      row.action.name,
+      "{row.setting}",
+      "{row.peak}",
+      row.cue,
+    ])
+  }
+
+  out.take_text()
+}

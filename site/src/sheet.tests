@@ -1,0 +1,32 @@
+import ./cue { Cue }
+import ./plan { Plan }
+import ./sketches { Sketch, burst }
+
+fn exported(show: Show) -> Text { to_csv(rows(show, Plan(show).fountain)) }
+
+test "the export lists the commands of all the valves by time" {
+  plume = Cue { shape: :plume(4), nozzle: 4, step: 0, height: 50 }
+  expect exported(Show { tempo: 120, cues: [burst(0, 0, 20), plume] }).lines() == [
+    `time_s,valve,nozzle,action,setting_l_min,peak_s,cue`,
+    `0.910,5,Crown,open,99.1,2.000,"Plume on Crown at bar 1, beat 1"`,
+    `1.281,1,West arch,open,62.7,2.000,"Burst on West arch at bar 1, beat 1"`,
+    `1.581,1,West arch,close,0.0,2.000,"Burst on West arch at bar 1, beat 1"`,
+    `1.910,5,Crown,close,0.0,2.000,"Plume on Crown at bar 1, beat 1"`,
+  ]
+}
+
+test "an empty show exports just the header" { expect exported(Show {}).lines().size == 1 }
+
+test "a controller that plays any export never misuses a valve" (sketch: Sketch) {
+  var is_open = [false; 9], last_moved = [-200; 9], clock = 0
+  for cells in csv.rows(exported(sketch.show()), ',')[1..] {
+    time = (Seconds.read(cells[0]) else panic("that isn't a time")).units
+    valve = (cells[1].to_int() else panic("that isn't a valve")) - 1
+    expect time >= clock
+    expect cells[3] == if is_open[valve] { "close" } else { "open" }
+    expect time - last_moved[valve] >= if is_open[valve] { 1 } else { 200 }
+    (is_open[valve], last_moved[valve], clock) = (not is_open[valve], time, time)
+  }
+
+  expect not is_open.has(true)
+}
