@@ -1,6 +1,7 @@
 // A show is all that the designer has decided. Everything else is worked out from it.
 import json { Json }
 import ./beat { Tempo }
+import ./breeze { Breeze }
 import ./cue { Cue }
 import ./jet { Jet }
 import ./pump { Capacity }
@@ -9,6 +10,7 @@ pub data Show {
   name: Text = "Untitled show",
   tempo: Tempo = 100,
   capacity: Capacity = 7000,
+  breeze: Breeze = Breeze {},
   cues: List<Cue> = [],
 }
 

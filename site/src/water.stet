@@ -2,7 +2,7 @@
 // that a schedule is the same on every machine.
 
 // Gravity is in centimeters a second, each second.
-const gravity = 981
+pub const gravity = 981
 
 pub const min_height = 10
 pub const max_height = 120
@@ -13,8 +13,8 @@ pub type Height = Int where min_height <= it <= max_height
 // This is what the tallest jet takes.
 pub const max_flow = 1535
 
-// What one nozzle passes, in tenths of a liter a minute. The nozzles have a bore of 14.6 mm, at
-// which this is also the water's speed in centimeters a second.
+// What one nozzle passes, in tenths of a liter a minute. The nozzles have bores of about 14 mm, at
+// which this is also the water's upward speed in centimeters a second.
 pub type Flow = Int where 0 <= it <= max_flow
 
 // How high this flow throws water, in tenths of a meter, rounded down.

@@ -1,0 +1,36 @@
+// Where things are, in meters from the middle of the pool.
+import ./nozzles { Nozzle }
+
+// The pool runs from west to east, and has a path along each side.
+pub const half_length = 18.0
+pub const half_width = 6.0
+pub const path_width = 3.0
+
+// Water scatters, so it can wet a path when it's aimed this far inside the pool's edge.
+pub const scatter = 0.5
+
+pub data Spot { east: F64, north: F64, up: F64 = 0.0 }
+
+pub table Side | label: Str {
+  north        | "North path"
+  east         | "East path"
+  south        | "South path"
+  west         | "West path"
+}
+
+pub fn spot_of(nozzle: Nozzle) -> Spot {
+  Spot { east: 3.5 * F64(nozzle - nozzles.count / 2), north: 0.0 }
+}
+
+// How fast each nozzle's water moves east, as a fraction of how fast it starts upward.
+pub const leans = [0.4, 0.0, -0.16, -0.07, 0.0, 0.07, 0.16, 0.0, -0.4]
+
+// The path that water wets if it lands here. Water that clears a path has rained on it on the way.
+// The corners belong to the north and south paths.
+pub fn path_wetted_from(landing: Spot) -> Side? {
+  if landing.north > half_width - scatter { return :north }
+  if landing.north < scatter - half_width { return :south }
+  if landing.east > half_length - scatter { return :east }
+  if landing.east < scatter - half_length { return :west }
+  none
+}
