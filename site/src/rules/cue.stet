@@ -81,3 +81,13 @@ pub fn Cue.jets(self, position: Size, tempo: Tempo) -> List<Jet> {
     Jet { cue: position, nozzle, flow, peak: first_peak + span * hop / max(hops, 1), duration }
   })
 }
+
+// The same cue on the other side of the fountain.
+pub fn Cue.mirrored(self) -> Cue {
+  shape: Shape = match @shape {
+    :sweep(last, length) => :sweep(nozzles.opposite(last), length)
+    else => @shape
+  }
+
+  Cue { ..self, shape, nozzle: nozzles.opposite(@nozzle) }
+}

@@ -29,3 +29,8 @@ test "every jet of any cue asks for its height, and has time to rise" (cue: Cue,
     expect one.launch() >= jet.lag_ms
   }
 }
+
+test "a mirrored sweep runs the other way" {
+  expect Cue { ..on_crown(:sweep(3, 4)), nozzle: 1 }.mirrored()
+    == Cue { ..on_crown(:sweep(5, 4)), nozzle: 7 }
+}

@@ -11,4 +11,6 @@ const names: List<Text> = [
 
 pub fn name(nozzle: Nozzle) -> Str { names[nozzle] }
 
+pub fn opposite(nozzle: Nozzle) -> Nozzle { count - 1 - nozzle }
+
 expect names.size == count

@@ -18,6 +18,25 @@ pub table Side | label: Str {
   west         | "West path"
 }
 
+pub const pool_corners: List<Spot> = rectangle(-half_length, half_length, -half_width, half_width)
+
+pub fn Side.corners(self) -> List<Spot> {
+  (outer_length, outer_width) = (half_length + path_width, half_width + path_width)
+  match self {
+    :north => rectangle(-outer_length, outer_length, half_width, outer_width)
+    :east => rectangle(half_length, outer_length, -half_width, half_width)
+    :south => rectangle(-outer_length, outer_length, -outer_width, -half_width)
+    :west => rectangle(-outer_length, -half_length, -half_width, half_width)
+  }
+}
+
+fn rectangle(west: F64, east: F64, south: F64, north: F64) -> List<Spot> {
+  [(west, north), (east, north), (east, south), (west, south)].map(it => Spot {
+    east: it.0,
+    north: it.1,
+  })
+}
+
 pub fn spot_of(nozzle: Nozzle) -> Spot {
   Spot { east: 3.5 * F64(nozzle - nozzles.count / 2), north: 0.0 }
 }

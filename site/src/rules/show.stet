@@ -2,9 +2,10 @@
 import json { Json }
 import ./beat { Tempo }
 import ./breeze { Breeze }
-import ./cue { Cue }
-import ./jet { Jet }
+import ./cue { Cue, burst_ms }
+import ./jet { Jet, Time }
 import ./pump { Capacity }
+import ./water
 
 pub data Show {
   name: Text = "Untitled show",
@@ -25,6 +26,24 @@ pub fn Show.jets(self) -> List<Jet> {
   var jets = List<Jet>()
   for position, cue in @cues { jets.append(cue.jets(position, @tempo)) }
   jets.sorted_by(jet => jet.peak)
+}
+
+fn Show.last_step(self) -> Int { @cues.map(cue => cue.last_step()).max() else 0 }
+
+// The tracks always have some empty bars after the last cue, for the show to grow into.
+pub fn Show.bar_count(self) -> Int { max(16, @last_step() / beat.steps_per_bar + 5) }
+
+pub fn Show.tracks_end(self) -> Time { beat.time_of(@bar_count() * beat.steps_per_bar, @tempo) }
+
+// Playing stops here, when all the water has landed. Even an empty show plays for four bars, so
+// that cues can be played into it.
+pub fn Show.end(self) -> Time {
+  landed = beat.time_of(@last_step(), @tempo) + burst_ms + 2 * water.max_rise_ms
+  max(landed, beat.time_of(4 * beat.steps_per_bar, @tempo))
+}
+
+test "the tracks go on past the end of any show" (show: Show) {
+  expect show.end() < show.tracks_end()
 }
 
 test "jets are in the order of their peaks, whatever order their cues were placed in" {

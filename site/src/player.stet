@@ -1,0 +1,40 @@
+// The playhead, which says what moment of the show the page is looking at.
+import ./editor
+import ./rules/beat
+import ./rules/jet { Time }
+import ./rules/spray
+
+pub var is_playing = false
+
+// This is none until the person has played the show or moved the playhead.
+var position: Time? = none
+
+pub live time = @position else fullest_early_moment()
+
+// The page opens on a moment with plenty of water in the air.
+fn fullest_early_moment() -> Time {
+  moments = List.filled_by(4 * beat.steps_per_bar, step => beat.time_of(step, editor.show.tempo))
+  moments.max_by(time => spray.airborne(editor.plan.fountain, time).size) else 0
+}
+
+pub fn seek(time: Int) { @position = time.clamp(0, editor.show.tracks_end()) }
+
+pub fn toggle() {
+  if not @is_playing and (@position is none or @time >= editor.show.end()) { seek(0) }
+  @is_playing = not @is_playing
+}
+
+task play {
+  run while @is_playing
+
+  var last_frame = (await Window.next_frame()).to_int_clamped()
+  while @time < editor.show.end() {
+    now = (await Window.next_frame()).to_int_clamped()
+
+    // A hidden tab gets no frames, and the show waits for it.
+    seek(min(@time + min(now - last_frame, 250), editor.show.end()))
+    last_frame = now
+  }
+
+  @is_playing = false
+}
