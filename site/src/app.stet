@@ -3,11 +3,12 @@ import icons { Icon }
 import extra/panes { Pane, Panes }
 import widgets/tooltips
 import ./stage { Stage }
+import ./tracks/tracks { Tracks }
 import ./transport { Transport }
 
 const layout = [
   Pane { label: "Preview", least: 140 },
-  Pane { label: "Tracks", size: 420, least: 110 },
+  Pane { label: "Tracks", size: 430, least: 110 },
 ]
 
 view Page() {
@@ -29,5 +30,6 @@ view Page() {
 view Desk() {
   <div class="desk">
     <div class="toolbar"><Transport/></div>
+    <Tracks/>
   </div>
 }

@@ -9,6 +9,7 @@ pub var is_playing = false
 // This is none until the person has played the show or moved the playhead.
 var position: Time? = none
 
+pub live has_moved = @position is not none
 pub live time = @position else fullest_early_moment()
 
 // The page opens on a moment with plenty of water in the air.
@@ -18,6 +19,14 @@ fn fullest_early_moment() -> Time {
 }
 
 pub fn seek(time: Int) { @position = time.clamp(0, editor.show.tracks_end()) }
+
+pub fn seek_step(step: Int) {
+  seek(beat.time_of(beat.within_show(step), editor.show.tempo))
+}
+
+pub fn step_by(steps: Int) {
+  seek_step(beat.nearest_step(@time, editor.show.tempo) + steps)
+}
 
 pub fn toggle() {
   if not @is_playing and (@position is none or @time >= editor.show.end()) { seek(0) }

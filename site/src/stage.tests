@@ -1,0 +1,31 @@
+import test_tabs { BrowserTab, css, wait }
+import ./pages { open_cues, open_show, seek }
+import ./rules/park { Spot }
+import ./rules/show { Show }
+import ./rules/sketches { burst }
+
+with test_tabs
+
+// Whether the picture has lit water this many meters above the middle nozzle.
+fn has_water_at(tab: BrowserTab, up: F64) -> Bool {
+  wait(200ms)
+  box = tab.bounding_box(css("canvas"))
+  (x, y) =
+    Camera { width: box.width, height: box.height }.project(Spot { east: 0.0, north: 0.0, up })
+  tab.color_at(css("canvas"), x, y).g > 180
+}
+
+test "a burst is at its height on the beat, long after its valve has closed" {
+  tab = open_cues([burst(4, 4, 80)])
+  seek(tab, 2.0)
+  expect has_water_at(tab, 1.0) and not has_water_at(tab, 7.9)
+  seek(tab, 3.0)
+  expect tab.texts(css(".gauge")) == ["Pump 0.0 of 700.0 L/min"]
+  expect has_water_at(tab, 7.9) and not has_water_at(tab, 8.4) and not has_water_at(tab, 1.0)
+}
+
+test "a burst that gets half of its flow is drawn at a quarter of its height" {
+  tab = open_show(Show { capacity: 2506, cues: [1, 2, 4, 7].map(nozzle => burst(nozzle, 0, 80)) })
+  seek(tab, 2.0)
+  expect has_water_at(tab, 1.9) and not has_water_at(tab, 2.4) and not has_water_at(tab, 7.9)
+}

@@ -1,0 +1,18 @@
+// Where times and nozzles are on the tracks, in pixels.
+import ../rules/beat { Tempo }
+import ../rules/nozzles { Nozzle }
+
+const pixels_a_second = 60.0
+
+pub const lane_height = 30.0
+pub const height = lane_height * F64(nozzles.count)
+
+pub fn x_of(time: Int) -> F64 { F64(time) * pixels_a_second / 1000.0 }
+pub fn x_of_step(step: Int, tempo: Tempo) -> F64 { x_of(beat.time_of(step, tempo)) }
+pub fn time_at(x: F64) -> Int { (x * 1000.0 / pixels_a_second).round().to_int_clamped() }
+
+pub fn step_width(tempo: Tempo) -> F64 { pixels_a_second * 60.0 / F64(tempo * beat.steps_per_beat) }
+
+// In each lane, water rises from its floor to its peak.
+pub fn peak_y(nozzle: Nozzle) -> F64 { lane_height * F64(nozzle) + 12.0 }
+pub fn floor_y(nozzle: Nozzle) -> F64 { lane_height * F64(nozzle) + 26.0 }

@@ -1,0 +1,88 @@
+// The timeline, which has a ruler, a lane for each nozzle, and the pump's load.
+import browser
+import ../editor
+import ../player
+import ../rules/beat
+import ../rules/nozzles
+import ./lanes { Lanes }
+import ./pump_graph { PumpGraph }
+import ./scale
+
+// The names stay at the left, and cover this much of the tracks.
+const names_width = 100.0
+
+pub view Tracks() {
+  task follow_playhead {
+    restart on player.time
+    run while player.has_moved
+
+    await next_draw()
+    bring_into_view(document.element("div#tracks"), scale.x_of(player.time))
+  }
+
+  <div id="tracks">
+    <div class="names" style.width="{names_width}px">
+      <span class="corner">"Bar"</span>
+      for nozzle in 0..nozzles.count {
+        <span class="name" style.height="{scale.lane_height}px">{nozzles.name(nozzle)}</span>
+      }
+      <span class="pump">"Pump load"</span>
+    </div>
+    <div class="roll" style.width="{scale.x_of(editor.show.tracks_end())}px">
+      <Ruler/>
+      <Lanes/>
+      <PumpGraph/>
+      <Playhead/>
+    </div>
+  </div>
+}
+
+// Scrolls the tracks if this point is out of sight.
+fn bring_into_view(tracks: HTMLDivElement, x: F64) {
+  room = F64(tracks.client_width) - names_width
+  if x < tracks.scroll_left or x > tracks.scroll_left + room { tracks.scroll_left = x - room / 4.0 }
+}
+
+view Playhead() {
+  <div class="playhead" style.left="{scale.x_of(player.time)}px"></div>
+}
+
+view Ruler() {
+  var is_scrubbing = false
+
+  // The playhead stops at the edges, or the tracks would scroll away under the pointer.
+  fn scrub(x: F64) {
+    tracks = document.element("div#tracks")
+    room = max(2.0, F64(tracks.client_width) - names_width)
+    player.seek(scale.time_at(x.clamp(tracks.scroll_left + 1.0, tracks.scroll_left + room - 1.0)))
+  }
+
+  <div
+    class="ruler"
+    role="slider"
+    tabindex="0"
+    aria-label="Playhead"
+    aria-valuemax={editor.show.tracks_end() / 1000}
+    aria-valuenow={player.time / 1000}
+    on.pointerdown={
+      @is_scrubbing = event.button == 0
+      if @is_scrubbing { scrub(event.x) }
+    }
+    on.pointermove={if @is_scrubbing { scrub(event.x) }}
+    on.pointerup={@is_scrubbing = false}
+    on.pointercancel={@is_scrubbing = false}
+    on.keydown.left.prevent={player.step_by(-1)}
+    on.keydown.right.prevent={player.step_by(1)}
+  >
+    <BarNumbers/>
+  </div>
+}
+
+view BarNumbers() {
+  <span>"Lead-in"</span>
+  for bar in 0..editor.show.bar_count() {
+    <span style.left="{scale.x_of_step(bar * beat.steps_per_bar, editor.show.tempo)}px">
+      "{bar + 1}"
+    </span>
+  }
+}

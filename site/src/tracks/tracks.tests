@@ -1,0 +1,45 @@
+import test_tabs { css, role, wait }
+import ../pages { open_cues, open_show, seek }
+import ../rules/show { Show }
+import ../rules/sketches { burst }
+
+with test_tabs
+
+test "a cue is drawn on its beat, and its valve is drawn ahead of it" {
+  tab = open_cues([burst(2, 4, 50)])
+  (lanes, cue) = (tab.bounding_box(css("#lanes")), tab.bounding_box(css(".cue")))
+  expect (cue.x + cue.width / 2.0 - lanes.x, cue.y + cue.height / 2.0 - lanes.y) == (180.0, 72.0)
+
+  // The valve is open from 1.91 s to 2.21 s.
+  expect tab.attribute(css(".valve"), "x1") == "114.6"
+  expect tab.attribute(css(".valve"), "x2") == "132.6"
+  expect tab.attribute(css(".rise"), "d") == "M119.4 86Q149.7 72 180 72"
+}
+
+test "the pump's graph stops at its capacity, and shows the rest as unmet" {
+  // These ask for 396.4 L/min and get 200, from 1.491 s to 1.791 s.
+  tab = open_show(Show { capacity: 2000, cues: List.filled_by(4, nozzle => burst(nozzle, 0, 50)) })
+  expect tab.attribute(css(".delivered"), "d") == "M89.46 56V30.8H107.46V56Z"
+  expect tab.attribute(css(".unmet"), "d") == "M89.46 30.8V6H107.46V30.8Z"
+  expect tab.attribute(css(".capacity"), "y1") == "30.8"
+  seek(tab, 1.6)
+  expect tab.texts(css(".gauge")) == ["Sagging 200.0 of 200.0 L/min"]
+}
+
+test "the ruler moves the playhead while it's held, and by the arrow keys" {
+  tab = open_cues([])
+  seek(tab, 3.0)
+  tab.point_at("Playhead", 400.0, 12.0)
+  expect tab.texts(role(:timer)) == ["3.000 s"]
+  tab.press_in("Playhead", "right")
+  expect tab.texts(role(:timer)) == ["3.250 s"]
+}
+
+test "the tracks follow the playhead, which stops once the water has landed" {
+  tab = open_cues([burst(2, 80, 50)])
+  tab.set_frame_rate(4)
+  tab.click("Play")
+  wait(27s)
+  expect tab.texts(role(:timer)) == ["25.428 s"] and tab.is_visible("Play")
+  expect tab.bounding_box(css(".playhead")).overlaps(tab.bounding_box(css("#tracks")))
+}
