@@ -1,8 +1,9 @@
 // An editor for fountain shows, which works backward from each peak to its valve's times.
-import icons { Icon }
 import extra/panes { Pane, Panes }
 import widgets/tooltips
+import ./header { Header }
 import ./stage { Stage }
+import ./tracks/tools { Legend, Tools }
 import ./tracks/tracks { Tracks }
 import ./transport { Transport }
 
@@ -13,9 +14,7 @@ const layout = [
 
 view Page() {
   <div class="app dark">
-    <header>
-      <h1><Icon name={icons.droplets}/>"Fountain Choreographer"</h1>
-    </header>
+    <Header/>
     <main>
       <Panes panes={layout} is_stacked={true}>
         view pane(index) {
@@ -29,7 +28,8 @@ view Page() {
 
 view Desk() {
   <div class="desk">
-    <div class="toolbar"><Transport/></div>
+    <div class="toolbar"><Transport/><Tools/></div>
     <Tracks/>
+    <Legend/>
   </div>
 }

@@ -1,15 +1,93 @@
 // The show that's being edited, and all that follows from it.
 import storage
+import extra/undo { History }
+import ./rules/cue { Cue }
 import ./rules/load
 import ./rules/plan { Plan }
 import ./rules/sample
+import ./rules/show { Show }
 import ./rules/wetness
 
-live store = storage.slot("show", sample.show())
+live store = storage.slot("show", sample.show(), on.outside_change: forget_edits())
 
-pub live show = @store.value
+var history = History<Show>.new(max_steps: 200)
+
+// A drag or a slider works on a draft, which is shown at once, and is saved as one step at the end.
+var draft: Show? = none
+
+// The position in the show of the cue that's selected.
+pub var selection: Size? = none
+
+pub live show = @draft else @store.value
+pub live selected: Cue? = if @selection is some(position) { @show.cues.get(position) } else { none }
+pub live can_undo = @history.can_undo()
+pub live can_redo = @history.can_redo()
+
 pub live plan = Plan(@show)
 pub live stretches = load.stretches(@plan.fountain)
 pub live peak_demand = @stretches.map(stretch => stretch.demand).max() else 0
 pub live arcs = wetness.arcs(@plan.fountain)
 pub live wet_paths = wetness.wet_paths(@arcs, @show.breeze)
+
+// Another tab has changed the show, and Undo mustn't erase its work.
+fn forget_edits() {
+  @history.clear()
+  (@draft, @selection) = (none, none)
+}
+
+pub fn preview(make_change: fn(edit Show)) {
+  var next = @show
+  make_change(edit next)
+  @draft = next
+}
+
+pub fn commit() {
+  next = @draft.take() else return
+  if next == @store.value { return }
+  @history.record(@store.value)
+  @store.set(next)
+}
+
+pub fn cancel() {
+  @draft = none
+  if @selected is none { @selection = none }
+}
+
+pub fn change(make_change: fn(edit Show)) {
+  preview(make_change)
+  commit()
+}
+
+pub fn select(position: Size?) { @selection = position }
+
+pub fn preview_new_cue(cue: Cue) {
+  preview(it => it.cues.push(cue))
+  @selection = @show.cues.size - 1
+}
+
+pub fn add_cue(cue: Cue) {
+  preview_new_cue(cue)
+  commit()
+}
+
+pub fn preview_selected(cue: Cue) {
+  position = @selection else return
+  if @selected != cue { preview(it => it.cues[position] = cue) }
+}
+
+pub fn undo() {
+  var earlier = copy @store.value
+  if @history.undo(edit earlier) { restore(earlier) }
+}
+
+pub fn redo() {
+  var later = copy @store.value
+  if @history.redo(edit later) { restore(later) }
+}
+
+fn restore(version: Show) {
+  // If a cue has come or gone, the selected position may now be another's.
+  if version.cues.size != @store.value.cues.size or @draft is not none { @selection = none }
+  @draft = none
+  @store.set(version)
+}

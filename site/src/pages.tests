@@ -1,6 +1,6 @@
 // What the page tests share.
 import json
-import test_tabs { BrowserTab, open_blank_tab }
+import test_tabs { BrowserTab, css, open_blank_tab }
 import ./rules/cue { Cue }
 import ./rules/show { Show }
 
@@ -19,4 +19,27 @@ pub fn seek(tab: BrowserTab, seconds: F64) {
   tab.point_at("Playhead", 60.0 * seconds, 12.0)
   tab.pointer_down()
   tab.pointer_up()
+}
+
+pub fn point_at_cell(tab: BrowserTab, nozzle: Int, step: Int) {
+  tab.point_at(css("#lanes"), F64(120 + 15 * step), F64(12 + 30 * nozzle))
+}
+
+pub fn press_cell(tab: BrowserTab, nozzle: Int, step: Int) {
+  point_at_cell(tab, nozzle, step)
+  tab.pointer_down()
+}
+
+pub fn release_at_cell(tab: BrowserTab, nozzle: Int, step: Int) {
+  point_at_cell(tab, nozzle, step)
+  tab.pointer_up()
+}
+
+pub fn click_cell(tab: BrowserTab, nozzle: Int, step: Int) {
+  press_cell(tab, nozzle, step)
+  tab.pointer_up()
+}
+
+pub fn saved(tab: BrowserTab) -> Show {
+  json.try_decode<Show>(tab.stored(:local, "show") else "") else panic("no show is saved")
 }

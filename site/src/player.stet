@@ -28,6 +28,14 @@ pub fn step_by(steps: Int) {
   seek_step(beat.nearest_step(@time, editor.show.tempo) + steps)
 }
 
+// A sweep or a plume is shown a little after its first peak, once it has taken shape.
+pub fn look_at_selected() {
+  cue = editor.selected else return
+  if not @is_playing {
+    seek_step(cue.step + min(cue.length(), 2 * beat.steps_per_beat))
+  }
+}
+
 pub fn toggle() {
   if not @is_playing and (@position is none or @time >= editor.show.end()) { seek(0) }
   @is_playing = not @is_playing

@@ -47,3 +47,19 @@ circle.short { stroke: var(--short); stroke-width: 3; fill: var(--background) }
   font-size: 10px;
   line-height: 12px;
 }
+
+.cue[aria-pressed="true"] { z-index: 1; outline: 2px solid #fff; outline-offset: 2px }
+
+.grip {
+  position: absolute;
+  z-index: 1;
+  width: 14px;
+  height: 22px;
+  margin: -11px 0 0 6px;
+  cursor: ew-resize;
+  touch-action: none;
+}
+.grip::after { content: ""; position: absolute; inset: 4px 2px 4px 9px; border-radius: 2px; background: #ffffff50 }
+.grip.free { width: 28px; margin-left: -8px; cursor: move }
+.grip.free::after { left: 17px; right: 8px }
+.grip:hover::after { background: #fff }

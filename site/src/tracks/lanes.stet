@@ -4,12 +4,21 @@ import ../rules/beat
 import ../rules/cue { Cue }
 import ../rules/jet { Opening }
 import ../rules/plan { Outcome }
+import ./gestures
 import ./scale
 
 pub view Lanes() {
   live short_cues = Set.of(editor.plan.shortfalls.map(outcome => outcome.jet.cue))
 
-  <div id="lanes" style.height="{scale.height}px">
+  <div
+    id="lanes"
+    tabindex="-1"
+    style.height="{scale.height}px"
+    on.pointerdown={if event.target_is_self { gestures.press_lane(event) }}
+    on.pointermove={gestures.drag(event)}
+    on.pointerup={gestures.release(event)}
+    on.pointercancel={gestures.cancel()}
+  >
     <svg aria-hidden="true">
       <Grid/>
       for i, outcome in editor.plan.outcomes key i {
@@ -17,7 +26,7 @@ pub view Lanes() {
       }
     </svg>
     for position, cue in editor.show.cues key position {
-      <Handle cue={cue} is_short={@short_cues.has(position)}/>
+      <Handle position={position} cue={cue} is_short={@short_cues.has(position)}/>
     }
   </div>
 }
@@ -73,20 +82,33 @@ view Rise(opening: Opening) {
   />
 }
 
-view Handle(cue: Cue, is_short: Bool) {
+view Handle(position: Size, cue: Cue, is_short: Bool) {
   left = scale.x_of_step(cue.step, editor.show.tempo)
   right = scale.x_of_step(cue.last_step(), editor.show.tempo)
 
   <button
+    id="cue-{position}"
     class="plain cue"
     class.short={is_short}
     aria-label={cue.name()}
+    aria-pressed={editor.selection == position}
     style.left="{left}px"
     style.top="{scale.peak_y(cue.nozzle)}px"
     style.padding-right="{if cue.kind() == :plume { right - left } else { 0.0 }}px"
     style.background-color={cue.light.color}
+    on.pointerdown={gestures.press_cue(event, position, :moving)}
+    on.focus={editor.select(position)}
   >
     "{cue.height / 10}"
     if cue.height % 10 != 0 { <small>".{cue.height % 10}"</small> }
   </button>
+  if cue.kind() != :burst {
+    <span
+      class="grip"
+      class.free={cue.kind() == :sweep}
+      style.left="{right}px"
+      style.top="{scale.peak_y(cue.last_nozzle())}px"
+      on.pointerdown={gestures.press_cue(event, position, :stretching)}
+    ></span>
+  }
 }

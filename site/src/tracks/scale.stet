@@ -13,6 +13,8 @@ pub fn time_at(x: F64) -> Int { (x * 1000.0 / pixels_a_second).round().to_int_cl
 
 pub fn step_width(tempo: Tempo) -> F64 { pixels_a_second * 60.0 / F64(tempo * beat.steps_per_beat) }
 
+pub fn nozzle_at(y: F64) -> Nozzle { (y / lane_height).to_int_clamped(0, nozzles.count - 1) }
+
 // In each lane, water rises from its floor to its peak.
 pub fn peak_y(nozzle: Nozzle) -> F64 { lane_height * F64(nozzle) + 12.0 }
 pub fn floor_y(nozzle: Nozzle) -> F64 { lane_height * F64(nozzle) + 26.0 }

@@ -1,0 +1,27 @@
+// The bar along the top of the page.
+import icons { Icon }
+import ./editor
+
+pub view Header() {
+  <header>
+    <h1><Icon name={icons.droplets}/>"Fountain Choreographer"</h1>
+    <button
+      class="ghost icon undo"
+      aria-label="Undo"
+      data-tip="Undo"
+      disabled={not editor.can_undo}
+      on.click={editor.undo()}
+    >
+      <Icon name={icons.undo_2}/>
+    </button>
+    <button
+      class="ghost icon"
+      aria-label="Redo"
+      data-tip="Redo"
+      disabled={not editor.can_redo}
+      on.click={editor.redo()}
+    >
+      <Icon name={icons.redo_2}/>
+    </button>
+  </header>
+}

@@ -1,0 +1,49 @@
+// How a cue is made, moved and stretched, so that it always stays on the tracks.
+import ./beat
+import ./cue { Cue, Kind, Length, Shape, max_length }
+import ./nozzles { Nozzle }
+
+const last_nozzle = nozzles.count - 1
+
+// A new plume is held for two beats, and a new sweep runs to the far end, a nozzle to each step.
+pub fn usual_shape(kind: Kind, nozzle: Nozzle) -> Shape {
+  far_end = if nozzle <= last_nozzle / 2 { last_nozzle } else { 0 }
+  match kind {
+    :burst => :burst
+    :sweep => :sweep(far_end, (far_end - nozzle).abs())
+    :plume => :plume(2 * beat.steps_per_beat)
+  }
+}
+
+// Moves a cue later by `steps`, and east by `lanes`, or as far as it can go.
+pub fn moved(cue: Cue, steps: Int, lanes: Int) -> Cue {
+  // A cue that's pushed against an edge isn't squashed.
+  claim result.length() == cue.length()
+  claim result.last_nozzle() - result.nozzle == cue.last_nozzle() - cue.nozzle
+
+  (west, east) = (min(cue.nozzle, cue.last_nozzle()), max(cue.nozzle, cue.last_nozzle()))
+  shift = lanes.clamp(-west, last_nozzle - east)
+  shape: Shape = match cue.shape {
+    :sweep(last, length) => :sweep(last + shift, length)
+    else => cue.shape
+  }
+
+  Cue { ..cue, shape, nozzle: cue.nozzle + shift, step: beat.within_show(cue.step + steps) }
+}
+
+// Moves just the end of a sweep or a plume. A burst is its own end.
+pub fn stretched(cue: Cue, steps: Int, lanes: Int) -> Cue {
+  length: Length = (cue.length() + steps).clamp(1, max_length)
+  match cue.shape {
+    :burst => moved(cue, steps, lanes)
+    :sweep(last, _) => Cue { ..cue, shape: :sweep((last + lanes).clamp(0, last_nozzle), length) }
+    :plume(_) => Cue { ..cue, shape: :plume(length) }
+  }
+}
+
+test "a sweep stops at the edge of the tracks" {
+  sweep = Cue { shape: :sweep(2, 4), nozzle: 5, step: 3, height: 50 }
+  expect moved(sweep, -9, -9) == Cue { ..sweep, shape: :sweep(0, 4), nozzle: 3, step: 0 }
+  expect moved(sweep, 2, 9) == Cue { ..sweep, shape: :sweep(5, 4), nozzle: 8, step: 5 }
+  expect stretched(sweep, -9, 9) == Cue { ..sweep, shape: :sweep(8, 1) }
+}

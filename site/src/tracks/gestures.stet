@@ -1,0 +1,85 @@
+// What a pointer does on the lanes. Nothing is saved until it's let go.
+import page
+import ../brush
+import ../editor
+import ../player
+import ../rules/beat
+import ../rules/cue { Cue }
+import ../rules/placing
+import ./scale
+
+// A finger on an empty lane may be about to scroll, so it's only `tapping` until it's lifted.
+pub type Purpose = tapping | drawing | moving | stretching
+
+// `x`, `y` and `cue` are as they were at the press, and `selection` is the cue's position.
+data Gesture { purpose: Purpose, pointer: Int, x: F64, y: F64, cue: Cue, selection: Size? }
+
+var gesture: Gesture? = none
+
+fn point_of(event: PointerEvent) -> (F64, F64) {
+  lanes = page.rect("#lanes") else panic("only the lanes report gestures")
+  (event.client_x - lanes.x, event.client_y - lanes.y)
+}
+
+fn can_begin(event: PointerEvent) -> Bool {
+  event.button == 0 and (@gesture is none or @gesture?.pointer == event.id)
+}
+
+fn begin(purpose: Purpose, event: PointerEvent, cue: Cue) {
+  (x, y) = point_of(event)
+  @gesture = Gesture { purpose, pointer: event.id, x, y, cue, selection: editor.selection }
+}
+
+pub fn press_lane(event: PointerEvent) {
+  (x, y) = point_of(event)
+  tempo = editor.show.tempo
+  is_in_lead_in = x < scale.x_of_step(0, tempo) - scale.step_width(tempo)
+  if is_in_lead_in { editor.select(none) }
+  if is_in_lead_in or not can_begin(event) { return }
+
+  cue = brush.cue_at(scale.nozzle_at(y), beat.nearest_step(scale.time_at(x), tempo))
+  if not event.touch { editor.preview_new_cue(cue) }
+  begin(if event.touch { :tapping } else { :drawing }, event, cue)
+}
+
+pub fn press_cue(event: PointerEvent, position: Size, purpose: Purpose) {
+  if not can_begin(event) { return }
+  editor.select(position)
+  begin(purpose, event, editor.show.cues[position])
+}
+
+pub fn drag(event: PointerEvent) {
+  held = @gesture else return
+
+  // A key may have deleted the cue, or selected another, since the press.
+  if held.pointer != event.id or held.selection != editor.selection { return }
+
+  (x, y) = point_of(event)
+  steps = ((x - held.x) / scale.step_width(editor.show.tempo)).round().to_int_clamped()
+  lanes = ((y - held.y) / scale.lane_height).round().to_int_clamped()
+  editor.preview_selected(match held.purpose {
+    :tapping => return
+    :drawing => drawn(held.cue, steps, lanes)
+    :moving => placing.moved(held.cue, steps, lanes)
+    :stretching => placing.stretched(held.cue, steps, lanes)
+  })
+}
+
+// A new cue has its usual shape until the pointer moves, and then it ends under the pointer.
+fn drawn(cue: Cue, steps: Int, lanes: Int) -> Cue {
+  if steps == 0 and lanes == 0 { return cue }
+  placing.stretched(cue, steps - cue.length(), lanes - (cue.last_nozzle() - cue.nozzle))
+}
+
+pub fn release(event: PointerEvent) {
+  held = @gesture else return
+  if held.pointer != event.id { return }
+  @gesture = none
+  if held.purpose == :tapping { editor.add_cue(held.cue) } else { editor.commit() }
+  if editor.selection is some(position) { Window.focus("cue-{position}") }
+  player.look_at_selected()
+}
+
+pub fn cancel() {
+  if @gesture.take() is not none { editor.cancel() }
+}

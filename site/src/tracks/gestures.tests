@@ -1,0 +1,80 @@
+import test_tabs { css, open_tab, role }
+import ../pages { click_cell, open_cues, point_at_cell, press_cell, release_at_cell, saved }
+import ../rules/sketches { burst }
+
+with test_tabs
+
+test "a click places a burst, shows its peak, and is kept after a reload" {
+  tab = open_cues([])
+  click_cell(tab, 2, 5)
+  click_cell(tab, 2, 5)
+  click_cell(tab, 2, -4)
+  expect saved(tab).cues == [burst(2, 5, 70)]
+  expect tab.texts(role(:timer)) == ["3.250 s"]
+  tab.reload()
+  expect tab.texts("Burst on West fan at bar 1, beat 3½") == ["7"]
+}
+
+test "plumes and sweeps end where they're dragged to, and can be stretched later" {
+  tab = open_cues([])
+  tab.click("Plume")
+  press_cell(tab, 0, 2)
+  release_at_cell(tab, 1, 9)
+  tab.click("Sweep")
+  press_cell(tab, 7, 10)
+  release_at_cell(tab, 3, 16)
+  expect saved(tab).cues.map(it => (it.nozzle, it.shape)) == [(0, :plume(7)), (7, :sweep(3, 6))]
+  press_cell(tab, 0, 10)
+  release_at_cell(tab, 0, 13)
+  press_cell(tab, 3, 16)
+  release_at_cell(tab, 8, 12)
+  expect saved(tab).cues.map(it => (it.step, it.shape)) == [(2, :plume(10)), (10, :sweep(8, 2))]
+}
+
+test "a whole drag is one step to undo, and a click on a cue is none" {
+  tab = open_cues([burst(2, 4, 50)])
+  click_cell(tab, 2, 4)
+  expect tab.is_disabled("Undo")
+  press_cell(tab, 2, 4)
+  point_at_cell(tab, 3, 6)
+  release_at_cell(tab, 10, 9)
+  expect saved(tab).cues == [burst(8, 9, 50)]
+  tab.click("Undo")
+  expect saved(tab).cues == [burst(2, 4, 50)] and tab.is_disabled("Undo")
+  tab.click("Redo")
+  expect saved(tab).cues == [burst(8, 9, 50)]
+}
+
+test "a finger places a cue by a tap, but not by a scroll, and an interrupted drag is dropped" {
+  tab = open_cues([])
+  tab.finger_down(css("#lanes"), 180.0, 12.0)
+  tab.finger_up()
+  tab.finger_down(css("#lanes"), 180.0, 12.0)
+  tab.finger_move(css("#lanes"), 240.0, 42.0)
+  expect tab.name_of(css(".cue")) == "Burst on West spire at bar 2, beat 1"
+  tab.cancel_touch()
+  expect tab.name_of(css(".cue")) == "Burst on West arch at bar 1, beat 3"
+  tab.finger_down(css("#lanes"), 500.0, 100.0)
+  tab.finger_move(css("#lanes"), 400.0, 100.0)
+  tab.finger_up()
+  expect saved(tab).cues == [burst(0, 4, 70)]
+}
+
+test "two tabs edit one show, and neither a drag nor Undo erases the other's work" {
+  tab = open_cues([])
+  other = open_tab("/")
+  click_cell(tab, 0, 0)
+  press_cell(tab, 1, 4)
+  click_cell(other, 2, 8)
+  release_at_cell(tab, 1, 6)
+  expect saved(tab).cues == [burst(0, 0, 70), burst(2, 8, 70)]
+  expect tab.count(css(".cue")) == 2 and tab.is_disabled("Undo")
+}
+
+test "a show can still be edited when the browser can't save it" {
+  tab = open_cues([])
+  tab.set_storage_full(true)
+  click_cell(tab, 0, 0)
+  click_cell(tab, 1, 0)
+  expect tab.count(css(".cue")) == 2 and saved(tab).cues.is_empty()
+}
