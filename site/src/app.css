@@ -13,3 +13,5 @@
   gap: 0.4rem 1rem;
   padding: 0.4rem 0.75rem;
 }
+
+aside { width: 20rem; overflow-y: auto; background: var(--panel); border-inline-start: 1px solid var(--border); scrollbar-width: thin }

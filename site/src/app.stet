@@ -2,6 +2,7 @@
 import extra/panes { Pane, Panes }
 import widgets/tooltips
 import ./header { Header }
+import ./panels/inspector { Inspector }
 import ./stage { Stage }
 import ./tracks/tools { Legend, Tools }
 import ./tracks/tracks { Tracks }
@@ -22,6 +23,9 @@ view Page() {
         }
       </Panes>
     </main>
+    <aside>
+      <Inspector/>
+    </aside>
     <tooltips.Tooltips/>
   </div>
 }

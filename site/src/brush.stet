@@ -10,6 +10,8 @@ pub var height: Height = 70
 pub var light = Light.ice
 
 pub fn choose_kind(chosen: Kind) { @kind = chosen }
+pub fn choose_height(chosen: Height) { @height = chosen }
+pub fn choose_light(chosen: Light) { @light = chosen }
 
 pub fn cue_at(nozzle: Nozzle, step: Step) -> Cue {
   Cue { shape: placing.usual_shape(@kind, nozzle), nozzle, step, height: @height, light: @light }

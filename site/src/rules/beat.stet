@@ -40,6 +40,13 @@ pub fn name(step: Step) -> Text {
   "bar {step / steps_per_bar + 1}, beat {step % steps_per_bar / steps_per_beat + 1}{half}"
 }
 
+pub fn length_name(steps: Int) -> Text {
+  beats = steps / steps_per_beat
+  if steps % steps_per_beat == 0 { return beats.with_noun("beat") }
+  if beats == 0 { "½ beat" } else { "{beats}½ beats" }
+}
+
+expect [1, 2, 3, 4].map(length_name) == ["½ beat", "1 beat", "1½ beats", "2 beats"]
 expect time_of(0, 120) == 2000
 expect time_of(8, 120) == 4000
 expect time_of(1400, 70) == 602_000

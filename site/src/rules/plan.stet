@@ -1,9 +1,12 @@
 // Works backward from a show's peaks to its valve times, and says what becomes of each jet.
 import ./fountain { Fountain }
 import ./jet { Jet, Opening }
+import ./nozzles
 import ./pump
 import ./show { Show }
 import ./timing
+import ./units
+import ./valve
 import ./water { Flow }
 
 // `lowest` is the least flow that the jet gets. It has no opening, and no flow, if it's skipped
@@ -67,4 +70,16 @@ fn outcome_of(fountain: Fountain, jet: Jet) -> Outcome {
     else return Outcome { jet, opening: none, lowest: 0 }
   demand = fountain.worst_demand(opening.start(), opening.end())
   Outcome { jet, opening, lowest: pump.share(jet.flow, demand, fountain.capacity) }
+}
+
+// Says how a jet falls short.
+pub fn Plan.explain(self, outcome: Outcome) -> Text {
+  nozzle = nozzles.name(outcome.jet.nozzle)
+  opening = outcome.opening
+    else return "{nozzle} is skipped: its valve must first close and rest for {valve.rest_ms} ms."
+  lowest = units.meters(water.reach(outcome.lowest))
+  wanted = units.meters(water.reach(outcome.jet.flow))
+  early_ms = @fountain.early_ms(opening)
+  early = if early_ms > 0 { ", and peaks {early_ms} ms early" } else { "" }
+  "{nozzle} sags to {lowest} m of {wanted} m{early}."
 }

@@ -28,6 +28,10 @@ pub fn Show.jets(self) -> List<Jet> {
   jets.sorted_by(jet => jet.peak)
 }
 
+pub fn Show.cue_starting_at(self, nozzle: Int, step: Int) -> Size? {
+  @cues.find_where(cue => cue.nozzle == nozzle and cue.step == step)
+}
+
 fn Show.last_step(self) -> Int { @cues.map(cue => cue.last_step()).max() else 0 }
 
 // The tracks always have some empty bars after the last cue, for the show to grow into.

@@ -1,0 +1,55 @@
+// What can be done to the selected cue.
+import ./brush
+import ./editor
+import ./player
+import ./rules/cue { Cue, Light }
+import ./rules/placing
+import ./rules/water
+
+// Heights are chosen in half meters.
+pub const height_step = 5
+
+live mirror_image = unless_present(editor.selected?.mirrored())
+
+live repetition = if editor.selected is some(cue) {
+  unless_present(placing.repeated(cue))
+} else {
+  none
+}
+
+pub live can_mirror = @mirror_image is not none
+pub live can_repeat = @repetition is not none
+
+// A second copy of a cue would hide under the first, and be skipped.
+fn unless_present(wanted: Cue?) -> Cue? {
+  cue = try wanted
+  if editor.show.cue_starting_at(cue.nozzle, cue.step) is none { cue } else { none }
+}
+
+pub fn mirror() { add_copy(@mirror_image else return) }
+pub fn repeat() { add_copy(@repetition else return) }
+
+fn add_copy(take cue: Cue) {
+  editor.add_cue(cue)
+  player.look_at_selected()
+}
+
+pub fn delete() {
+  position = editor.selection else return
+  editor.select(none)
+  editor.change(show => _ = show.cues.remove(position))
+  Window.focus("lanes")
+}
+
+// A height or a light is also kept for the cues that are placed next.
+pub fn preview_height(wanted: Int) {
+  height = wanted.clamp(water.min_height, water.max_height)
+  brush.choose_height(height)
+  if editor.selected is some(cue) { editor.preview_selected(Cue { ..cue, height }) }
+}
+
+pub fn set_light(light: Light) {
+  brush.choose_light(light)
+  if editor.selected is some(cue) { editor.preview_selected(Cue { ..cue, light }) }
+  editor.commit()
+}
