@@ -12,3 +12,23 @@
   --short: #ffa24c;
   --skipped: #ff7a7a;
 }
+
+/* The checks beside the tracks each give a verdict, and then list the cues that are to blame. */
+.check { display: grid; gap: 0.5rem; padding: 0.75rem 1rem }
+.check p { margin: 0 }
+.verdict { display: flex; align-items: center; gap: 0.4rem; color: #6fe0b0; font-weight: bold }
+.verdict.trouble { color: var(--short) }
+.findings { margin: 0 -0.5rem; padding: 0; list-style: none }
+.findings li { margin: 0 }
+.findings button {
+  display: block;
+  width: 100%;
+  padding: 0.3rem 0.5rem;
+  border-radius: var(--radius);
+  font-size: 0.8rem;
+  text-align: start;
+  white-space: normal;
+}
+.findings button:hover { background: #ffffff10 }
+.findings small { display: block; color: var(--short); font-size: 0.75rem }
+.findings .skipped { color: var(--skipped) }

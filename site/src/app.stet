@@ -2,6 +2,7 @@
 import extra/panes { Pane, Panes }
 import widgets/tooltips
 import ./header { Header }
+import ./panels/checks { Checks }
 import ./panels/inspector { Inspector }
 import ./stage { Stage }
 import ./tracks/tools { Legend, Tools }
@@ -25,6 +26,7 @@ view Page() {
     </main>
     <aside>
       <Inspector/>
+      <Checks/>
     </aside>
     <tooltips.Tooltips/>
   </div>

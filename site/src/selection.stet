@@ -26,6 +26,11 @@ fn unless_present(wanted: Cue?) -> Cue? {
   if editor.show.cue_starting_at(cue.nozzle, cue.step) is none { cue } else { none }
 }
 
+pub fn go_to(position: Size) {
+  editor.select(position)
+  player.look_at_selected()
+}
+
 pub fn mirror() { add_copy(@mirror_image else return) }
 pub fn repeat() { add_copy(@repetition else return) }
 

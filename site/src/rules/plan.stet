@@ -1,6 +1,7 @@
 // Works backward from a show's peaks to its valve times, and says what becomes of each jet.
 import ./fountain { Fountain }
 import ./jet { Jet, Opening }
+import ./load
 import ./nozzles
 import ./pump
 import ./show { Show }
@@ -70,6 +71,11 @@ fn outcome_of(fountain: Fountain, jet: Jet) -> Outcome {
     else return Outcome { jet, opening: none, lowest: 0 }
   demand = fountain.worst_demand(opening.start(), opening.end())
   Outcome { jet, opening, lowest: pump.share(jet.flow, demand, fountain.capacity) }
+}
+
+// The smallest pump on which no jet would sag.
+pub fn capacity_needed(show: Show) -> Int {
+  load.stretches(assign(show.jets(), show.capacity)).map(stretch => stretch.demand).max() else 0
 }
 
 // Says how a jet falls short.

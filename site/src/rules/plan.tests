@@ -21,6 +21,12 @@ test "a burst that's too soon for its valve is skipped and named" {
   expect plan.shortfalls.map(it => (it.jet.cue, it.opening is none)) == [(0, true), (3, true)]
 }
 
+test "jets sag just when the pump is smaller than the show is said to need" (sketch: Sketch) {
+  show = sketch.show()
+  has_sag = Plan(show).shortfalls.any(it => it.opening is not none)
+  expect has_sag == (show.capacity < capacity_needed(show))
+}
+
 test "each jet's lowest flow is what a check of every millisecond finds" (sketch: Sketch) {
   show = sketch.show()
   plan = Plan(show)

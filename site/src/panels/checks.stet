@@ -1,0 +1,6 @@
+// The checks on the whole show.
+import ./pump_panel { PumpPanel }
+
+pub view Checks() {
+  <div class="check"><PumpPanel/></div>
+}

@@ -1,0 +1,48 @@
+import test_tabs { css, open_tab, role }
+import ../pages { open_cues, open_show, saved }
+import ../rules/cue { Cue }
+import ../rules/show { Show }
+import ../rules/sketches { burst }
+
+with test_tabs
+
+test "each jet that sags or is skipped is named, and a larger pump mends only the sag" {
+  // The first three ask for 125.3 + 2 × 99.1 = 323.5 L/min. They get 77% of that, and so 60% of
+  // their heights.
+  plume = Cue { shape: :plume(8), nozzle: 4, step: 0, height: 80 }
+  cues: List<Cue> = [plume, burst(0, 4, 50), burst(8, 4, 50), burst(1, 16, 50), burst(1, 17, 50)]
+  tab = open_show(Show { tempo: 120, capacity: 2500, cues })
+  skipped = "Burst on West spire at bar 3, beat 1½ West spire is skipped: its valve must first close and rest for 200 ms."
+  expect tab.texts(css(".findings li")) == [
+    "Plume on Crown at bar 1, beat 1 Crown sags to 4.7 m of 8.0 m.",
+    "Burst on West arch at bar 1, beat 3 West arch sags to 2.9 m of 5.0 m.",
+    "Burst on East arch at bar 1, beat 3 East arch sags to 2.9 m of 5.0 m.",
+    skipped,
+  ]
+  expect tab.is_visible("4 jets fall short.") and tab.count(css(".cue.short")) == 4
+  expect tab.count(css("#cue-3.short")) == 0
+  expect tab.texts(css(".needed")) == ["To play with no sag, it needs 323.5 L/min."]
+
+  tab.type("Pump capacity", "3300")
+  expect tab.texts(css(".findings li")) == [skipped] and saved(tab).capacity == 3300
+  tab.click(css(".findings button"))
+  expect tab.texts(css("aside h2")) == ["Burst on West spire at bar 3, beat 1½"]
+  expect tab.texts(role(:timer)) == ["6.250 s"]
+}
+
+test "a sagging jet that can't be delayed is said to peak early" {
+  // The first four get 50 L/min each, and rise for 509 ms in place of 1,010.
+  cues = [0, 2].flat_map(step => List.filled_by(4, nozzle => burst(nozzle, step, 50)))
+  tab = open_show(Show { tempo: 120, capacity: 2000, cues })
+  reasons = tab.texts(css(".findings small"))
+  expect reasons[0] == "West arch sags to 1.2 m of 5.0 m, and peaks 501 ms early."
+  expect reasons[4] == "West arch sags to 1.2 m of 5.0 m."
+}
+
+test "an empty show has nothing that falls short" {
+  expect open_cues([]).is_visible("Every jet reaches its height.")
+}
+
+test "the sample falls short only at its climax" {
+  expect open_tab("/").is_visible("7 jets fall short.")
+}
