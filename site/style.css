@@ -32,3 +32,4 @@
 .findings button:hover { background: #ffffff10 }
 .findings small { display: block; color: var(--short); font-size: 0.75rem }
 .findings .skipped { color: var(--skipped) }
+[role="tab"] { flex: 1; justify-content: center }

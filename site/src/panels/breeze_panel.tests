@@ -1,0 +1,28 @@
+import test_tabs { css, role }
+import ../pages { open_cues, saved }
+import ../rules/breeze { Breeze }
+import ../rules/cue { Cue }
+import ../rules/sketches { burst }
+
+with test_tabs
+
+test "a breeze wets the downwind path, and names the cue that's to blame" {
+  // The plume throws 9.91 liters. At 10 m/s its mist drifts 8.7 m, and 30% of it leaves the pool.
+  tab = open_cues([burst(1, 2, 10), Cue { shape: :plume(24), nozzle: 4, step: 0, height: 50 }])
+  tab.click("Breeze")
+  tab.click("From the north")
+  expect tab.texts(css(".verdict")) == ["The paths stay dry up to 6.3 m/s."]
+  expect tab.count(css(".wet")) == 0
+
+  tab.type("Breeze speed", "100")
+  expect tab.texts(css(".verdict")) == ["A path gets wet above 6.3 m/s."]
+  expect tab.texts(css("h3")) == ["South path gets 3.0 L, from:"]
+  expect tab.texts(css(".findings li")) == ["Plume on Crown at bar 1, beat 1"]
+  expect tab.texts(role(:tab)) == ["Pump", "Breeze 1 wet"]
+  expect tab.attribute(css(".wet"), "points") == "-21.0,6.0 21.0,6.0 21.0,9.0 -21.0,9.0"
+  expect tab.attribute(css(".mist"), "d") == "M0.0,8.7h0M-10.5,2.1h0"
+
+  tab.click("From the west")
+  expect tab.texts(css(".verdict")) == ["The paths stay dry up to 10.0 m/s."]
+  expect saved(tab).breeze == Breeze { speed: 100, from: :west }
+}
