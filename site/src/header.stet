@@ -1,8 +1,11 @@
 // The bar along the top of the page.
 import icons { Icon }
 import ./editor
+import ./schedule_dialog { ScheduleDialog }
 
 pub view Header() {
+  var shows_schedule = false
+
   <header>
     <h1><Icon name={icons.droplets}/>"Fountain Choreographer"</h1>
     <button
@@ -23,5 +26,9 @@ pub view Header() {
     >
       <Icon name={icons.redo_2}/>
     </button>
+    <button on.click={@shows_schedule = true}>
+      <Icon name={icons.list_ordered}/>"Valve schedule"
+    </button>
   </header>
+  if @shows_schedule { <ScheduleDialog on.close={@shows_schedule = false}/> }
 }

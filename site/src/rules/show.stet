@@ -28,6 +28,18 @@ pub fn Show.jets(self) -> List<Jet> {
   jets.sorted_by(jet => jet.peak)
 }
 
+// The show's name, without the spaces and punctuation that would be awkward in a file's.
+pub fn Show.file_stem(self) -> Text {
+  var spaced = ""
+  for letter in @name.lower_ascii().chars {
+    spaced.push_char(if letter is 'a'..='z' | '0'..='9' or letter >= 'À' { letter } else { ' ' })
+  }
+
+  if spaced.is_blank() { "fountain" } else { spaced.words().list().join("-") }
+}
+
+expect Show { name: " ../ " }.file_stem() == "fountain"
+
 pub fn Show.cue_starting_at(self, nozzle: Int, step: Int) -> Size? {
   @cues.find_where(cue => cue.nozzle == nozzle and cue.step == step)
 }
