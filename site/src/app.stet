@@ -5,6 +5,7 @@ import ./header { Header }
 import ./panels/checks { Checks }
 import ./panels/inspector { Inspector }
 import ./stage { Stage }
+import ./tempo { TempoControls }
 import ./tracks/tools { Legend, Tools }
 import ./tracks/tracks { Tracks }
 import ./transport { Transport }
@@ -34,7 +35,7 @@ view Page() {
 
 view Desk() {
   <div class="desk">
-    <div class="toolbar"><Transport/><Tools/></div>
+    <div class="toolbar"><Transport/><TempoControls/><Tools/></div>
     <Tracks/>
     <Legend/>
   </div>

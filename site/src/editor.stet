@@ -12,6 +12,9 @@ live store = storage.slot("show", sample.show(), on.outside_change: forget_edits
 
 var history = History<Show>.new(max_steps: 200)
 
+// The name of the run that the latest change was part of, if it was.
+var latest_run: Text? = none
+
 // A drag or a slider works on a draft, which is shown at once, and is saved as one step at the end.
 var draft: Show? = none
 
@@ -32,7 +35,7 @@ pub live wet_paths = wetness.wet_paths(@arcs, @show.breeze)
 // Another tab has changed the show, and Undo mustn't erase its work.
 fn forget_edits() {
   @history.clear()
-  (@draft, @selection) = (none, none)
+  (@draft, @selection, @latest_run) = (none, none, none)
 }
 
 pub fn preview(make_change: fn(edit Show)) {
@@ -41,10 +44,12 @@ pub fn preview(make_change: fn(edit Show)) {
   @draft = next
 }
 
-pub fn commit() {
+// Changes in a row that name the same `run`, such as taps, are undone together.
+pub fn commit(run: Text? = none) {
   next = @draft.take() else return
   if next == @store.value { return }
-  @history.record(@store.value)
+  if run is none or run != @latest_run { @history.record(@store.value) }
+  @latest_run = run
   @store.set(next)
 }
 
@@ -53,9 +58,9 @@ pub fn cancel() {
   if @selected is none { @selection = none }
 }
 
-pub fn change(make_change: fn(edit Show)) {
+pub fn change(make_change: fn(edit Show), run: Text? = none) {
   preview(make_change)
-  commit()
+  commit(run)
 }
 
 pub fn select(position: Size?) { @selection = position }
@@ -88,6 +93,6 @@ pub fn redo() {
 fn restore(version: Show) {
   // If a cue has come or gone, the selected position may now be another's.
   if version.cues.size != @store.value.cues.size or @draft is not none { @selection = none }
-  @draft = none
+  (@draft, @latest_run) = (none, none)
   @store.set(version)
 }

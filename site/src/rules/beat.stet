@@ -18,7 +18,7 @@ pub type Step = Int where 0 <= it < max_bars * steps_per_bar
 // The clock starts this long before the music, since a jet on the first beat needs time to rise.
 pub const lead_in_ms = 2000
 
-const minute_ms = 60_000
+pub const minute_ms = 60_000
 
 // When a step falls. Each is worked out from the start, so that rounding never adds up to a drift.
 pub fn time_of(step: Int, tempo: Tempo) -> Time {
