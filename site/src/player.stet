@@ -9,8 +9,13 @@ pub var is_playing = false
 // This is none until the person has played the show or moved the playhead.
 var position: Time? = none
 
+// This counts the times that the playhead has been moved other than by playing.
+pub var jump_count = 0
+
 pub live has_moved = @position is not none
-pub live time = @position else fullest_early_moment()
+
+// An edit can shorten the tracks, and the playhead stays on them.
+pub live time = min(@position else fullest_early_moment(), editor.show.tracks_end())
 
 // The page opens on a moment with plenty of water in the air.
 fn fullest_early_moment() -> Time {
@@ -18,7 +23,10 @@ fn fullest_early_moment() -> Time {
   moments.max_by(time => spray.airborne(editor.plan.fountain, time).size) else 0
 }
 
-pub fn seek(time: Int) { @position = time.clamp(0, editor.show.tracks_end()) }
+pub fn seek(time: Int) {
+  @position = time.clamp(0, editor.show.tracks_end())
+  @jump_count += 1
+}
 
 pub fn seek_step(step: Int) {
   seek(beat.time_of(beat.within_show(step), editor.show.tempo))
@@ -49,7 +57,7 @@ task play {
     now = (await Window.next_frame()).to_int_clamped()
 
     // A hidden tab gets no frames, and the show waits for it.
-    seek(min(@time + min(now - last_frame, 250), editor.show.end()))
+    @position = min(@time + min(now - last_frame, 250), editor.show.end())
     last_frame = now
   }
 

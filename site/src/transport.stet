@@ -2,6 +2,7 @@
 import icons { Icon }
 import ./player
 import ./rules/units
+import ./sound { SoundButton }
 
 pub view Transport() {
   <div class="row transport">
@@ -20,6 +21,7 @@ pub view Transport() {
         <Icon name={icons.play}/> "Play"
       }
     </button>
+    <SoundButton/>
     <span class="clock" role="timer">"{units.seconds(player.time)} s"</span>
   </div>
 }
