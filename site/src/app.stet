@@ -2,6 +2,7 @@
 import extra/panes { Pane, Panes }
 import widgets/tooltips
 import ./header { Header }
+import ./keys
 import ./panels/checks { Checks }
 import ./panels/inspector { Inspector }
 import ./stage { Stage }
@@ -16,7 +17,7 @@ const layout = [
 ]
 
 view Page() {
-  <div class="app dark">
+  <div class="app dark" on.keydown={keys.press_on_page(event)}>
     <Header/>
     <main>
       <Panes panes={layout} is_stacked={true}>
@@ -29,6 +30,7 @@ view Page() {
       <Inspector/>
       <Checks/>
     </aside>
+    <keys.Help/>
     <tooltips.Tooltips/>
   </div>
 }

@@ -1,6 +1,7 @@
 // The bar along the top of the page.
 import icons { Icon }
 import ./editor
+import ./keys
 import ./schedule_dialog { ScheduleDialog }
 
 pub view Header() {
@@ -25,6 +26,14 @@ pub view Header() {
       on.click={editor.redo()}
     >
       <Icon name={icons.redo_2}/>
+    </button>
+    <button
+      class="ghost icon wide-only"
+      aria-label="Keys"
+      data-tip="Keys"
+      on.click={keys.show_help()}
+    >
+      <Icon name={icons.keyboard}/>
     </button>
     <button on.click={@shows_schedule = true}>
       <Icon name={icons.list_ordered}/>"Valve schedule"

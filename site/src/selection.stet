@@ -2,7 +2,9 @@
 import ./brush
 import ./editor
 import ./player
+import ./rules/beat
 import ./rules/cue { Cue, Light }
+import ./rules/nozzles { Nozzle }
 import ./rules/placing
 import ./rules/water
 
@@ -57,4 +59,35 @@ pub fn set_light(light: Light) {
   brush.choose_light(light)
   if editor.selected is some(cue) { editor.preview_selected(Cue { ..cue, light }) }
   editor.commit()
+}
+
+pub fn raise(notches: Int) {
+  preview_height((editor.selected?.height else brush.height) + notches * height_step)
+  editor.commit()
+}
+
+pub fn move(steps: Int, lanes: Int) {
+  reshape(placing.moved(editor.selected else return, steps, lanes))
+}
+
+pub fn stretch(steps: Int, lanes: Int) {
+  reshape(placing.stretched(editor.selected else return, steps, lanes))
+}
+
+fn reshape(cue: Cue) {
+  editor.preview_selected(cue)
+  editor.commit()
+  player.look_at_selected()
+}
+
+// If a cue already starts there, it's selected instead.
+pub fn place_at_playhead(nozzle: Nozzle) {
+  step = beat.nearest_step(player.time, editor.show.tempo)
+  editor.select(editor.show.cue_starting_at(nozzle, step))
+  if editor.selected is none { editor.add_cue(brush.cue_at(nozzle, step)) }
+  if not player.is_playing { player.seek_step(step) }
+}
+
+pub fn focus() {
+  if editor.selection is some(position) { Window.focus("cue-{position}") }
 }

@@ -6,13 +6,14 @@ import ../player
 import ../rules/beat
 import ../rules/cue { Cue }
 import ../rules/placing
+import ../selection
 import ./scale
 
 // A finger on an empty lane may be about to scroll, so it's only `tapping` until it's lifted.
 pub type Purpose = tapping | drawing | moving | stretching
 
-// `x`, `y` and `cue` are as they were at the press, and `selection` is the cue's position.
-data Gesture { purpose: Purpose, pointer: Int, x: F64, y: F64, cue: Cue, selection: Size? }
+// `x`, `y` and `cue` are as they were at the press, and `position` is the cue's in the show.
+data Gesture { purpose: Purpose, pointer: Int, x: F64, y: F64, cue: Cue, position: Size? }
 
 var gesture: Gesture? = none
 
@@ -27,7 +28,7 @@ fn can_begin(event: PointerEvent) -> Bool {
 
 fn begin(purpose: Purpose, event: PointerEvent, cue: Cue) {
   (x, y) = point_of(event)
-  @gesture = Gesture { purpose, pointer: event.id, x, y, cue, selection: editor.selection }
+  @gesture = Gesture { purpose, pointer: event.id, x, y, cue, position: editor.selection }
 }
 
 pub fn press_lane(event: PointerEvent) {
@@ -51,8 +52,8 @@ pub fn press_cue(event: PointerEvent, position: Size, purpose: Purpose) {
 pub fn drag(event: PointerEvent) {
   held = @gesture else return
 
-  // A key may have deleted the cue, or selected another, since the press.
-  if held.pointer != event.id or held.selection != editor.selection { return }
+  // The Tab key, or a change in another window, may have taken the selection since the press.
+  if held.pointer != event.id or held.position != editor.selection { return }
 
   (x, y) = point_of(event)
   steps = ((x - held.x) / scale.step_width(editor.show.tempo)).round().to_int_clamped()
@@ -76,7 +77,7 @@ pub fn release(event: PointerEvent) {
   if held.pointer != event.id { return }
   @gesture = none
   if held.purpose == :tapping { editor.add_cue(held.cue) } else { editor.commit() }
-  if editor.selection is some(position) { Window.focus("cue-{position}") }
+  selection.focus()
   player.look_at_selected()
 }
 

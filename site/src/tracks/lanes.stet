@@ -1,9 +1,11 @@
 // The nozzles' lanes. A cue is shown at its peak, and behind it are its rise and its valve's times.
 import ../editor
+import ../keys
 import ../rules/beat
 import ../rules/cue { Cue }
 import ../rules/jet { Opening }
 import ../rules/plan { Outcome }
+import ../selection
 import ./gestures
 import ./scale
 
@@ -18,6 +20,7 @@ pub view Lanes() {
     on.pointermove={gestures.drag(event)}
     on.pointerup={gestures.release(event)}
     on.pointercancel={gestures.cancel()}
+    on.keydown={keys.press_on_lanes(event)}
   >
     <svg aria-hidden="true">
       <Grid/>
@@ -98,6 +101,7 @@ view Handle(position: Size, cue: Cue, is_short: Bool) {
     style.background-color={cue.light.color}
     on.pointerdown={gestures.press_cue(event, position, :moving)}
     on.focus={editor.select(position)}
+    on.keydown.enter={selection.go_to(position)}
   >
     "{cue.height / 10}"
     if cue.height % 10 != 0 { <small>".{cue.height % 10}"</small> }

@@ -3,7 +3,8 @@ import browser
 import ../editor
 import ../player
 import ../rules/beat
-import ../rules/nozzles
+import ../rules/nozzles { Nozzle }
+import ../selection
 import ./lanes { Lanes }
 import ./pump_graph { PumpGraph }
 import ./scale
@@ -24,7 +25,7 @@ pub view Tracks() {
     <div class="names" style.width="{names_width}px">
       <span class="corner">"Bar"</span>
       for nozzle in 0..nozzles.count {
-        <span class="name" style.height="{scale.lane_height}px">{nozzles.name(nozzle)}</span>
+        <Name nozzle={nozzle}/>
       }
       <span class="pump">"Pump load"</span>
     </div>
@@ -41,6 +42,20 @@ pub view Tracks() {
 fn bring_into_view(tracks: HTMLDivElement, x: F64) {
   room = F64(tracks.client_width) - names_width
   if x < tracks.scroll_left or x > tracks.scroll_left + room { tracks.scroll_left = x - room / 4.0 }
+}
+
+view Name(nozzle: Nozzle) {
+  <button
+    class="plain name"
+    aria-label="Place on {nozzles.name(nozzle)}"
+    data-tip="Place a cue at the playhead"
+    data-tip-side="right"
+    style.height="{scale.lane_height}px"
+    on.click={selection.place_at_playhead(nozzle)}
+  >
+    {nozzles.name(nozzle)}
+    <small class="muted">"{nozzle + 1}"</small>
+  </button>
 }
 
 view Playhead() {

@@ -1,0 +1,80 @@
+import test_tabs { css, role, wait }
+import ./pages { click_cell, open_cues, point_at_cell, press_cell, release_at_cell, saved, seek }
+import ./rules/sketches { burst }
+
+with test_tabs
+
+test "cues can be played in while the show runs, and a key that's held places only one" {
+  tab = open_cues([])
+  tab.press("space")
+  wait(3050ms)
+  tab.key_down("5")
+  wait(1s)
+  tab.key_repeat("5")
+  tab.key_up("5")
+  tab.press("1")
+  tab.press("space")
+  expect saved(tab).cues == [burst(4, 4, 70), burst(0, 8, 70)] and tab.is_visible("Play")
+}
+
+test "a track's name places a cue at the playhead, but not a second one" {
+  tab = open_cues([])
+  seek(tab, 3.1)
+  for _ in 0..2 { tab.click("Place on Crown") }
+  expect saved(tab).cues == [burst(4, 4, 70)]
+}
+
+test "a sweep is placed, shaped, mirrored and deleted by keys alone" {
+  tab = open_cues([])
+  for key in ["0", "s", "1", "shift+up", "shift+left", "down", "right", "-", "m"] { tab.press(key) }
+  expect saved(tab).cues.map(it => (it.nozzle, it.step, it.height, it.shape))
+    == [(1, 1, 65, :sweep(8, 7)), (7, 1, 65, :sweep(0, 7))]
+  tab.press("delete")
+  tab.press("delete")
+  expect saved(tab).cues.map(it => it.nozzle) == [1]
+  tab.press("ctrl+z")
+  expect saved(tab).cues.size == 2
+}
+
+test "Escape drops a cue that's being drawn, and puts back one that's being moved" {
+  tab = open_cues([burst(2, 4, 50)])
+  press_cell(tab, 2, each(4, 12))
+  point_at_cell(tab, 3, 8)
+  tab.press("escape")
+  release_at_cell(tab, 4, 9)
+  expect tab.name_of(css(".cue")) == "Burst on West fan at bar 1, beat 3"
+  expect tab.is_disabled("Undo")
+}
+
+test "deleting a cue in the middle of its drag leaves the others alone" {
+  tab = open_cues([burst(2, 4, 50), burst(6, 4, 90)])
+  press_cell(tab, 2, 4)
+  point_at_cell(tab, 3, 8)
+  tab.press("delete")
+  release_at_cell(tab, 4, 9)
+  expect saved(tab).cues == [burst(6, 4, 90)]
+}
+
+test "fields and sliders keep their own keys" {
+  tab = open_cues([burst(2, 4, 50)])
+  click_cell(tab, 2, 4)
+  tab.press_in("Height", "right")
+  tab.type("Beats a minute", "119")
+  tab.press("backspace")
+  expect saved(tab).cues == [burst(2, 4, 55)]
+}
+
+test "Space pauses just once, even if the Play button has the focus" {
+  tab = open_cues([])
+  tab.click("Play")
+  tab.press("space")
+  expect tab.is_visible("Play")
+}
+
+test "the help sheet opens and closes" {
+  tab = open_cues([])
+  tab.press("?")
+  expect tab.has_text(role(:dialog), "Mirror the cue")
+  tab.press("escape")
+  expect tab.count(role(:dialog)) == 0
+}
