@@ -1,5 +1,6 @@
 // An editor for fountain shows, which works backward from each peak to its valve's times.
 import extra/panes { Pane, Panes }
+import widgets/toasts
 import widgets/tooltips
 import ./header { Header }
 import ./keys
@@ -31,6 +32,7 @@ view Page() {
       <Checks/>
     </aside>
     <keys.Help/>
+    <toasts.ToastList/>
     <tooltips.Tooltips/>
   </div>
 }

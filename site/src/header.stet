@@ -3,12 +3,14 @@ import icons { Icon }
 import ./editor
 import ./keys
 import ./schedule_dialog { ScheduleDialog }
+import ./show_menu { ShowMenu }
 
 pub view Header() {
   var shows_schedule = false
 
   <header>
     <h1><Icon name={icons.droplets}/>"Fountain Choreographer"</h1>
+    <ShowMenu/>
     <button
       class="ghost icon undo"
       aria-label="Undo"

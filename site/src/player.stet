@@ -44,6 +44,11 @@ pub fn look_at_selected() {
   }
 }
 
+pub fn reset() {
+  @is_playing = false
+  seek(0)
+}
+
 pub fn toggle() {
   if not @is_playing and (@position is none or @time >= editor.show.end()) { seek(0) }
   @is_playing = not @is_playing

@@ -1,0 +1,43 @@
+import test_tabs { BrowserTab, css }
+import ./pages { click_cell, open_cues, saved }
+import ./rules/sketches { burst }
+
+with test_tabs
+
+fn choose(tab: BrowserTab, item: Str) {
+  tab.click("Show")
+  tab.click(item)
+}
+
+fn open_file(tab: BrowserTab, contents: [u8]) {
+  tab.add_file("show.json", "application/json", contents)
+  tab.type(css("input[type=file]"), "show.json")
+}
+
+test "a show is named, saved as a file, and opened again" {
+  tab = open_cues([burst(2, 4, 50)])
+  tab.type("Show name", "Spring 1812")
+  before = saved(tab)
+  choose(tab, "Save as a file")
+  choose(tab, "New empty show")
+  expect tab.count(css(".cue")) == 0 and tab.downloads()[0].name == "spring-1812.json"
+  open_file(tab, tab.downloads()[0].body)
+  expect saved(tab) == before and tab.value("Show name") == "Spring 1812"
+  expect tab.count(css(".cue")) == 1
+}
+
+test "Undo brings back a show that was replaced" {
+  tab = open_cues([burst(2, 4, 50)])
+  click_cell(tab, 2, 4)
+  choose(tab, "Load the sample")
+  expect tab.is_visible("Your next burst") and tab.value("Show name") == "Evening overture"
+  tab.click("Undo")
+  expect saved(tab).cues == [burst(2, 4, 50)]
+}
+
+test "a file that isn't a show changes nothing" {
+  tab = open_cues([burst(2, 4, 50)])
+  open_file(tab, each("time_s,valve", "\{}"))
+  expect tab.is_visible("That file isn't a fountain show, so nothing has changed.")
+  expect saved(tab).cues == [burst(2, 4, 50)]
+}
