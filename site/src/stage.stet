@@ -7,6 +7,7 @@ import ./rules/units
 import ./scene/camera { Camera }
 import ./scene/grounds
 import ./scene/jets
+import ./scene/targets
 
 pub view Stage() {
   var camera = Camera { width: 0.0, height: 0.0 }
@@ -19,7 +20,7 @@ pub view Stage() {
 
   task repaint {
     run while @camera.scale() > 0.0
-    restart on @camera, editor.show, player.time
+    restart on @camera, editor.show, editor.selection, player.time
 
     paint(document.element("canvas#fountain"), @camera)
   }
@@ -47,13 +48,9 @@ fn paint(canvas: HTMLCanvasElement, camera: Camera) {
 
   pen.set_transform(density, 0, 0, density, 0, 0)
   grounds.paint(pen, camera, editor.wet_paths.map(path => path.side))
-  jets.paint(
-    pen,
-    camera,
-    editor.show,
-    spray.airborne(editor.plan.fountain, player.time),
-    player.time,
-  )
+  drops = spray.airborne(editor.plan.fountain, player.time)
+  jets.paint(pen, camera, editor.show, drops, player.time)
+  targets.paint(pen, camera, editor.selected_outcomes.map(outcome => outcome.jet))
 }
 
 view PumpGauge() {

@@ -76,12 +76,10 @@ view Length(cue: Cue) {
 
 // A sweep has a valve for each of its jets, and this shows the times of the first.
 view Timing() {
-  live outcomes = editor.plan.outcomes.filter(outcome => outcome.jet.cue == editor.selection)
-
-  first = @outcomes.first() else return
+  first = editor.selected_outcomes.first() else return
 
   <ValveTimes outcome={first}/>
-  for i, outcome in @outcomes key i {
+  for i, outcome in editor.selected_outcomes key i {
     if outcome.falls_short() { <p class="shortfall">{editor.plan.explain(outcome)}</p> }
   }
 }

@@ -78,3 +78,19 @@ test "a show can still be edited when the browser can't save it" {
   click_cell(tab, 1, 0)
   expect tab.count(css(".cue")) == 2 and saved(tab).cues.is_empty()
 }
+
+test "a sweep can be picked up by any of its peaks" {
+  tab = open_cues([Cue { shape: :sweep(4, 8), nozzle: 0, step: 0, height: 50 }])
+  press_cell(tab, 2, 4)
+  release_at_cell(tab, 3, 7)
+  expect saved(tab).cues.map(it => it.name())
+    == ["Sweep from West spire to East lily at bar 1, beat 2½"]
+}
+
+test "a burst can be pulled out from under a plume, even one that's selected" {
+  tab = open_cues([burst(0, 4, 50), Cue { shape: :plume(8), nozzle: 0, step: 0, height: 50 }])
+  click_cell(tab, 0, 0)
+  press_cell(tab, 0, 4)
+  release_at_cell(tab, 1, 4)
+  expect saved(tab).cues.map(it => it.nozzle) == [1, 0]
+}

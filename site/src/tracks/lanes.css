@@ -1,6 +1,7 @@
 #lanes {
   position: relative;
   background: repeating-linear-gradient(#ffffff06 0 30px, transparent 30px 60px);
+  isolation: isolate;
   cursor: crosshair;
   outline: none;
 }
@@ -12,7 +13,7 @@ svg { display: block; width: 100%; height: 100%; pointer-events: none }
 .rise { fill: none; stroke: currentColor; opacity: 0.55 }
 .valve { stroke: currentColor; stroke-width: 4 }
 .link { stroke: currentColor; stroke-width: 2; opacity: 0.6 }
-circle { fill: currentColor }
+circle { fill: currentColor; stroke: transparent; stroke-width: 8; pointer-events: all; cursor: grab }
 circle.short { stroke: var(--short); stroke-width: 3; fill: var(--background) }
 
 .cue {
@@ -48,7 +49,10 @@ circle.short { stroke: var(--short); stroke-width: 3; fill: var(--background) }
   line-height: 12px;
 }
 
-.cue[aria-pressed="true"] { z-index: 1; outline: 2px solid #fff; outline-offset: 2px }
+.cue[aria-pressed="true"] { outline: 2px solid #fff; outline-offset: 2px }
+
+/* A plume is long enough to hide other cues, so they go on top of it. */
+.cue:not(.plume) { z-index: 2 }
 
 .grip {
   position: absolute;

@@ -65,7 +65,13 @@ view JetTrace(outcome: Outcome, cue: Cue) {
           y2={scale.peak_y(cue.last_nozzle())}
         />
       }
-      <circle class.short={outcome.falls_short()} cx={x} cy={y} r="4.5"/>
+      <circle
+        class.short={outcome.falls_short()}
+        cx={x}
+        cy={y}
+        r="5.5"
+        on.pointerdown={gestures.press_cue(event, jet.cue, :moving)}
+      />
     }
   </g>
 }
@@ -91,7 +97,7 @@ view Handle(position: Size, cue: Cue, is_short: Bool) {
 
   <button
     id="cue-{position}"
-    class="plain cue"
+    class="plain cue {cue.kind().name}"
     class.short={is_short}
     aria-label={cue.name()}
     aria-pressed={editor.selection == position}
