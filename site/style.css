@@ -7,6 +7,12 @@
   --spacing: 3.5px;
   --background: #0c1122;
   --panel: #111830;
+  --popover: #141c38;
+  --card: #111830;
+  --muted: #182140;
+  --secondary: #1f294a;
+  --accent: #29355c;
+  --muted-foreground: #a5afcd;
   --border: #232c4a;
   --water: #4cc4f5;
   --short: #ffa24c;

@@ -15,3 +15,7 @@
 }
 
 aside { width: 20rem; overflow-y: auto; background: var(--panel); border-inline-start: 1px solid var(--border); scrollbar-width: thin }
+
+.one-column { display: block; height: auto }
+.one-column aside { width: auto; border: none }
+.preview { height: calc(36vw + 2.5rem) }

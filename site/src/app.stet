@@ -17,15 +17,32 @@ const layout = [
   Pane { label: "Tracks", size: 430, least: 110 },
 ]
 
+// On a narrow screen, everything is in one column that scrolls.
+const narrow_width = 860
+
+var is_narrow = Window.size().0 < narrow_width
+
+task follow_width {
+  loop {
+    await Window.wait_for(["resize"])
+    @is_narrow = Window.size().0 < narrow_width
+  }
+}
+
 view Page() {
-  <div class="app dark" on.keydown={keys.press_on_page(event)}>
+  <div class="app dark" class.one-column={@is_narrow} on.keydown={keys.press_on_page(event)}>
     <Header/>
     <main>
-      <Panes panes={layout} is_stacked={true}>
-        view pane(index) {
-          if index == 0 { <Stage/> } else { <Desk/> }
-        }
-      </Panes>
+      if @is_narrow {
+        <div class="preview"><Stage/></div>
+        <Desk/>
+      } else {
+        <Panes panes={layout} is_stacked={true}>
+          view pane(index) {
+            if index == 0 { <Stage/> } else { <Desk/> }
+          }
+        </Panes>
+      }
     </main>
     <aside>
       <Inspector/>

@@ -18,3 +18,11 @@ test "the page opens on water in the air, and Play starts from the top" {
   tab.click("Back to the start")
   expect tab.texts(role(:timer)) == ["0.000 s"]
 }
+
+test "the page fits a phone" {
+  tab = open_tab("/")
+  tab.resize(360, 740)
+  tab.click("Burst on Crown at bar 1, beat 1")
+  tab.click("Breeze")
+  expect not tab.overflows_horizontally(css("html"))
+}

@@ -3,7 +3,7 @@ canvas { position: absolute; inset: 0; width: 100%; height: 100% }
 
 .gauge {
   position: absolute;
-  inset: auto 0.5rem 0.4rem auto;
+  inset: 0.3rem 0.3rem auto auto;
   display: flex;
   align-items: center;
   gap: 0.5rem;

@@ -1,4 +1,5 @@
-section { display: grid; gap: 0.6rem; padding: 0.75rem 1rem; border-bottom: 1px solid var(--border) }
+/* It keeps its height when a cue is selected, so the list below doesn't move under the pointer. */
+section { display: grid; align-content: start; min-height: 20.3rem; gap: 0.6rem; padding: 0.75rem 1rem; border-bottom: 1px solid var(--border) }
 header { display: flex; align-items: center; justify-content: space-between; gap: 0.5rem; min-height: 2.3rem }
 h2 { margin: 0; font-size: 0.9rem; line-height: 1.25 }
 p { margin: 0 }
@@ -14,6 +15,12 @@ p { margin: 0 }
 .times div:first-child { color: var(--water); font-weight: bold }
 .times :is(dt, dd) { margin: 0; color: inherit; font: inherit; font-variant-numeric: tabular-nums }
 .shortfall { color: var(--short); font-size: 0.8rem }
+
+.diagram { width: 100%; max-width: 22rem; margin-top: 0.2rem; border-radius: var(--radius); background: var(--background) }
+.diagram path { fill: none; stroke: var(--water) }
+.diagram .beat { stroke: var(--muted-foreground); stroke-dasharray: 3 3 }
+.diagram circle { fill: var(--water) }
+.diagram text { fill: var(--muted-foreground); font-size: 11px }
 
 .actions { --gap: 0.35rem }
 .actions button { flex: 1 }

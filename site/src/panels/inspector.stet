@@ -29,13 +29,25 @@ pub view Inspector() {
     } else {
       <header><h2>"Your next {brush.kind.name}"</h2></header>
       <Look height={brush.height} light={brush.light}/>
-      <p class="muted">
-        "Water takes time to rise, so a fountain that's cued on the beat looks late. "
-        "Place each peak where you want it, and its valve will open early enough. "
-        "Select a cue to see how early."
-      </p>
+      <Introduction/>
     }
   </section>
+}
+
+view Introduction() {
+  <svg class="diagram" viewBox="0 0 288 80" aria-hidden="true">
+    <path class="beat" d="M210 6V74"/>
+    <path d="M28 56Q120 18 210 18"/>
+    <path d="M16 56H70" stroke-width="5"/>
+    <circle cx="210" cy="18" r="7"/>
+    <text x="16" y="73">"The valve opens early"</text>
+    <text x="223" y="22">"to peak on"</text>
+    <text x="223" y="35">"the beat."</text>
+  </svg>
+  <p class="muted">
+    "Water takes time to rise, so a fountain that's cued on the beat looks late. "
+    "Place each peak where you want it, and the valve times follow. Select a cue to see them."
+  </p>
 }
 
 view Look(height: Int, light: Light) {

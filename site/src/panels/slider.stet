@@ -12,6 +12,7 @@ pub view Slider(label: Str, shown: Str, amount: Int, on.slide: Int, ...input) {
       value={amount}
       on.input={on.slide(value)}
       on.change={editor.commit()}
+      on.pointercancel={editor.commit()}
     />
   </label>
 }

@@ -40,8 +40,8 @@ fn paint_trees(pen: CanvasRenderingContext2D, camera: Camera, horizon: F64) {
   scale = camera.scale()
   pen.fill_style = "#080f1a"
   for tree in -90..90 {
-    radius = scale * (0.6 + 0.9 * noise.at(tree))
-    lift = scale * 1.5 * noise.at(tree + 500) * noise.at(tree / 4 + 900)
+    radius = scale * (0.8 + 0.7 * noise.at(tree))
+    lift = scale * 0.9 * noise.at(tree + 500) * noise.at(tree / 4 + 900)
     pen.begin_path()
     pen.arc(camera.width / 2.0 + F64(tree) * 0.8 * scale, horizon - lift, radius, 0, tau)
     pen.fill()
@@ -75,7 +75,7 @@ fn paint_pool(pen: CanvasRenderingContext2D, camera: Camera) {
 
 fn paint_lamps(pen: CanvasRenderingContext2D, camera: Camera) {
   radius = 1.3 * camera.scale()
-  for east in [-21.0, -10.5, 10.5, 21.0] {
+  for east in [-half_length - path_width, half_length + path_width] {
     foot = Spot { east, north: half_width + path_width }
     (x, bottom) = camera.project(foot)
     (_, top) = camera.project(Spot { ..foot, up: 2.6 })

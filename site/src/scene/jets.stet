@@ -98,7 +98,7 @@ fn paint_droplets(
 
 fn droplet_of(drop: Drop, grain: Grain, breeze: Breeze, time: Int) -> Spot {
   seed = 13 * drop.launched + 401 * drop.nozzle + 3 * Int(grain)
-  slowed = F64(drop.flow) * (1.0 - 0.25 * noise.at(seed).powi(3))
+  slowed = F64(drop.flow) * (1.0 - 0.4 * noise.at(seed).powi(3))
   age = time - drop.launched
   spot = breeze.carry(drop.nozzle, slowed.to_int_clamped(0, drop.flow), grain, age)
   spread = park.scatter * F64(age) / F64(water.flight_ms(drop.flow))
