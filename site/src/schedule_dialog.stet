@@ -10,7 +10,7 @@ import ./rules/units
 import ./rules/valve
 
 pub view ScheduleDialog(on.close) {
-  live rows = sheet.rows(editor.show, editor.plan.fountain)
+  live rows = sheet.rows(editor.show, editor.plan)
   live columns = [
     column("time", "Time (s)"),
     column("nozzle", "Nozzle", filter: true),
@@ -18,6 +18,7 @@ pub view ScheduleDialog(on.close) {
     column("setting", "Setting (L/min)"),
     column("peak", "Peak due (s)"),
     column("cue", "Cue"),
+    column("shortfall", "Shortfall"),
   ]
   live table = data_table.table(@rows, row => "{row.number}", @columns)
 

@@ -23,7 +23,7 @@ test "the schedule is listed, and is downloaded whole even while it's being sear
   expect file.name == "fête-2-valves.csv"
   expect file.text().lines().size == 5
   expect file.text().lines()[3]
-    == `1.281,1,West arch,open,62.7,2.000,"Burst on West arch at bar 1, beat 1"`
+    == `1.281,1,West arch,open,62.7,2.000,"Burst on West arch at bar 1, beat 1",`
 }
 
 test "the schedule warns of jets that fall short" {

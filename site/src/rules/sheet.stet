@@ -1,13 +1,14 @@
 // The valve schedule as it's shown and exported.
 import csv
 import fields
-import ./fountain { Fountain }
 import ./nozzles
+import ./plan { Plan }
 import ./schedule { Action }
 import ./show { Show }
 import ./units { Seconds, Tenths }
 
-// `setting` is the flow that the valve asks for from this time on, in liters a minute.
+// `setting` is the flow that the valve asks for from this time on, in liters a minute. `shortfall`
+// is blank unless this opens the valve for a jet that falls short.
 pub data Row {
   number: Int,
   time: Seconds,
@@ -17,23 +18,27 @@ pub data Row {
   setting: Tenths,
   peak: Seconds,
   cue: Text,
+  shortfall: Text,
 }
 
 pub Row is fields.Fields
 
-pub fn rows(show: Show, fountain: Fountain) -> List<Row> {
+pub fn rows(show: Show, plan: Plan) -> List<Row> {
+  reasons = Map.of(plan.shortfalls, outcome => (outcome.jet, plan.explain(outcome)))
   var rows = List<Row>()
-  for command in schedule.commands(fountain) {
+  for command in schedule.commands(plan.fountain) {
     jet = command.jet
+    is_opening = command.action == :open
     rows.push(Row {
       number: rows.size + 1,
       time: units.seconds(command.time),
       valve: jet.nozzle + 1,
       nozzle: nozzles.name(jet.nozzle),
       action: command.action,
-      setting: units.liters_a_minute(if command.action == :open { jet.flow } else { 0 }),
+      setting: units.liters_a_minute(if is_opening { jet.flow } else { 0 }),
       peak: units.seconds(jet.peak),
       cue: show.cues[jet.cue].name(),
+      shortfall: if is_opening { reasons.get(jet) else "" } else { "" },
     })
   }
 
@@ -42,7 +47,9 @@ pub fn rows(show: Show, fountain: Fountain) -> List<Row> {
 
 pub fn to_csv(rows: [Row]) -> Text {
   var out = csv.Writer.for_programs(',')
-  out.write_row(["time_s", "valve", "nozzle", "action", "setting_l_min", "peak_s", "cue"])
+  out.write_row([
+    "time_s", "valve", "nozzle", "action", "setting_l_min", "peak_s", "cue", "shortfall",
+  ])
   for row in rows {
     out.write_row([
       "{row.time}",
@@ -52,6 +59,7 @@ pub fn to_csv(rows: [Row]) -> Text {
       "{row.setting}",
       "{row.peak}",
       row.cue,
+      row.shortfall,
     ])
   }
 
