@@ -1,4 +1,7 @@
 import test_tabs { css, open_tab, role, wait }
+import ./pages { open_show, press_cell, release_at_cell, saved }
+import ./rules/show { Show }
+import ./rules/sketches { burst }
 
 with test_tabs
 
@@ -25,4 +28,31 @@ test "the page fits a phone" {
   tab.click("Burst on Crown at bar 1, beat 1")
   tab.click("Breeze")
   expect not tab.overflows_horizontally(css("html"))
+}
+
+test "a show that fills all 200 bars can be edited and played" {
+  set_time_limit(120s)
+  cues = List.filled_by(1600, step => burst(step * 4 % 9, step, 20 + step * 35 % 100))
+  tab = open_show(Show { tempo: 120, capacity: 2500, cues })
+  press_cell(tab, 0, 0)
+  release_at_cell(tab, 1, 2)
+  tab.click("Play")
+  wait(1s)
+  expect tab.count(css(".cue")) == 1600 and saved(tab).cues[0] == burst(1, 2, 20)
+}
+
+test "a saved show that can't be read is reported, and not silently replaced" {
+  tab = open_show(Show {})
+  expect tab.count(css(".unreadable")) == 0
+  tab.store(:local, "show", `{"tempo": 0}`)
+  tab.reload()
+  expect tab.has_text(css(".unreadable"), "couldn't be read")
+  expect tab.stored(:local, "show") == `{"tempo": 0}`
+}
+
+test "random use doesn't break the page" {
+  set_time_limit(120s)
+  tab = open_tab("/")
+  tab.set_frame_rate(4)
+  tab.run_random_steps(120)
 }

@@ -40,6 +40,11 @@ pub view Header() {
     <button on.click={@shows_schedule = true}>
       <Icon name={icons.list_ordered}/>"Valve schedule"
     </button>
+    if editor.is_save_unreadable {
+      <p class="alert warning unreadable" role="alert">
+        "The show that this browser had saved couldn't be read, so this is the sample."
+      </p>
+    }
   </header>
   if @shows_schedule { <ScheduleDialog on.close={@shows_schedule = false}/> }
 }
