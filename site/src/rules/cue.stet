@@ -69,6 +69,10 @@ pub fn Cue.name(self) -> Text {
 
 // The jets that play this cue, which is at `position` in its show.
 pub fn Cue.jets(self, position: Size, tempo: Tempo) -> List<Jet> {
+  claim every jet in result { jet.cue == position and water.reach(jet.flow) >= @height }
+  claim result.size == (@last_nozzle() - @nozzle).abs() + 1
+  claim result[0].nozzle == @nozzle and result[0].peak == beat.time_of(@step, tempo)
+
   first_peak = beat.time_of(@step, tempo)
   span = beat.time_of(@last_step(), tempo) - first_peak
   duration = if @shape is :plume(_) { span } else { burst_ms }

@@ -20,6 +20,9 @@ spec fn takes_turns(commands: [Command]) -> Bool {
 fn commands_for(valve: Valve) -> List<Command> {
   claim takes_turns(result)
   claim result.size == 2 * valve.openings.size
+  claim every pair, opening in valve.openings {
+    result[2 * pair].time == opening.opens() and result[2 * pair + 1].time == opening.closes()
+  }
 
   List.filled_by(2 * valve.openings.size, index => {
     opening = valve.openings[index / 2]
