@@ -2,17 +2,18 @@
 
 @palette { color: #3fb6f5; gray: cool }
 
+/* The page is dark on a screen, as a fountain show is. The light colors are for paper. */
 :root {
   --font-size: 0.875rem;
   --spacing: 3.5px;
-  --background: #0c1122;
+  --background: light-dark(#fff, #0c1122);
   --panel: #111830;
-  --popover: #141c38;
-  --card: #111830;
-  --muted: #182140;
-  --secondary: #1f294a;
-  --accent: #29355c;
-  --muted-foreground: #a5afcd;
+  --popover: light-dark(#fff, #141c38);
+  --card: light-dark(#fff, #111830);
+  --muted: light-dark(#f2f4f9, #182140);
+  --secondary: light-dark(#f2f4f9, #1f294a);
+  --accent: light-dark(#f2f4f9, #29355c);
+  --muted-foreground: light-dark(#4d5670, #a5afcd);
   --border: #232c4a;
   --water: #4cc4f5;
   --short: #ffa24c;

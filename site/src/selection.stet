@@ -36,7 +36,7 @@ pub fn go_to(position: Size) {
 pub fn mirror() { add_copy(@mirror_image else return) }
 pub fn repeat() { add_copy(@repetition else return) }
 
-fn add_copy(take cue: Cue) {
+fn add_copy(cue: Cue) {
   editor.add_cue(cue)
   player.look_at_selected()
 }
