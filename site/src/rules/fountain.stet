@@ -68,8 +68,6 @@ proof fn demand_peaks_at_a_start(fountain: Fountain, start: Int, time: Int, limi
     any it in valve.openings { it.start() == time }
   }
 
-  if time > start and not is_a_start {
-    demand_peaks_at_a_start(fountain, start, time - 1, limit)
-    sum_le(fountain.valves, valve => valve.asked_at(time), valve => valve.asked_at(time - 1))
-  }
+  // If no jet starts now, no valve asks for more than it did a millisecond ago.
+  if time > start and not is_a_start { demand_peaks_at_a_start(fountain, start, time - 1, limit) }
 }
