@@ -12,7 +12,7 @@
   --card: light-dark(#fff, #111830);
   --muted: light-dark(#f2f4f9, #182140);
   --secondary: light-dark(#f2f4f9, #1f294a);
-  --accent: light-dark(#f2f4f9, #29355c);
+  --accent: light-dark(#f2f4f9, #242f54);
   --muted-foreground: light-dark(#4d5670, #a5afcd);
   --border: #232c4a;
   --water: #4cc4f5;
