@@ -78,3 +78,13 @@ test "the help sheet opens and closes" {
   tab.press("escape")
   expect tab.count(role(:dialog)) == 0
 }
+
+test "undoing a deletion doesn't pass the selection to another cue" {
+  tab = open_cues([burst(2, 4, 50), burst(6, 4, 90)])
+  click_cell(tab, 2, 4)
+  tab.press("delete")
+  click_cell(tab, 6, 4)
+  tab.press("ctrl+z")
+  tab.press("delete")
+  expect saved(tab).cues == [burst(2, 4, 50), burst(6, 4, 90)]
+}

@@ -1,5 +1,6 @@
 import test_tabs { css }
-import ../pages { click_cell, open_cues, saved }
+import ../pages { click_cell, open_cues, open_show, saved }
+import ../rules/show { Show }
 import ../rules/sketches { burst }
 
 with test_tabs
@@ -48,4 +49,10 @@ test "a skipped cue has a reason in place of valve times" {
   expect tab.count(css(".times")) == 0
   expect tab.texts(css(".shortfall"))
     == ["West fan is skipped: its valve must first close and rest for 200 ms."]
+}
+
+test "a sagging burst's times show its later opening and its shorter rise" {
+  tab = open_show(Show { capacity: 2000, cues: List.filled_by(4, nozzle => burst(nozzle, 0, 50)) })
+  click_cell(tab, 0, 0)
+  expect tab.texts(css(".times dd")) == ["1.411 s", "+ 0.080 s", "+ 0.509 s", "2.000 s"]
 }

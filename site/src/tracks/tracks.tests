@@ -2,6 +2,7 @@ import test_tabs { css, role, wait }
 import ../pages { open_cues, open_show, seek }
 import ../rules/show { Show }
 import ../rules/sketches { burst }
+import ../rules/cue
 
 with test_tabs
 
@@ -42,4 +43,14 @@ test "the tracks follow the playhead, which stops once the water has landed" {
   wait(27s)
   expect tab.texts(role(:timer)) == ["25.428 s"] and tab.is_visible("Play")
   expect tab.bounding_box(css(".playhead")).overlaps(tab.bounding_box(css("#tracks")))
+}
+
+test "a plume is drawn from its first peak to its last, and a sweep has a dot at each" {
+  plume = cue.Cue { shape: :plume(6), nozzle: 0, step: 4, height: 75 }
+  tab = open_cues([plume, cue.Cue { shape: :sweep(2, 4), nozzle: 4, step: 0, height: 50 }])
+  expect tab.bounding_box(css(".plume")).width == 6.0 * 15.0 + 20.0
+  expect tab.texts(css(".plume")) == ["7.5"]
+  for (x, y) in [(120, 132), (150, 102), (180, 72)] {
+    expect tab.count(css("#lanes circle[cx='{x}'][cy='{y}']")) == 1
+  }
 }
