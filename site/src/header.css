@@ -10,4 +10,4 @@ header {
 h1 { display: flex; align-items: center; gap: 0.5rem; margin: 0 0.75rem 0 0; font: 1.2rem Georgia, serif }
 h1 :global(svg) { color: var(--water) }
 .unreadable { flex-basis: 100%; margin: 0 }
-.undo { margin-inline-start: auto }
+.undo { display: flex; margin-inline-start: auto }

@@ -11,24 +11,7 @@ pub view Header() {
   <header>
     <h1><Icon name={icons.droplets}/>"Fountain Choreographer"</h1>
     <ShowMenu/>
-    <button
-      class="ghost icon undo"
-      aria-label="Undo"
-      data-tip="Undo"
-      disabled={not editor.can_undo}
-      on.click={editor.undo()}
-    >
-      <Icon name={icons.undo_2}/>
-    </button>
-    <button
-      class="ghost icon"
-      aria-label="Redo"
-      data-tip="Redo"
-      disabled={not editor.can_redo}
-      on.click={editor.redo()}
-    >
-      <Icon name={icons.redo_2}/>
-    </button>
+    <UndoButtons/>
     <button
       class="ghost icon wide-only"
       aria-label="Keys"
@@ -47,4 +30,27 @@ pub view Header() {
     }
   </header>
   if @shows_schedule { <ScheduleDialog on.close={@shows_schedule = false}/> }
+}
+
+view UndoButtons() {
+  <div class="undo">
+    <button
+      class="ghost icon"
+      aria-label="Undo"
+      data-tip="Undo"
+      disabled={not editor.can_undo}
+      on.click={editor.undo()}
+    >
+      <Icon name={icons.undo_2}/>
+    </button>
+    <button
+      class="ghost icon"
+      aria-label="Redo"
+      data-tip="Redo"
+      disabled={not editor.can_redo}
+      on.click={editor.redo()}
+    >
+      <Icon name={icons.redo_2}/>
+    </button>
+  </div>
 }

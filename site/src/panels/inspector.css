@@ -1,5 +1,5 @@
-/* It keeps its height when a cue is selected, so the list below doesn't move under the pointer. */
-section { display: grid; align-content: start; min-height: 20.3rem; gap: 0.6rem; padding: 0.75rem 1rem; border-bottom: 1px solid var(--border) }
+/* It has room for most cues, so the list below seldom moves when one is selected. */
+section { display: grid; align-content: space-between; min-height: 23.6rem; gap: 0.6rem; padding: 0.75rem 1rem; border-bottom: 1px solid var(--border) }
 header { display: flex; align-items: center; justify-content: space-between; gap: 0.5rem; min-height: 2.3rem }
 h2 { margin: 0; font-size: 0.9rem; line-height: 1.25 }
 p { margin: 0 }

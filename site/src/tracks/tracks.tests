@@ -2,7 +2,7 @@ import test_tabs { css, role, wait }
 import ../pages { open_cues, open_show, seek }
 import ../rules/show { Show }
 import ../rules/sketches { burst }
-import ../rules/cue
+import ../rules/cue { Cue }
 
 with test_tabs
 
@@ -46,8 +46,8 @@ test "the tracks follow the playhead, which stops once the water has landed" {
 }
 
 test "a plume is drawn from its first peak to its last, and a sweep has a dot at each" {
-  plume = cue.Cue { shape: :plume(6), nozzle: 0, step: 4, height: 75 }
-  tab = open_cues([plume, cue.Cue { shape: :sweep(2, 4), nozzle: 4, step: 0, height: 50 }])
+  plume = Cue { shape: :plume(6), nozzle: 0, step: 4, height: 75 }
+  tab = open_cues([plume, Cue { shape: :sweep(2, 4), nozzle: 4, step: 0, height: 50 }])
   expect tab.bounding_box(css(".plume")).width == 6.0 * 15.0 + 20.0
   expect tab.texts(css(".plume")) == ["7.5"]
   for (x, y) in [(120, 132), (150, 102), (180, 72)] {
