@@ -1,7 +1,7 @@
 import test_tabs { css, open_tab, role, wait }
-import ./pages { open_show, press_cell, release_at_cell, saved }
+import ./pages { click_cell, open_cues, open_show, press_cell, release_at_cell, saved, seek }
 import ./rules/show { Show }
-import ./rules/sketches { burst }
+import ./rules/sketches { burst, chord }
 
 with test_tabs
 
@@ -20,6 +20,22 @@ test "the page opens on water in the air, and Play starts from the top" {
   expect tab.texts(role(:timer)) == paused
   tab.click("Back to the start")
   expect tab.texts(role(:timer)) == ["0.000 s"]
+}
+
+test "a pyramid's later openings reach the Pump tab, the cue's times, the preview and the export" {
+  tab = open_cues(chord(8, [5, 5, 5, 6, 7, 6, 5, 5, 5]))
+
+  // Once Crown has closed, the others ask for 811.6 L/min, so a 5 m burst gets 85.4 of its 99.1.
+  expect tab.texts(css(".findings small"))[0] == "West arch sags to 3.7 m of 5.0 m."
+  click_cell(tab, 0, 8)
+  expect tab.texts(css(".times dd")) == ["3.050 s", "+ 0.080 s", "+ 0.870 s", "4.000 s"]
+
+  // Only Crown and the lilies are running yet.
+  seek(tab, 3.05)
+  expect tab.texts(css(".gauge")) == ["Pump 334.2 of 700.0 L/min"]
+  tab.click("Valve schedule")
+  tab.click("Download CSV")
+  expect tab.downloads()[0].text().contains("3.050,1,West arch,open,99.1,4.000,")
 }
 
 test "the page fits a phone" {

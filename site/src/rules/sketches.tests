@@ -31,3 +31,8 @@ pub fn Sketch.show(self) -> Show {
 pub fn burst(nozzle: Nozzle, step: Int, height: Height) -> Cue {
   Cue { shape: :burst, nozzle, step, height }
 }
+
+// Bursts that are due together, with heights in meters from west to east.
+pub fn chord(step: Int, meters: [Int]) -> List<Cue> {
+  List.filled_by(meters.size, nozzle => burst(nozzle, step, 10 * meters[nozzle]))
+}

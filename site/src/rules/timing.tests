@@ -1,6 +1,6 @@
 import ./plan { Plan }
 import ./show { Show }
-import ./sketches { Sketch, burst }
+import ./sketches { Sketch, burst, chord }
 import ./water
 
 test "bursts that sag open later, and still peak on their beat" {
@@ -29,4 +29,57 @@ test "no water peaks late, and a jet with all of its flow is right on time" (ske
     peak = opening.opens() + 80 + water.rise_ms(flow)
     expect if outcome.falls_short() { peak <= outcome.jet.peak } else { peak == outcome.jet.peak }
   }
+}
+
+const pyramid = [5, 5, 5, 6, 7, 6, 5, 5, 5]
+
+// The bursts are due at 4 s.
+fn plan_chord(meters: [Int], capacity: Int = 7000) -> Plan {
+  Plan(Show { tempo: 120, capacity, cues: chord(8, meters) })
+}
+
+fn played(plan: Plan) -> List<Opening> { plan.outcomes.filter_map(it => it.opening) }
+fn opening_times(plan: Plan) -> List<Int> { played(plan).map(it => it.opens()) }
+fn earliness(plan: Plan) -> List<Int> { played(plan).map(it => plan.fountain.early_ms(it)) }
+
+test "a pyramid's low bursts wait until its crown has closed, and land on the beat" {
+  plan = plan_chord(pyramid)
+  expect opening_times(plan) == [3050, 3050, 3050, 2814, 2726, 2814, 3050, 3050, 3050]
+  expect earliness(plan) == [0; 9]
+}
+
+test "a pyramid's arches land on the beat, beside other bursts that sag" {
+  plan = plan_chord([4, 6, 6, 6, 7, 6, 6, 6, 4])
+  expect opening_times(plan) == [3158, 2913, 2913, 2913, 2726, 2913, 2913, 2913, 3158]
+  expect earliness(plan) == [0; 9]
+}
+
+test "a pyramid of four heights lands on the beat with a small pump" {
+  plan = plan_chord([4, 5, 8, 8, 9, 8, 8, 5, 4], capacity: 5000)
+  expect opening_times(plan) == [3255, 2910, 3008, 3008, 2566, 3008, 3008, 2910, 3255]
+  expect earliness(plan) == [0; 9]
+}
+
+test "bursts that can't all land on the beat come near it, each with its mirror image" {
+  plan = plan_chord([8, 9, 10, 11, 12, 11, 10, 9, 8])
+  expect earliness(plan).count(early_ms => 0 <= early_ms <= 71) == 9
+  expect opening_times(plan) == opening_times(plan).reversed()
+}
+
+test "nine equal bursts open together, and sag together" {
+  plan = plan_chord([8; 9])
+  expect opening_times(plan) == [3128; 9] and earliness(plan) == [0; 9]
+  expect plan.shortfalls.map(it => water.reach(it.lowest)) == [30; 9]
+}
+
+test "a rest holds one burst back, and the others of its height go on without it" {
+  plan = Plan(Show { tempo: 120, cues: chord(8, pyramid) + [burst(0, 10, 50)] })
+  expect plan.fountain.valves[0].openings.map(it => (it.opens(), it.closes()))
+    == [(2910, 3210), (3410, 3710)]
+  expect earliness(plan) == [0; 10]
+}
+
+test "a pyramid in each of 200 bars lands on every beat" {
+  cues = List.filled_by(200, bar => 8 * bar).flat_map(step => chord(step, pyramid))
+  expect earliness(Plan(Show { tempo: 120, cues })).count(early_ms => early_ms == 0) == 1800
 }
