@@ -53,6 +53,26 @@ pub fn Fountain.worst_demand(self, start: Int, end: Int) -> Int {
   worst
 }
 
+pub spec fn is_fully_fed(fountain: Fountain, opening: Opening) -> Bool {
+  every time in opening.start()..opening.end() { fountain.demand_at(time) <= fountain.capacity }
+}
+
+// Unlike `worst_demand`, this stops at the first overload, which matters under a long plume.
+pub fn Fountain.sags(self, opening: Opening) -> Bool {
+  claim result == not is_fully_fed(self, opening)
+
+  (start, end) = (opening.start(), opening.end())
+  if @demand_at(start) > @capacity { return true }
+  moments = @valves.flat_map(valve => valve.starts_between(start, end - 1))
+  if moments.any(time => @demand_at(time) > @capacity) { return true }
+
+  prove every time in start..end { @demand_at(time) <= @capacity } by {
+    demand_peaks_at_a_start(self, start, time, @capacity)
+  }
+
+  false
+}
+
 proof fn demand_peaks_at_a_start(fountain: Fountain, start: Int, time: Int, limit: Int) {
   require start <= time and fountain.demand_at(start) <= limit
   require every valve in fountain.valves {

@@ -30,19 +30,22 @@ pub fn Valve.admit(edit self, jet: Jet) -> Bool {
   true
 }
 
+// The longest delay for an opening that leaves the valve its rest.
+pub fn Valve.most_delay(self, index: Size) -> Int {
+  require index < @openings.size
+
+  opening = @openings[index]
+  next = @openings.get(index + 1) else return water.max_rise_ms
+  min(water.max_rise_ms, opening.delay + next.jet.launch() - rest_ms - opening.end())
+}
+
 // Gives an opening as much of this delay as leaves the valve its rest.
 pub fn Valve.set_delay(edit self, index: Size, wanted: Int) {
   require index < @openings.size
   claim @openings.size == old @openings.size
   claim every i in 0..@openings.size { @openings[i].jet == (old @openings)[i].jet }
 
-  opening = @openings[index]
-  var most = water.max_rise_ms
-  if @openings.get(index + 1) is some(next) {
-    most = min(most, opening.delay + next.jet.launch() - rest_ms - opening.end())
-  }
-
-  @openings[index].delay = wanted.clamp(0, most)
+  @openings[index].delay = wanted.clamp(0, @most_delay(index))
 }
 
 // How many of the openings have started by this time.
@@ -56,11 +59,22 @@ fn Valve.count_started(self, time: Int) -> Int {
 // The moments when water starts, after `from` and up to `to`.
 pub fn Valve.starts_between(self, from: Int, to: Int) -> List<Int> {
   require from <= to
+  claim every start in result { from < start <= to }
   claim every opening in @openings {
     if from < opening.start() <= to { result.has(opening.start()) }
   }
 
   @openings[@count_started(from)..@count_started(to)].map(opening => opening.start())
+}
+
+// The range of the openings that run at any time from `from` to `to`.
+pub fn Valve.running_between(self, from: Int, to: Int) -> (Int, Int) {
+  claim 0 <= result.0 and result.1 <= @openings.size
+  claim every i, opening in @openings {
+    (result.0 <= i < result.1) == (from < opening.end() and opening.start() <= to)
+  }
+
+  (@openings.partition_point(opening => opening.end() <= from), @count_started(to))
 }
 
 // The jet whose water is leaving the nozzle at this time, if there is one.

@@ -1,0 +1,39 @@
+import ./jet { Jet }
+
+// The pump feeds two of these jets in full, and they rise for 1,000 ms. Three rise for 678 ms.
+fn starting_at(starts: [Int]) -> Fountain {
+  var fountain = Fountain(2000)
+  for nozzle, start in starts {
+    jet = Jet { cue: nozzle, nozzle, flow: 981, peak: start + 1000, duration: 300 }
+    if not fountain.valves[nozzle].admit(jet) { panic("an unused valve takes any jet") }
+  }
+
+  fountain
+}
+
+// Offers these delays to the third jet, and returns the one that it's left with.
+fn delay_taken(starts: [Int], delays: [Int]) -> Int {
+  var fountain = starting_at(starts)
+  third = Place { nozzle: 2, index: 0 }
+  _ = make_first_harmless(edit fountain, delays.map(delay => Move {
+    places: [third],
+    delay,
+    early_ms: 0,
+  }))
+
+  third.opening(fountain).delay
+}
+
+test "a move is refused if it makes its own jet late" {
+  expect delay_taken([1000, 1000, 1100], [200]) == 0
+  expect delay_taken([1000, 1000, 1100], [200, 199, 198]) == 199
+}
+
+test "a move is refused if it makes another jet earlier" {
+  // The last three are short already, and would have a fourth beside them.
+  expect delay_taken([1000, 1000, 1100, 1450, 1450, 1450], [51, 50]) == 50
+}
+
+test "a move is refused if it makes another jet short" {
+  expect delay_taken([1000, 1000, 1100, 1400, 1450], [51, 50]) == 50
+}
