@@ -2,8 +2,10 @@
 import ./fountain { Fountain }
 import ./jet { Jet, Opening }
 import ./load
+import ./moves
 import ./nozzles
 import ./pump
+import ./settling
 import ./show { Show }
 import ./timing
 import ./units
@@ -34,13 +36,16 @@ pub fn Plan.new(show: Show) -> Plan {
   claim every time: Int { result.fountain.flows_at(time).sum() <= show.capacity }
   claim timing.is_never_late(result.fountain)
 
+  // Settling leaves no jet earlier than the rounds did, or newly short.
+  claim moves.is_no_worse(timing.retime(assign(show.jets(), show.capacity)), result.fountain)
+
   // Every jet that falls short is named.
   claim every jet in show.jets() {
     plays_in_full(result.fountain, jet) or any named in result.shortfalls { named.jet == jet }
   }
 
   jets = show.jets()
-  fountain = timing.retime(assign(jets, show.capacity))
+  fountain = settling.settle(timing.retime(assign(jets, show.capacity)))
   outcomes = jets.map(jet => outcome_of(fountain, jet))
   Plan { fountain, shortfalls: outcomes.filter(outcome => outcome.falls_short()), outcomes }
 }

@@ -1,5 +1,5 @@
-// A jet that sags has less far to rise, so it would peak ahead of its beat. This delays such jets
-// until they're back on it.
+// A jet that sags has less far to rise, so it would peak ahead of its beat. This delays all such
+// jets at once, which puts most of them back on it. settling.stet sees to the rest.
 import ./fountain { Fountain }
 import ./jet { Opening }
 
