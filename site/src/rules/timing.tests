@@ -79,6 +79,12 @@ test "a rest holds one burst back, and the others of its height go on without it
   expect earliness(plan) == [0; 10]
 }
 
+test "bursts of one height open together, if a rest leaves room for that" {
+  cues = chord(8, [8, 9, 9, 10, 10, 10, 9, 9, 8]) + [burst(0, 11, 50)]
+  times = opening_times(Plan(Show { tempo: 120, cues }))
+  expect times[0] == times[8]
+}
+
 test "a pyramid in each of 200 bars lands on every beat" {
   cues = List.filled_by(200, bar => 8 * bar).flat_map(step => chord(step, pyramid))
   expect earliness(Plan(Show { tempo: 120, cues })).count(early_ms => early_ms == 0) == 1800
