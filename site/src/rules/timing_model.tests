@@ -81,6 +81,25 @@ fn Model.better_start(self, index: Int) -> Int? {
   none
 }
 
+// Whether one of this run's set opens before another, though no rest holds it back.
+fn Model.is_apart(self, index: Int) -> Bool {
+  set = @runs.filter(run => run.is_like(@runs[index]))
+  set.any(run => set.any(other => run.start < other.start <= run.latest))
+}
+
+// A start that this run could share with those that it's apart from, and that harms no jet.
+fn Model.shared_start(self, index: Int) -> Int? {
+  run = @runs[index]
+  for start in run.undelayed..=min(run.latest, run.due) {
+    joins = @runs.any(it => it.is_like(run) and it.start != run.start and start <= it.latest)
+    moved =
+      @with_starts(it => if it.is_like(run) and start <= it.latest { start } else { it.start })
+    if joins and not moved.is_worse_than(self) { return start }
+  }
+
+  none
+}
+
 // The schedule that the moves start from. Designers have shows that were timed like this.
 fn Model.after_rounds_alone(self) -> Model {
   var model = @with_starts(run => run.undelayed)
@@ -101,8 +120,15 @@ fn Model.after_rounds_alone(self) -> Model {
 
 fn expect_well_timed(show: Show) {
   model = planned(show)
-  expect not model.is_worse_than(model.after_rounds_alone())
-  for index in 0..model.runs.size { expect model.better_start(index) == none }
+  before = model.after_rounds_alone()
+  expect not model.is_worse_than(before)
+  for index in 0..model.runs.size {
+    expect model.better_start(index) == none
+    if model.is_apart(index) {
+      expect before.is_apart(index)
+      expect model.shared_start(index) == none
+    }
+  }
 }
 
 test "no chord is left early when a move would help, or is the worse for one" (phrase: Phrase) {
