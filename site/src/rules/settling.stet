@@ -10,7 +10,8 @@ import ./water
 
 fn set_of(jet: Jet) -> (Int, Int) { (jet.peak, jet.flow) }
 
-// This ends, since each move brings a jet nearer its beat, and takes none further away.
+// This ends, since a move takes no jet further from its beat, and either brings one nearer or
+// gathers more of a set together.
 pub fn settle(aimed: Fountain) -> Fountain {
   proved require timing.is_never_late(aimed)
   claim moves.is_no_worse(aimed, result)
@@ -27,7 +28,8 @@ pub fn settle(aimed: Fountain) -> Fountain {
     for key in unsettled.keys().sorted() {
       unsettled.swap_remove(key)
       set = sets[key]
-      if moves.make_first_harmless(edit fountain, later_moves(fountain, set)) {
+      choices = gathering_moves(fountain, set) + later_moves(fountain, set)
+      if moves.make_first_harmless(edit fountain, choices) {
         for jet in jets_near(fountain, set) { unsettled.add(set_of(jet)) }
       }
     }
@@ -42,6 +44,17 @@ fn jets_near(fountain: Fountain, set: [Place]) -> List<Jet> {
   moves.running_between(fountain, from - water.max_rise_ms, to + water.max_rise_ms)
     .map(place => place.opening(fountain).jet)
     .filter(jet => jet.launch() < to and from < jet.peak + jet.duration)
+}
+
+fn are_together(fountain: Fountain, set: [Place]) -> Bool {
+  set.all(place => place.opening(fountain).delay == set[0].opening(fountain).delay)
+}
+
+// The moves that bring a set back together. A rest that holds a jet back in just one of the rounds
+// can leave it apart from the others.
+fn gathering_moves(fountain: Fountain, set: [Place]) -> List<Move> {
+  if are_together(fountain, set) { return [] }
+  moves_from(fountain, set, 0).filter(move => not are_together(fountain, move.places))
 }
 
 // The moves that bring jets which open together nearer their beat.

@@ -85,6 +85,13 @@ test "bursts of one height open together, if a rest leaves room for that" {
   expect times[0] == times[8]
 }
 
+test "bursts of one height stay apart, if together they would peak earlier" {
+  // West arch has to open by 3.066 s, and all nine would need 3.128 s to land on the beat.
+  plan = Plan(Show { tempo: 120, cues: chord(8, [9; 9]) + [burst(0, 12, 90)] })
+  expect opening_times(plan) == [2566, 3029, 3029, 3029, 3029, 3029, 3029, 3029, 3029, 3566]
+  expect earliness(plan) == [0; 10]
+}
+
 test "a pyramid in each of 200 bars lands on every beat" {
   cues = List.filled_by(200, bar => 8 * bar).flat_map(step => chord(step, pyramid))
   expect earliness(Plan(Show { tempo: 120, cues })).count(early_ms => early_ms == 0) == 1800
