@@ -4,7 +4,10 @@ import ./water { Flow }
 
 pub const rest_ms = 200
 
-pub type Valve { pub readonly openings: List<Opening> = [] }
+// Planning spends most of its time searching for openings, so their `starts` are kept ready.
+pub type Valve { pub readonly openings: List<Opening> = [], starts: List<i32> = [] }
+  claim @starts.size == @openings.size
+  claim every i, opening in @openings { @starts[i] == opening.start() }
   // Each opening closes, and the valve has its rest, before any later one opens.
   claim every later in 0..@openings.size {
     every earlier in 0..later {
@@ -27,6 +30,7 @@ pub fn Valve.admit(edit self, jet: Jet) -> Bool {
 
   if @openings.last() is some(last) and not leaves_rest(last, jet) { return false }
   @openings.push(Opening { jet })
+  @starts.push(i32(jet.launch()))
   true
 }
 
@@ -46,6 +50,7 @@ pub fn Valve.set_delay(edit self, index: Size, wanted: Int) {
   claim every i in 0..@openings.size { @openings[i].jet == (old @openings)[i].jet }
 
   @openings[index].delay = wanted.clamp(0, @most_delay(index))
+  @starts[index] = i32(@openings[index].start())
 }
 
 // How many of the openings have started by this time.
@@ -53,7 +58,7 @@ fn Valve.count_started(self, time: Int) -> Int {
   claim 0 <= result <= @openings.size
   claim every i in 0..@openings.size { (i < result) == (@openings[i].start() <= time) }
 
-  @openings.partition_point(opening => opening.start() <= time)
+  @starts.partition_point(start => start <= time)
 }
 
 // The moments when water starts, after `from` and up to `to`.
@@ -74,7 +79,9 @@ pub fn Valve.running_between(self, from: Int, to: Int) -> (Int, Int) {
     (result.0 <= i < result.1) == (from < opening.end() and opening.start() <= to)
   }
 
-  (@openings.partition_point(opening => opening.end() <= from), @count_started(to))
+  started = @count_started(from)
+  is_running = started > 0 and from < @openings[started - 1].end()
+  (if is_running { started - 1 } else { started }, @count_started(to))
 }
 
 // The jet whose water is leaving the nozzle at this time, if there is one.
