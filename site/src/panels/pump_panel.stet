@@ -1,6 +1,7 @@
 // The pump's size, and the list of every jet that falls short.
 import icons { Icon }
 import ../editor
+import ../rules/jet { Jet }
 import ../rules/plan
 import ../rules/pump
 import ../rules/units
@@ -9,6 +10,10 @@ import ./slider { Slider }
 
 pub view PumpPanel() {
   live needed = plan.capacity_needed(editor.show)
+
+  // A jet's cue and its place in that, so that a long list isn't redrawn when one row comes or
+  // goes.
+  fn row_key(jet: Jet) -> (Int, Int) { (jet.cue, jet.nozzle - editor.show.cues[jet.cue].nozzle) }
 
   <Slider
     label="Pump capacity"
@@ -31,7 +36,7 @@ pub view PumpPanel() {
     }
   </p>
   <ul class="findings">
-    for i, outcome in editor.plan.shortfalls key i {
+    for outcome in editor.plan.shortfalls key row_key(outcome.jet) {
       <li>
         <button class="plain" on.click={selection.go_to(outcome.jet.cue)}>
           "{editor.show.cues[outcome.jet.cue].name()} "

@@ -2,7 +2,7 @@ import test_tabs { css, open_tab, role }
 import ../pages { open_cues, open_show, saved }
 import ../rules/cue { Cue }
 import ../rules/show { Show }
-import ../rules/sketches { burst }
+import ../rules/sketches { burst, chord }
 
 with test_tabs
 
@@ -37,6 +37,20 @@ test "a sagging jet that can't be delayed is said to peak early" {
   reasons = tab.texts(css(".findings small"))
   expect reasons[0] == "West arch sags to 1.2 m of 5.0 m, and peaks 501 ms early."
   expect reasons[4] == "West arch sags to 1.2 m of 5.0 m."
+}
+
+test "a jet that can only come near its beat is listed with how near, and the list follows an edit" {
+  // The spires start at 2.801 s, when 840 L/min is asked for. They get 110.7, and rise for 1,128
+  // ms.
+  tab = open_cues(chord(8, [8, 9, 10, 11, 12, 11, 10, 9, 8]))
+  expect tab.texts(css(".findings small", showing: "early")) == [
+    "West spire sags to 6.2 m of 9.0 m, and peaks 71 ms early.",
+    "East spire sags to 6.2 m of 9.0 m, and peaks 71 ms early.",
+  ]
+
+  tab.click("Burst on West spire at bar 2, beat 1")
+  tab.click("Delete")
+  expect tab.count(css(".findings li"), showing: "West spire") == 0
 }
 
 test "an empty show has nothing that falls short" {
