@@ -1,7 +1,7 @@
 import test_tabs { css, role, wait }
 import ../pages { open_cues, open_show, seek }
 import ../rules/show { Show }
-import ../rules/sketches { burst }
+import ../rules/sketches { burst, chord }
 import ../rules/cue { Cue }
 
 with test_tabs
@@ -53,4 +53,14 @@ test "a plume is drawn from its first peak to its last, and a sweep has a dot at
   for (x, y) in [(120, 132), (150, 102), (180, 72)] {
     expect tab.count(css("#lanes circle[cx='{x}'][cy='{y}']")) == 1
   }
+}
+
+// A cue's warning badge, and its ring when it's selected, stand this far above it.
+const overhang = 4.0
+
+test "the ruler leaves room for the warning badge of a cue on the top track" {
+  tab = open_cues(chord(8, [8; 9]))
+  tab.resize(1280, 720)
+  ruler = tab.bounding_box("Playhead")
+  expect tab.bounding_box(css("#cue-0.short")).y - overhang >= ruler.y + ruler.height
 }
