@@ -2,7 +2,7 @@ import test_tabs { css, role, wait }
 import ../pages { open_cues, open_show, seek }
 import ../rules/show { Show }
 import ../rules/sketches { burst, chord }
-import ../rules/cue { Cue }
+import ../rules/cue { Cue, Shape }
 
 with test_tabs
 
@@ -63,4 +63,27 @@ test "the ruler leaves room for the warning badge of a cue on the top track" {
   tab.resize(1280, 720)
   ruler = tab.bounding_box("Playhead")
   expect tab.bounding_box(css("#cue-0.short")).y - overhang >= ruler.y + ruler.height
+}
+
+test "nothing covers the badge of any kind of cue, on any track, and each is beside its name" {
+  set_time_limit(120s)
+  shapes: List<Shape> = [:burst, :plume(2), :sweep(4, 1)]
+  cues = List.filled_by(27, i => Cue {
+    shape: shapes[i / 9],
+    nozzle: i % 9,
+    step: 8 * (i / 9),
+    height: 120,
+  })
+
+  tab = open_show(Show { tempo: 120, capacity: 2000, cues })
+  for (width, height) in [(1280, 720), (700, 900)] {
+    tab.resize(width, height)
+    for position, cue in cues {
+      // This step fails if anything else is on top at the badge's upper edge.
+      handle = css("#cue-{position}.short")
+      box = tab.bounding_box(handle)
+      tab.point_at(handle, box.width + 5.0, 0.0 - overhang)
+      expect box.y - tab.bounding_boxes(css(".name"))[cue.nozzle].y == 3.0
+    }
+  }
 }
