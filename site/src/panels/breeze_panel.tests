@@ -1,4 +1,4 @@
-import test_tabs { css, role }
+import test_tabs { BrowserTab, css, role }
 import ../pages { open_cues, saved }
 import ../rules/breeze { Breeze }
 import ../rules/cue { Cue }
@@ -25,4 +25,21 @@ test "a breeze wets the downwind path, and names the cue that's to blame" {
   tab.click("From the west")
   expect tab.texts(css(".verdict")) == ["The paths stay dry up to 10.0 m/s."]
   expect saved(tab).breeze == Breeze { speed: 100, from: :west }
+}
+
+// The verdict, which has to be in sight at 1280 by 720 without scrolling.
+fn verdict_in_sight(tab: BrowserTab) -> Text {
+  (top, verdict) = (tab.bounding_box(role(:region, "Cue")), tab.bounding_box(css(".verdict")))
+  expect top.y == tab.bounding_box(css("aside")).y and verdict.y + verdict.height <= 720.0
+  expect not tab.overflows_horizontally(css("aside"))
+  tab.texts(css(".verdict"))[0]
+}
+
+test "a wet path is named where it can be seen on a small screen" {
+  tab = open_cues([Cue { shape: :plume(24), nozzle: 4, step: 0, height: 50 }])
+  tab.resize(1280, 720)
+  tab.click("Breeze")
+  tab.click("From the north")
+  tab.type("Breeze speed", "100")
+  expect verdict_in_sight(tab).contains("South path")
 }
