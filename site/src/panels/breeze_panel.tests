@@ -1,7 +1,8 @@
 import test_tabs { BrowserTab, css, role }
 import ../pages { open_cues, saved }
-import ../rules/breeze { Breeze }
+import ../rules/breeze { Breeze, Compass }
 import ../rules/cue { Cue }
+import ../rules/park { Side }
 import ../rules/sketches { burst }
 
 with test_tabs
@@ -42,4 +43,19 @@ test "a wet path is named where it can be seen on a small screen" {
   tab.click("From the north")
   tab.type("Breeze speed", "100")
   expect verdict_in_sight(tab).contains("South path")
+}
+
+test "from any direction, the verdict names just the paths that get wet" {
+  set_time_limit(120s)
+  tab = open_cues(List.filled_by(9, nozzle => burst(nozzle, 4 * nozzle, 120)))
+  tab.resize(1280, 720)
+  tab.click("Breeze")
+  tab.type("Breeze speed", "100")
+  for from in Compass.all {
+    tab.click("From the {from.name}")
+    (verdict, headings) = (verdict_in_sight(tab), tab.texts(css("h3")))
+    wet = Side.all.filter(side => headings.any(heading => heading.starts_with(side.label)))
+    expect not wet.is_empty()
+    expect Side.all.filter(side => verdict.contains(side.label)) == wet
+  }
 }
