@@ -41,7 +41,9 @@ view Verdict() {
     if editor.wet_paths.is_empty() {
       <Icon name={icons.circle_check}/>"The paths stay dry up to {@limit} m/s."
     } else {
-      <Icon name={icons.umbrella}/>"A path gets wet above {@limit} m/s."
+      names = editor.wet_paths.map(path => path.side.label).join(" and ")
+      verb = if editor.wet_paths.size == 1 { "gets" } else { "get" }
+      <Icon name={icons.umbrella}/>"{names} {verb} wet. Dry up to {@limit} m/s."
     }
   </p>
 }

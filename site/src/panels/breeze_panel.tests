@@ -16,7 +16,7 @@ test "a breeze wets the downwind path, and names the cue that's to blame" {
   expect tab.count(css(".wet")) == 0
 
   tab.type("Breeze speed", "100")
-  expect tab.texts(css(".verdict")) == ["A path gets wet above 6.3 m/s."]
+  expect tab.texts(css(".verdict")) == ["South path gets wet. Dry up to 6.3 m/s."]
   expect tab.texts(css("h3")) == ["South path gets 3.0 L, from:"]
   expect tab.texts(css(".findings li")) == ["Plume on Crown at bar 1, beat 1"]
   expect tab.texts(role(:tab)) == ["Pump", "Breeze 1 wet"]
