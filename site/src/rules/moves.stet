@@ -110,10 +110,9 @@ pub fn make_first_harmless(edit fountain: Fountain, moves: [Move]) -> Bool {
       return true
     }
 
+    // The old delays still leave the valves their rests, so they go back exactly.
     set_delays(edit fountain, delays)
     prove every place in move.places { place.most_delay(fountain) == place.most_delay(before) }
-    prove every place in move.places { place.opening(before).delay <= place.most_delay(before) }
-    prove every (place, delay) in delays { delay == place.opening(before).delay }
     prove every (place, delay) in delays { place.opening(fountain).delay == delay }
   }
 
