@@ -21,6 +21,20 @@ test "a burst that's too soon for its valve is skipped and named" {
   expect plan.shortfalls.map(it => (it.jet.cue, it.opening is none)) == [(0, true), (3, true)]
 }
 
+test "a tall burst that peaks after a low one plays before it, if that leaves the valve its rest" {
+  // They're due at 4 s and 4.25 s, and take 451 ms and 1,564 ms to rise.
+  plan = Plan(Show { tempo: 120, cues: [burst(4, 8, 10), burst(4, 9, 120)] })
+  expect plan.shortfalls.is_empty()
+  expect plan.fountain.valves[4].openings.map(it => (it.jet.cue, it.opens(), it.closes()))
+    == [(1, 2606, 2906), (0, 3469, 3769)]
+}
+
+test "of two bursts that are too close, the one that peaks first plays, even if it opens second" {
+  // The tall one would close at 3.406 s, just 63 ms before the low one opens.
+  plan = Plan(Show { tempo: 120, cues: [burst(4, 11, 120), burst(4, 8, 10)] })
+  expect plan.shortfalls.map(it => (it.jet.cue, it.opening is none)) == [(0, true)]
+}
+
 test "jets sag just when the pump is smaller than the show is said to need" (sketch: Sketch) {
   show = sketch.show()
   has_sag = Plan(show).shortfalls.any(it => it.opening is not none)

@@ -23,14 +23,23 @@ fn leaves_rest(earlier: Opening, later: Jet) -> Bool { earlier.end() + rest_ms <
 
 pub fn Valve.new() -> Valve { Valve {} }
 
-// Adds a jet after the others, or returns false if the valve wouldn't have rested by then.
+// Adds a jet, or returns false if there's no room for it with a rest on each side. It needn't go
+// last, since a tall jet may leave the nozzle well before a low one that peaks sooner.
 pub fn Valve.admit(edit self, jet: Jet) -> Bool {
-  claim result == every other in old @openings { other.end() + rest_ms <= jet.launch() }
-  claim @openings == if result { old @openings + [Opening { jet }] } else { old @openings }
+  spec was = old @openings
+  claim result == every other in was {
+    other.end() + rest_ms <= jet.launch()
+      or jet.launch() + jet.duration + rest_ms <= other.jet.launch()
+  }
 
-  if @openings.last() is some(last) and not leaves_rest(last, jet) { return false }
-  @openings.push(Opening { jet })
-  @starts.push(i32(jet.launch()))
+  claim if result { is_permutation(@openings, was + [Opening { jet }]) } else { @openings == was }
+
+  opening = Opening { jet }
+  index = @count_started(jet.launch())
+  if index > 0 and not leaves_rest(@openings[index - 1], jet) { return false }
+  if @openings.get(index) is some(next) and not leaves_rest(opening, next.jet) { return false }
+  @openings.insert(index, opening)
+  @starts.insert(index, i32(jet.launch()))
   true
 }
 

@@ -10,6 +10,16 @@ test "a valve takes a jet after 200 ms of rest, and no sooner" {
   expect valve.openings.map(it => (it.opens(), it.closes())) == [(920, 1220), (1420, 1720)]
 }
 
+test "a valve takes a jet before or between its others, if there's a rest on each side" {
+  var valve = Valve()
+  expect valve.admit(peaking_at(4000))
+  expect not valve.admit(peaking_at(3501))
+  expect valve.admit(peaking_at(3000))
+  expect not valve.admit(peaking_at(3499)) and not valve.admit(peaking_at(3501))
+  expect valve.admit(peaking_at(3500))
+  expect valve.openings.map(it => it.opens()) == [1920, 2420, 2920]
+}
+
 test "a valve asks for water only while a jet is running" {
   var valve = Valve()
   expect valve.asked_at(1000) == 0
