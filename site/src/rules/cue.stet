@@ -1,7 +1,7 @@
 // A cue is what the designer places: a moment when water should peak, and how high.
 import json { Json }
 import ./beat { Step, Tempo }
-import ./jet { Jet, Time }
+import ./jet { Jet, Time, lag_ms }
 import ./nozzles { Nozzle }
 import ./water { Height }
 
@@ -72,6 +72,30 @@ pub fn Cue.jets(self, position: Size, tempo: Tempo) -> List<Jet> {
   claim every jet in result { jet.cue == position and water.reach(jet.flow) >= @height }
   claim result.size == (@last_nozzle() - @nozzle).abs() + 1
   claim result[0].nozzle == @nozzle and result[0].peak == beat.time_of(@step, tempo)
+
+  // They take each nozzle in turn, and ask for no more height than the cue does.
+  claim every hop, jet in result {
+    jet.nozzle == if @last_nozzle() < @nozzle { @nozzle - hop } else { @nozzle + hop }
+  }
+
+  claim every jet in result { jet.flow == water.flow_for(@height) }
+
+  // A sweep's peaks are evenly spaced, rounded down to a millisecond, and its last is on its step.
+  spec starts = beat.time_of(@step, tempo)
+  spec ends = beat.time_of(@last_step(), tempo)
+  claim every hop in 1..result.size {
+    result[hop].peak == starts + (ends - starts) * hop / (result.size - 1)
+  }
+
+  claim result.size == 1 or result[result.size - 1].peak == ends
+
+  // A plume runs for as long as it's held.
+  claim every jet in result {
+    jet.duration == if @shape is :plume(_) { ends - starts } else { burst_ms }
+  }
+
+  // Even on the first beat, the valve needn't open before the clock starts.
+  claim every jet in result { jet.launch() >= lag_ms }
 
   first_peak = beat.time_of(@step, tempo)
   span = beat.time_of(@last_step(), tempo) - first_peak

@@ -23,8 +23,22 @@ pub fn Show.jets(self) -> List<Jet> {
     every jet in cue.jets(position, @tempo) { result.has(jet) }
   }
 
+  // There are no others, and none is there twice.
+  claim every jet in result {
+    jet.cue < @cues.size and @cues[jet.cue].jets(jet.cue, @tempo).has(jet)
+  }
+
+  claim result.all_distinct(jet => jet)
+  claim every i in 1..result.size { result[i - 1].peak <= result[i].peak }
+
   var jets = List<Jet>()
-  for position, cue in @cues { jets.append(cue.jets(position, @tempo)) }
+  for position, cue in @cues {
+    invariant every jet in jets { jet.cue < position }
+    invariant jets.all_distinct(jet => jet)
+
+    jets.append(cue.jets(position, @tempo))
+  }
+
   jets.sorted_by(jet => jet.peak)
 }
 
