@@ -11,6 +11,15 @@ pub fn Fountain.new(capacity: Capacity) -> Fountain {
   Fountain { capacity, valves: List.filled(nozzles.count, Valve()) }
 }
 
+// The two differ in nothing but their openings' delays.
+pub spec fn has_same_jets(before: Fountain, after: Fountain) -> Bool {
+  after.capacity == before.capacity and every nozzle, valve in before.valves {
+    openings = after.valves[nozzle].openings
+    openings.size == valve.openings.size
+      and every index, opening in valve.openings { openings[index].jet == opening.jet }
+  }
+}
+
 // What all of the open valves are asking of the pump.
 pub fn Fountain.demand_at(self, time: Int) -> Int { @valves.sum(valve => valve.asked_at(time)) }
 

@@ -1,5 +1,5 @@
 // Changes the delay of a few openings, but only if no jet is the worse for it.
-import ./fountain { Fountain, is_fully_fed }
+import ./fountain { Fountain, has_same_jets, is_fully_fed }
 import ./jet { Opening }
 import ./nozzles { Nozzle }
 import ./timing
@@ -20,14 +20,6 @@ pub data Move { places: List<Place>, delay: Int, early_ms: Int }
 
 // How an opening fares before a move.
 data Standing { place: Place, early_ms: Int, sags: Bool }
-
-spec fn has_same_jets(before: Fountain, after: Fountain) -> Bool {
-  after.capacity == before.capacity and every nozzle, valve in before.valves {
-    openings = after.valves[nozzle].openings
-    openings.size == valve.openings.size
-      and every index, opening in valve.openings { openings[index].jet == opening.jet }
-  }
-}
 
 spec fn differs_only_at(before: Fountain, after: Fountain, places: [Place]) -> Bool {
   has_same_jets(before, after) and every nozzle, valve in before.valves {

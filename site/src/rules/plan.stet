@@ -1,5 +1,5 @@
 // Works backward from a show's peaks to its valve times, and says what becomes of each jet.
-import ./fountain { Fountain }
+import ./fountain { Fountain, has_same_jets }
 import ./jet { Jet, Opening }
 import ./load
 import ./moves
@@ -32,6 +32,31 @@ spec fn plays_in_full(fountain: Fountain, jet: Jet) -> Bool {
   }
 }
 
+// Each opening is for one of these jets, on that jet's own valve, and no jet has two.
+spec fn plays_only(fountain: Fountain, jets: [Jet]) -> Bool {
+  every nozzle, valve in fountain.valves {
+    valve.openings.all_distinct(opening => opening.jet)
+      and every opening in valve.openings { opening.jet.nozzle == nozzle and jets.has(opening.jet) }
+  }
+}
+
+spec fn is_played(fountain: Fountain, jet: Jet) -> Bool {
+  any opening in fountain.valves[jet.nozzle].openings { opening.jet == jet }
+}
+
+// Whichever of these went first, one valve couldn't play both on time and rest between them.
+spec fn are_too_close(a: Jet, b: Jet) -> Bool {
+  a.launch() < b.launch() + b.duration + valve.rest_ms
+    and b.launch() < a.launch() + a.duration + valve.rest_ms
+}
+
+// The jet's valve plays another that's too close to it, and that peaks no later.
+spec fn is_crowded_out(fountain: Fountain, jet: Jet) -> Bool {
+  any other in fountain.valves[jet.nozzle].openings {
+    other.jet != jet and other.jet.peak <= jet.peak and are_too_close(other.jet, jet)
+  }
+}
+
 pub fn Plan.new(show: Show) -> Plan {
   claim every time: Int { result.fountain.flows_at(time).sum() <= show.capacity }
   claim timing.is_never_late(result.fountain)
@@ -39,32 +64,61 @@ pub fn Plan.new(show: Show) -> Plan {
   // Settling leaves no jet earlier than the rounds did, or newly short.
   claim moves.is_no_worse(timing.retime(assign(show.jets(), show.capacity)), result.fountain)
 
+  // The valves play the show's jets and no others, and a jet is skipped only for its valve's rest.
+  claim plays_only(result.fountain, show.jets())
+  claim every jet in show.jets() {
+    is_played(result.fountain, jet) or is_crowded_out(result.fountain, jet)
+  }
+
   // Every jet that falls short is named.
   claim every jet in show.jets() {
     plays_in_full(result.fountain, jet) or any named in result.shortfalls { named.jet == jet }
   }
 
   jets = show.jets()
-  fountain = settling.settle(timing.retime(assign(jets, show.capacity)))
+  undelayed = assign(jets, show.capacity)
+  fountain = settling.settle(timing.retime(undelayed))
+  proof delays_skip_no_jet(undelayed, fountain, jets)
   outcomes = jets.map(jet => outcome_of(fountain, jet))
   Plan { fountain, shortfalls: outcomes.filter(outcome => outcome.falls_short()), outcomes }
 }
 
 // Where two jets are too close for one valve, the one that peaks first is kept.
 fn assign(jets: [Jet], capacity: pump.Capacity) -> Fountain {
+  proved require every i in 1..jets.size { jets[i - 1].peak <= jets[i].peak }
   claim result.capacity == capacity
   claim timing.is_never_late(result)
+  claim plays_only(result, jets)
+  claim every jet in jets { is_played(result, jet) or is_crowded_out(result, jet) }
 
   var fountain = Fountain(capacity)
-  for jet in jets {
+  for at, jet in jets {
     invariant every valve in fountain.valves {
       every it in valve.openings { it.delay == 0 }
     }
 
+    invariant plays_only(fountain, jets[..at])
+    invariant every done in jets[..at] {
+      is_played(fountain, done) or is_crowded_out(fountain, done)
+    }
+
+    spec before = fountain
+    prove every other in fountain.valves[jet.nozzle].openings { other.jet.peak <= jet.peak }
     _ = fountain.valves[jet.nozzle].admit(jet)
+    prove every nozzle, valve in before.valves {
+      every it in valve.openings { fountain.valves[nozzle].openings.has(it) }
+    }
+
+    prove is_played(fountain, jet) or is_crowded_out(fountain, jet)
   }
 
   fountain
+}
+
+proof fn delays_skip_no_jet(before: Fountain, after: Fountain, jets: [Jet]) {
+  require has_same_jets(before, after)
+  require every jet in jets { is_played(before, jet) or is_crowded_out(before, jet) }
+  claim every jet in jets { is_played(after, jet) or is_crowded_out(after, jet) }
 }
 
 fn outcome_of(fountain: Fountain, jet: Jet) -> Outcome {

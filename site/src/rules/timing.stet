@@ -1,6 +1,6 @@
 // A jet that sags has less far to rise, so it would peak ahead of its beat. This delays all such
 // jets at once, which puts most of them back on it. settling.stet sees to the rest.
-import ./fountain { Fountain }
+import ./fountain { Fountain, has_same_jets }
 import ./jet { Opening }
 
 // Moving a jet changes which others it shares the pump with, so the delays are found in rounds.
@@ -15,7 +15,7 @@ pub spec fn is_never_late(fountain: Fountain) -> Bool {
 
 pub fn retime(undelayed: Fountain) -> Fountain {
   claim if is_never_late(undelayed) { is_never_late(result) }
-  claim result.capacity == undelayed.capacity
+  claim has_same_jets(undelayed, result)
 
   var fountain = undelayed
   for _ in 0..max_rounds {
@@ -46,7 +46,7 @@ fn without_late_delays(fountain: Fountain) -> Fountain {
 }
 
 fn with_delays(fountain: Fountain, delay_for: fn(Opening) -> Int) -> Fountain {
-  claim result.capacity == fountain.capacity
+  claim has_same_jets(fountain, result)
 
   var next = copy fountain
   for nozzle, valve in fountain.valves {
