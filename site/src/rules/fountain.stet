@@ -50,6 +50,7 @@ pub fn Fountain.early_ms(self, opening: Opening) -> Int { opening.jet.peak - @fi
 pub fn Fountain.worst_demand(self, start: Int, end: Int) -> Int {
   require start < end
   claim every time in start..end { @demand_at(time) <= result }
+  claim any time in start..end { @demand_at(time) == result }
 
   moments = [start] + @valves.flat_map(valve => valve.starts_between(start, end - 1))
   worst = moments.map(time => @demand_at(time)).max() else panic("there's at least one moment")

@@ -1,5 +1,5 @@
 // Works backward from a show's peaks to its valve times, and says what becomes of each jet.
-import ./fountain { Fountain, has_same_jets }
+import ./fountain { Fountain, has_same_jets, is_fully_fed }
 import ./jet { Jet, Opening }
 import ./load
 import ./moves
@@ -57,7 +57,31 @@ spec fn is_crowded_out(fountain: Fountain, jet: Jet) -> Bool {
   }
 }
 
+// An outcome has the opening that the valve really plays, and the least flow that it really gets.
+spec fn is_truthful(fountain: Fountain, outcome: Outcome) -> Bool {
+  opaque
+
+  jet = outcome.jet
+  opening = outcome.opening else return outcome.lowest == 0 and not is_played(fountain, jet)
+  opening.jet == jet
+    and fountain.valves[jet.nozzle].openings.has(opening)
+    and every time in opening.start()..opening.end() {
+      fountain.flows_at(time)[jet.nozzle] >= outcome.lowest
+    }
+    and any time in opening.start()..opening.end() {
+      fountain.flows_at(time)[jet.nozzle] == outcome.lowest
+    }
+}
+
+// The jet is skipped, or runs at a moment when the valves ask for more than the pump has.
+spec fn is_deprived(fountain: Fountain, jet: Jet) -> Bool {
+  every opening in fountain.valves[jet.nozzle].openings {
+    opening.jet != jet or not is_fully_fed(fountain, opening)
+  }
+}
+
 pub fn Plan.new(show: Show) -> Plan {
+  claim result.fountain.capacity == show.capacity
   claim every time: Int { result.fountain.flows_at(time).sum() <= show.capacity }
   claim timing.is_never_late(result.fountain)
 
@@ -75,12 +99,37 @@ pub fn Plan.new(show: Show) -> Plan {
     plays_in_full(result.fountain, jet) or any named in result.shortfalls { named.jet == jet }
   }
 
+  // No other is: a named jet is skipped or meets an overload. None is named twice.
+  claim every named in result.shortfalls {
+    show.jets().has(named.jet)
+      and is_deprived(result.fountain, named.jet)
+      and not plays_in_full(result.fountain, named.jet)
+  }
+
+  claim result.shortfalls.all_distinct(named => named.jet)
+
+  // Each jet has one outcome, and what that says of it is so.
+  claim result.outcomes.map(outcome => outcome.jet) == show.jets()
+  claim every outcome in result.outcomes { is_truthful(result.fountain, outcome) }
+  claim every named in result.shortfalls { is_truthful(result.fountain, named) }
+
   jets = show.jets()
   undelayed = assign(jets, show.capacity)
   fountain = settling.settle(timing.retime(undelayed))
   proof delays_skip_no_jet(undelayed, fountain, jets)
-  outcomes = jets.map(jet => outcome_of(fountain, jet))
-  Plan { fountain, shortfalls: outcomes.filter(outcome => outcome.falls_short()), outcomes }
+
+  var outcomes = List<Outcome>(), shortfalls = List<Outcome>()
+  for at, jet in jets {
+    invariant outcomes.map(outcome => outcome.jet) == jets[..at]
+    invariant every named in shortfalls { jets[..at].has(named.jet) }
+    invariant shortfalls.all_distinct(named => named.jet)
+
+    outcome = outcome_of(fountain, jet)
+    if outcome.falls_short() { shortfalls.push(outcome) }
+    outcomes.push(outcome)
+  }
+
+  Plan { fountain, outcomes, shortfalls }
 }
 
 // Where two jets are too close for one valve, the one that peaks first is kept.
@@ -124,7 +173,9 @@ proof fn delays_skip_no_jet(before: Fountain, after: Fountain, jets: [Jet]) {
 fn outcome_of(fountain: Fountain, jet: Jet) -> Outcome {
   proved require timing.is_never_late(fountain)
   claim result.jet == jet
-  claim result.falls_short() or plays_in_full(fountain, jet)
+  claim result.falls_short() == not plays_in_full(fountain, jet)
+  claim result.falls_short() == is_deprived(fountain, jet)
+  claim is_truthful(fountain, result)
 
   opening = fountain.valves[jet.nozzle].openings.first_where(it => it.jet == jet)
     else return Outcome { jet, opening: none, lowest: 0 }

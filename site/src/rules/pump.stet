@@ -13,6 +13,9 @@ pub fn share(asked: Flow, demand: Int, capacity: Capacity) -> Flow {
   claim result <= asked
   claim (result == asked) == (demand <= capacity or asked == 0)
 
+  // In a sag it gets its fraction of the pump, rounded down.
+  claim if demand > capacity { result * demand <= asked * capacity < (result + 1) * demand }
+
   if demand <= capacity { asked } else { asked * capacity / demand }
 }
 
