@@ -108,6 +108,11 @@ pub fn Plan.new(show: Show) -> Plan {
 
   claim result.shortfalls.all_distinct(named => named.jet)
 
+  // Nor does the plan's own timing cause a sag, in a show that the pump could feed without delays.
+  claim if timing.needs_no_delay(assign(show.jets(), show.capacity)) {
+    every named in result.shortfalls { not is_played(result.fountain, named.jet) }
+  }
+
   // Each jet has one outcome, and what that says of it is so.
   claim result.outcomes.map(outcome => outcome.jet) == show.jets()
   claim every outcome in result.outcomes { is_truthful(result.fountain, outcome) }

@@ -1,6 +1,6 @@
 // A jet that sags has less far to rise, so it would peak ahead of its beat. This delays all such
 // jets at once, which puts most of them back on it. settling.stet sees to the rest.
-import ./fountain { Fountain, has_same_jets }
+import ./fountain { Fountain, has_same_jets, is_fully_fed }
 import ./jet { Opening }
 
 // Moving a jet changes which others it shares the pump with, so the delays are found in rounds.
@@ -13,9 +13,17 @@ pub spec fn is_never_late(fountain: Fountain) -> Bool {
   }
 }
 
+// No opening is delayed, and the pump feeds them all in full.
+pub spec fn needs_no_delay(fountain: Fountain) -> Bool {
+  every valve in fountain.valves {
+    every opening in valve.openings { opening.delay == 0 and is_fully_fed(fountain, opening) }
+  }
+}
+
 pub fn retime(undelayed: Fountain) -> Fountain {
   claim if is_never_late(undelayed) { is_never_late(result) }
   claim has_same_jets(undelayed, result)
+  claim if needs_no_delay(undelayed) { result == undelayed }
 
   var fountain = undelayed
   for _ in 0..max_rounds {
@@ -38,6 +46,9 @@ fn has_late_jet(fountain: Fountain) -> Bool {
 }
 
 fn aim_at_beats(fountain: Fountain) -> Fountain {
+  claim has_same_jets(fountain, result)
+  claim if needs_no_delay(fountain) { result == fountain }
+
   with_delays(fountain, opening => opening.delay + fountain.early_ms(opening))
 }
 
@@ -47,10 +58,19 @@ fn without_late_delays(fountain: Fountain) -> Fountain {
 
 fn with_delays(fountain: Fountain, delay_for: fn(Opening) -> Int) -> Fountain {
   claim has_same_jets(fountain, result)
+  spec keeps_all = every valve in fountain.valves {
+    every opening in valve.openings { delay_for(opening) == opening.delay }
+  }
+
+  claim if keeps_all { result == fountain }
 
   var next = copy fountain
   for nozzle, valve in fountain.valves {
+    invariant if keeps_all { next == fountain }
+
     for index, opening in valve.openings {
+      invariant if keeps_all { next == fountain }
+
       next.valves[nozzle].set_delay(index, delay_for(opening))
     }
   }
