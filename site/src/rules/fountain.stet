@@ -11,6 +11,13 @@ pub fn Fountain.new(capacity: Capacity) -> Fountain {
   Fountain { capacity, valves: List.filled(nozzles.count, Valve()) }
 }
 
+// Each valve plays only its own nozzle's jets, so a jet's nozzle says which valve is meant.
+pub spec fn is_wired_right(valves: [Valve]) -> Bool {
+  every nozzle, valve in valves {
+    every opening in valve.openings { opening.jet.nozzle == nozzle }
+  }
+}
+
 // The two differ in nothing but their openings' delays.
 pub spec fn has_same_jets(before: Fountain, after: Fountain) -> Bool {
   after.capacity == before.capacity and every nozzle, valve in before.valves {

@@ -94,6 +94,11 @@ pub fn Plan.new(show: Show) -> Plan {
     is_played(result.fountain, jet) or is_crowded_out(result.fountain, jet)
   }
 
+  // No valve has to open before the clock starts.
+  claim every valve in result.fountain.valves {
+    every it in valve.openings { it.opens() >= 0 }
+  }
+
   // Every jet that falls short is named.
   claim every jet in show.jets() {
     plays_in_full(result.fountain, jet) or any named in result.shortfalls { named.jet == jet }
@@ -195,6 +200,8 @@ pub fn capacity_needed(show: Show) -> Int {
 
 // Says how a jet falls short.
 pub fn Plan.explain(self, outcome: Outcome) -> Text {
+  claim result != ""
+
   nozzle = nozzles.name(outcome.jet.nozzle)
   opening = outcome.opening
     else return "{nozzle} is skipped: its valve must first close and rest for {valve.rest_ms} ms."

@@ -3,7 +3,7 @@ import csv
 import fields
 import ./nozzles
 import ./plan { Plan }
-import ./schedule { Action }
+import ./schedule { Action, Command }
 import ./show { Show }
 import ./units { Seconds, Tenths }
 
@@ -23,8 +23,27 @@ pub data Row {
 
 pub Row is fields.Fields
 
+spec fn tells(row: Row, command: Command, plan: Plan) -> Bool {
+  (jet, is_opening) = (command.jet, command.action == :open)
+  row.time.units == command.time
+    and row.valve == jet.nozzle + 1
+    and row.action == command.action
+    and row.setting.units == (if is_opening { jet.flow } else { 0 })
+    and row.peak.units == jet.peak
+    and (row.shortfall != "") == (is_opening and any named in plan.shortfalls { named.jet == jet })
+}
+
 pub fn rows(show: Show, plan: Plan) -> List<Row> {
+  // There's a row for each command, which says what that does.
+  claim result.size == schedule.commands(plan.fountain).size
+  claim every i, command in schedule.commands(plan.fountain) { tells(result[i], command, plan) }
+
   reasons = Map.of(plan.shortfalls, outcome => (outcome.jet, plan.explain(outcome)))
+  prove every named in plan.shortfalls { reasons.has(named.jet) }
+  prove every jet, reason in reasons {
+    reason != "" and any named in plan.shortfalls { named.jet == jet }
+  }
+
   var rows = List<Row>()
   for command in schedule.commands(plan.fountain) {
     jet = command.jet

@@ -3,7 +3,7 @@ import json { Json }
 import ./beat { Tempo }
 import ./breeze { Breeze }
 import ./cue { Cue, burst_ms }
-import ./jet { Jet, Time }
+import ./jet { Jet, Time, lag_ms }
 import ./pump { Capacity }
 import ./water
 
@@ -30,6 +30,7 @@ pub fn Show.jets(self) -> List<Jet> {
 
   claim result.all_distinct(jet => jet)
   claim every i in 1..result.size { result[i - 1].peak <= result[i].peak }
+  claim every jet in result { jet.launch() >= lag_ms }
 
   var jets = List<Jet>()
   for position, cue in @cues {
