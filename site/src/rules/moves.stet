@@ -1,4 +1,4 @@
-// Changes the delay of a few openings, but only if no jet is the worse for it.
+// Changes the delay of a few openings, but only if that helps and no jet is the worse for it.
 import ./fountain { Fountain, has_same_jets, is_fully_fed }
 import ./jet { Opening }
 import ./nozzles { Nozzle }
@@ -13,6 +13,10 @@ pub fn Place.opening(self, fountain: Fountain) -> read Opening {
 
 pub fn Place.most_delay(self, fountain: Fountain) -> Int {
   fountain.valves[@nozzle].most_delay(@index)
+}
+
+pub fn are_together(fountain: Fountain, places: [Place]) -> Bool {
+  places.all(place => place.opening(fountain).delay == places[0].opening(fountain).delay)
 }
 
 // Openings that are all to get this delay, and how early they would then peak.
@@ -76,8 +80,9 @@ pub fn span(fountain: Fountain, places: [Place]) -> (Int, Int) {
   (from, to)
 }
 
-// Makes the first of these moves that harms no jet, or returns false if they all would.
-pub fn make_first_harmless(edit fountain: Fountain, moves: [Move]) -> Bool {
+// Makes the first of these moves that harms no jet, and either gathers openings that were apart or
+// brings a jet nearer its beat. Returns false if there's none.
+pub fn make_first_helpful(edit fountain: Fountain, moves: [Move]) -> Bool {
   proved require timing.is_never_late(fountain)
   claim is_no_worse(old fountain, fountain)
 
@@ -94,10 +99,12 @@ pub fn make_first_harmless(edit fountain: Fountain, moves: [Move]) -> Bool {
   for move in moves {
     invariant differs_only_at(before, fountain, [])
 
+    gathers = not are_together(fountain, move.places)
     delays = move.places.map(place => (place, place.opening(fountain).delay))
     set_delays(edit fountain, move.places.map(place => (place, move.delay)))
     prove differs_only_at(before, fountain, move.places)
-    if standings.all(standing => standing.is_kept_in(fountain)) {
+    is_harmless = standings.all(standing => standing.is_kept_in(fountain))
+    if is_harmless and (gathers or standings.any(standing => standing.is_bettered_in(fountain))) {
       proof harm_would_be_nearby(before, fountain, move.places, from, to)
       return true
     }
@@ -115,6 +122,10 @@ pub fn make_first_harmless(edit fountain: Fountain, moves: [Move]) -> Bool {
 fn Standing.is_kept_in(self, fountain: Fountain) -> Bool {
   opening = @place.opening(fountain)
   0 <= fountain.early_ms(opening) <= @early_ms and (@sags or not fountain.sags(opening))
+}
+
+fn Standing.is_bettered_in(self, fountain: Fountain) -> Bool {
+  fountain.early_ms(@place.opening(fountain)) < @early_ms
 }
 
 fn set_delays(edit fountain: Fountain, delays: [(Place, Int)]) {

@@ -15,7 +15,7 @@ fn starting_at(starts: [Int]) -> Fountain {
 fn delay_taken(starts: [Int], delays: [Int]) -> Int {
   var fountain = starting_at(starts)
   third = Place { nozzle: 2, index: 0 }
-  _ = make_first_harmless(edit fountain, delays.map(delay => Move {
+  _ = make_first_helpful(edit fountain, delays.map(delay => Move {
     places: [third],
     delay,
     early_ms: 0,
@@ -36,4 +36,13 @@ test "a move is refused if it makes another jet earlier" {
 
 test "a move is refused if it makes another jet short" {
   expect delay_taken([1000, 1000, 1100, 1400, 1450], [51, 50]) == 50
+}
+
+test "a harmless move is refused if it brings no jet nearer its beat" {
+  expect delay_taken([1000, 1000, 1100], [0, 50]) == 50
+
+  // With the pump to itself, the third jet is on its beat already.
+  var fountain = starting_at([1000, 1000, 2000])
+  stay = Move { places: [Place { nozzle: 2, index: 0 }], delay: 0, early_ms: 0 }
+  expect not make_first_helpful(edit fountain, [stay])
 }

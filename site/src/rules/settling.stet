@@ -3,7 +3,7 @@
 // that are due together.
 import ./fountain { Fountain }
 import ./jet { Jet }
-import ./moves { Move, Place }
+import ./moves { Move, Place, are_together }
 import ./pump
 import ./timing
 import ./water
@@ -29,7 +29,7 @@ pub fn settle(aimed: Fountain) -> Fountain {
       unsettled.swap_remove(key)
       set = sets[key]
       choices = gathering_moves(fountain, set) + later_moves(fountain, set)
-      if moves.make_first_harmless(edit fountain, choices) {
+      if moves.make_first_helpful(edit fountain, choices) {
         for jet in jets_near(fountain, set) { unsettled.add(set_of(jet)) }
       }
     }
@@ -44,10 +44,6 @@ fn jets_near(fountain: Fountain, set: [Place]) -> List<Jet> {
   moves.running_between(fountain, from - water.max_rise_ms, to + water.max_rise_ms)
     .map(place => place.opening(fountain).jet)
     .filter(jet => jet.launch() < to and from < jet.peak + jet.duration)
-}
-
-fn are_together(fountain: Fountain, set: [Place]) -> Bool {
-  set.all(place => place.opening(fountain).delay == set[0].opening(fountain).delay)
 }
 
 // The moves that bring a set back together. A rest that holds a jet back in just one of the rounds
