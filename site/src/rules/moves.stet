@@ -7,6 +7,10 @@ import ./timing
 // Where an opening is in a fountain, which doesn't change with its delay.
 pub data Place { nozzle: Nozzle, index: Size }
 
+pub spec fn Place.is_in(self, fountain: Fountain) -> Bool {
+  @index < fountain.valves[@nozzle].openings.size
+}
+
 pub fn Place.opening(self, fountain: Fountain) -> read Opening {
   fountain.valves[@nozzle].openings[@index]
 }
@@ -15,7 +19,16 @@ pub fn Place.most_delay(self, fountain: Fountain) -> Int {
   fountain.valves[@nozzle].most_delay(@index)
 }
 
+pub spec fn share_a_delay(fountain: Fountain, places: [Place]) -> Bool {
+  every place in places { place.is_in(fountain) } and every a in places {
+    every b in places { a.opening(fountain).delay == b.opening(fountain).delay }
+  }
+}
+
 pub fn are_together(fountain: Fountain, places: [Place]) -> Bool {
+  proved require every place in places { place.is_in(fountain) }
+  claim result == share_a_delay(fountain, places)
+
   places.all(place => place.opening(fountain).delay == places[0].opening(fountain).delay)
 }
 
@@ -47,6 +60,37 @@ pub spec fn is_no_worse(before: Fountain, after: Fountain) -> Bool {
   }
 }
 
+// The move's openings have as much of its delay as they can take, and the others haven't changed.
+pub spec fn was_made(move: Move, before: Fountain, after: Fountain) -> Bool {
+  differs_only_at(before, after, move.places) and every place in move.places {
+    place.is_in(before)
+      and place.is_in(after)
+      and place.opening(after).delay == move.delay.clamp(0, place.most_delay(before))
+  }
+}
+
+pub spec fn brings_one_nearer(before: Fountain, after: Fountain) -> Bool {
+  any place: Place {
+    place.is_in(before)
+      and place.is_in(after)
+      and after.early_ms(place.opening(after)) < before.early_ms(place.opening(before))
+  }
+}
+
+pub fn all_places(fountain: Fountain) -> List<Place> {
+  claim every place in result { place.is_in(fountain) }
+  claim every nozzle, valve in fountain.valves {
+    every index in 0..valve.openings.size { result.has(Place { nozzle, index }) }
+  }
+
+  var places = List<Place>()
+  for nozzle, valve in fountain.valves {
+    for index in 0..valve.openings.size { places.push(Place { nozzle, index }) }
+  }
+
+  places
+}
+
 // The openings that run at any time from `from` to `to`.
 pub fn running_between(fountain: Fountain, from: Int, to: Int) -> List<Place> {
   claim every nozzle, valve in fountain.valves {
@@ -54,6 +98,8 @@ pub fn running_between(fountain: Fountain, from: Int, to: Int) -> List<Place> {
       if from < opening.end() and opening.start() <= to { result.has(Place { nozzle, index }) }
     }
   }
+
+  claim every place in result { place.is_in(fountain) }
 
   var places = List<Place>()
   for nozzle, valve in fountain.valves {
@@ -84,7 +130,19 @@ pub fn span(fountain: Fountain, places: [Place]) -> (Int, Int) {
 // brings a jet nearer its beat. Returns false if there's none.
 pub fn make_first_helpful(edit fountain: Fountain, moves: [Move]) -> Bool {
   proved require timing.is_never_late(fountain)
+  proved require every move in moves {
+    every place in move.places { place.is_in(fountain) }
+  }
+
   claim is_no_worse(old fountain, fountain)
+  claim result or fountain == old fountain
+  claim if result {
+    any move in moves {
+      was_made(move, old fountain, fountain)
+        and (not share_a_delay(old fountain, move.places)
+          or brings_one_nearer(old fountain, fountain))
+    }
+  }
 
   if moves.is_empty() { return false }
 

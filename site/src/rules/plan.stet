@@ -81,6 +81,9 @@ spec fn is_deprived(fountain: Fountain, jet: Jet) -> Bool {
 }
 
 pub fn Plan.new(show: Show) -> Plan {
+  // Every edit runs this, so a show on which it didn't end would freeze the page.
+  claim terminates
+
   claim result.fountain.capacity == show.capacity
   claim every time: Int { result.fountain.flows_at(time).sum() <= show.capacity }
   claim timing.is_never_late(result.fountain)

@@ -1,45 +1,112 @@
 // The rounds in timing.stet move every jet at once, and can leave some early that needn't be. This
 // goes on from there, moving one set at a time until no move helps. A set is the jets of one height
 // that are due together.
-import ./fountain { Fountain }
+import ./fountain { Fountain, has_same_jets }
 import ./jet { Jet }
-import ./moves { Move, Place, are_together }
+import ./moves { Move, Place, are_together, share_a_delay }
 import ./pump
 import ./timing
 import ./water
 
+part proofs/settling
+
 fn set_of(jet: Jet) -> (Int, Int) { (jet.peak, jet.flow) }
 
-// This ends, since a move takes no jet further from its beat, and either brings one nearer or
-// gathers more of a set together.
 pub fn settle(aimed: Fountain) -> Fountain {
   proved require timing.is_never_late(aimed)
   claim moves.is_no_worse(aimed, result)
+  claim terminates
 
-  var sets = Map<(Int, Int), List<Place>>()
-  for nozzle, valve in aimed.valves {
-    for index, opening in valve.openings {
-      sets.get_or_insert(set_of(opening.jet), []).push(Place { nozzle, index })
-    }
-  }
-
+  places = moves.all_places(aimed)
+  sets = sets_among(aimed, places)
   var fountain = aimed, unsettled = Set.of(sets.keys())
   while not unsettled.is_empty() {
-    for key in unsettled.keys().sorted() {
+    // A pass leaves a set unsettled only if it made a move, and each move is progress.
+    decreases (earliness(fountain, places), stragglers(fountain, places), unsettled.size)
+    invariant moves.is_no_worse(aimed, fountain)
+    invariant every key in unsettled { sets.has(key) }
+
+    spec at_first = fountain
+    keys = unsettled.keys().sorted()
+    for at, key in keys {
+      invariant moves.is_no_worse(aimed, fountain)
+      invariant every left in unsettled { sets.has(left) }
+      invariant is_progress(at_first, fountain, places)
+        or (fountain == at_first and every left in unsettled { keys[at..].has(left) })
+
       unsettled.swap_remove(key)
       set = sets[key]
-      choices = gathering_moves(fountain, set) + later_moves(fountain, set)
-      if moves.make_first_helpful(edit fountain, choices) {
+      spec before = fountain
+      proof delays_leave_sets_whole(aimed, fountain, set)
+      if move_set(edit fountain, set) {
+        proof a_move_is_progress(before, fountain, places)
         for jet in jets_near(fountain, set) { unsettled.add(set_of(jet)) }
       }
     }
+
+    prove unsettled.is_empty() or unsettled.has(unsettled.keys()[0])
+    prove is_progress(at_first, fountain, places) or (fountain == at_first and unsettled.size == 0)
   }
 
   fountain
 }
 
+fn sets_among(fountain: Fountain, places: [Place]) -> Map<(Int, Int), List<Place>> {
+  proved require are_all_places(fountain, places)
+  claim every _, set in result { is_whole_set(fountain, set) }
+  claim every place in places { result.has(set_of(place.opening(fountain).jet)) }
+
+  var sets = Map<(Int, Int), List<Place>>()
+  for at, place in places {
+    invariant every key, set in sets {
+      set.size > 0 and every member in set {
+        member.is_in(fountain) and set_of(member.opening(fountain).jet) == key
+      }
+    }
+
+    invariant every done in places[..at] {
+      sets.get(set_of(done.opening(fountain).jet)) is some(set) and set.has(done)
+    }
+
+    sets.get_or_insert(set_of(place.opening(fountain).jet), []).push(place)
+  }
+
+  prove every place: Place { places.has(place) == place.is_in(fountain) }
+  sets
+}
+
+// Makes the best move that there is for this set, or returns false if there's none.
+fn move_set(edit fountain: Fountain, set: [Place]) -> Bool {
+  proved require timing.is_never_late(fountain) and is_whole_set(fountain, set)
+  claim moves.is_no_worse(old fountain, fountain)
+  claim if result { helps(old fountain, fountain) } else { fountain == old fountain }
+
+  spec before = fountain
+  choices = gathering_moves(fountain, set) + later_moves(fountain, set)
+  prove every move in choices {
+    share_a_delay(fountain, move.places) or takes_all_that_can(fountain, move, set)
+  }
+
+  has_moved = moves.make_first_helpful(edit fountain, choices)
+  prove every move in choices {
+    if moves.was_made(move, before, fountain) and not share_a_delay(before, move.places) {
+      has_fewer_stragglers(before, fountain)
+    }
+  } by {
+    gathering_leaves_fewer_stragglers(before, fountain, set, move)
+  }
+
+  has_moved
+}
+
 // The jets that could run alongside a set, including its own. Its move may have freed them to move.
 fn jets_near(fountain: Fountain, set: [Place]) -> List<Jet> {
+  claim every jet in result {
+    any valve in fountain.valves {
+      any opening in valve.openings { opening.jet == jet }
+    }
+  }
+
   (from, to) = moves.span(fountain, set)
   moves.running_between(fountain, from - water.max_rise_ms, to + water.max_rise_ms)
     .map(place => place.opening(fountain).jet)
@@ -49,23 +116,41 @@ fn jets_near(fountain: Fountain, set: [Place]) -> List<Jet> {
 // The moves that bring a set back together. A rest that holds a jet back in just one of the rounds
 // can leave it apart from the others.
 fn gathering_moves(fountain: Fountain, set: [Place]) -> List<Move> {
+  proved require every place in set { place.is_in(fountain) }
+  claim every move in result { takes_all_that_can(fountain, move, set) }
+
   if are_together(fountain, set) { return [] }
   moves_from(fountain, set, 0).filter(move => not are_together(fountain, move.places))
 }
 
 // The moves that bring jets which open together nearer their beat.
 fn later_moves(fountain: Fountain, set: [Place]) -> List<Move> {
+  proved require every place in set { place.is_in(fountain) }
+  claim every move in result { share_a_delay(fountain, move.places) }
+
   Set.of(set.map(place => place.opening(fountain).delay)).keys().sorted().flat_map(delay => {
-    together = set.filter(place => place.opening(fountain).delay == delay)
-    early_ms = fountain.early_ms(together[0].opening(fountain))
-    if early_ms == 0 { return List<Move>() }
-    moves_from(fountain, together, delay + 1).filter(move => move.early_ms < early_ms)
+    nearer_moves(fountain, set.filter(place => place.opening(fountain).delay == delay), delay)
   })
+}
+
+fn nearer_moves(fountain: Fountain, together: [Place], delay: Int) -> List<Move> {
+  proved require every place in together {
+    place.is_in(fountain) and place.opening(fountain).delay == delay
+  }
+
+  claim every move in result { share_a_delay(fountain, move.places) }
+
+  early_ms = fountain.early_ms(together[0].opening(fountain))
+  if early_ms == 0 { return [] }
+  moves_from(fountain, together, delay + 1).filter(move => move.early_ms < early_ms)
 }
 
 // The moves worth trying with a delay of `least` or more, the nearest to the beat first. Each
 // leaves behind any jet whose rest it would cost.
 fn moves_from(fountain: Fountain, set: [Place], least: Int) -> List<Move> {
+  proved require every place in set { place.is_in(fountain) }
+  claim every move in result { takes_all_that_can(fountain, move, set) }
+
   jet = set[0].opening(fountain).jet
   var found = List<Move>(), first = least
   for last in edges(fountain, set, least) {
