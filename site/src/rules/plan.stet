@@ -81,8 +81,9 @@ spec fn is_deprived(fountain: Fountain, jet: Jet) -> Bool {
 }
 
 pub fn Plan.new(show: Show) -> Plan {
-  // Every edit runs this, so a show on which it didn't end would freeze the page.
+  // Every edit runs this, so a show on which it didn't return would freeze or blank the page.
   claim terminates
+  claim never panics
 
   claim result.fountain.capacity == show.capacity
   claim every time: Int { result.fountain.flows_at(time).sum() <= show.capacity }

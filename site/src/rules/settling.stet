@@ -101,6 +101,7 @@ fn move_set(edit fountain: Fountain, set: [Place]) -> Bool {
 
 // The jets that could run alongside a set, including its own. Its move may have freed them to move.
 fn jets_near(fountain: Fountain, set: [Place]) -> List<Jet> {
+  proved require set.size > 0 and every place in set { place.is_in(fountain) }
   claim every jet in result {
     any valve in fountain.valves {
       any opening in valve.openings { opening.jet == jet }
@@ -128,18 +129,25 @@ fn later_moves(fountain: Fountain, set: [Place]) -> List<Move> {
   proved require every place in set { place.is_in(fountain) }
   claim every move in result { share_a_delay(fountain, move.places) }
 
-  Set.of(set.map(place => place.opening(fountain).delay)).keys().sorted().flat_map(delay => {
-    nearer_moves(fountain, set.filter(place => place.opening(fountain).delay == delay), delay)
-  })
+  delays_among(fountain, set).flat_map(delay => nearer_moves(fountain, set, delay))
 }
 
-fn nearer_moves(fountain: Fountain, together: [Place], delay: Int) -> List<Move> {
-  proved require every place in together {
-    place.is_in(fountain) and place.opening(fountain).delay == delay
+fn delays_among(fountain: Fountain, set: [Place]) -> List<Int> {
+  proved require every place in set { place.is_in(fountain) }
+  claim every delay in result {
+    any place in set { place.opening(fountain).delay == delay }
   }
 
+  Set.of(set.map(place => place.opening(fountain).delay)).keys().sorted()
+}
+
+// The same, for just those of the set that have this delay.
+fn nearer_moves(fountain: Fountain, set: [Place], delay: Int) -> List<Move> {
+  proved require every place in set { place.is_in(fountain) }
+  proved require any place in set { place.opening(fountain).delay == delay }
   claim every move in result { share_a_delay(fountain, move.places) }
 
+  together = set.filter(place => place.opening(fountain).delay == delay)
   early_ms = fountain.early_ms(together[0].opening(fountain))
   if early_ms == 0 { return [] }
   moves_from(fountain, together, delay + 1).filter(move => move.early_ms < early_ms)
@@ -148,7 +156,8 @@ fn nearer_moves(fountain: Fountain, together: [Place], delay: Int) -> List<Move>
 // The moves worth trying with a delay of `least` or more, the nearest to the beat first. Each
 // leaves behind any jet whose rest it would cost.
 fn moves_from(fountain: Fountain, set: [Place], least: Int) -> List<Move> {
-  proved require every place in set { place.is_in(fountain) }
+  proved require set.size > 0 and every place in set { place.is_in(fountain) }
+  proved require 0 <= least <= water.max_rise_ms + 1
   claim every move in result { takes_all_that_can(fountain, move, set) }
 
   jet = set[0].opening(fountain).jet
@@ -175,6 +184,10 @@ fn moves_from(fountain: Fountain, set: [Place], least: Int) -> List<Move> {
 // one back. From one to the next, a longer delay only makes the set peak later, so one try is
 // enough.
 fn edges(fountain: Fountain, set: [Place], least: Int) -> List<Int> {
+  proved require set.size > 0 and every place in set { place.is_in(fountain) }
+  proved require 0 <= least <= water.max_rise_ms + 1
+  claim every delay in result { 0 <= delay <= water.max_rise_ms }
+
   jet = set[0].opening(fountain).jet
   launch = jet.launch()
   var found = set.map(place => min(place.most_delay(fountain), water.rise_ms(jet.flow)))
