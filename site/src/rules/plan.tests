@@ -1,5 +1,5 @@
 import ./cue { Cue }
-import ./sketches { Sketch, burst }
+import ./sketches { Passage, Sketch, burst }
 
 test "a taller jet opens earlier for the same beat" {
   plan = Plan(Show { cues: [burst(0, 0, 20), burst(1, 0, 120)] })
@@ -35,10 +35,23 @@ test "of two bursts that are too close, the one that peaks first plays, even if 
   expect plan.shortfalls.map(it => (it.jet.cue, it.opening is none)) == [(0, true)]
 }
 
-test "jets sag just when the pump is smaller than the show is said to need" (sketch: Sketch) {
-  show = sketch.show()
+fn expect_true_need(show: Show) {
   has_sag = Plan(show).shortfalls.any(it => it.opening is not none)
   expect has_sag == (show.capacity < capacity_needed(show))
+}
+
+test "jets sag just when the pump is smaller than the show is said to need" (sketch: Sketch) {
+  expect_true_need(sketch.show())
+}
+
+test "any passage plays with no sag on the pump that it's said to need, and on no smaller one" (
+  passage: Passage,
+) {
+  show = passage.show()
+  needed = capacity_needed(show)
+  for capacity in [show.capacity, needed - 1, needed].filter_map(it => pump.Capacity.of(it)) {
+    expect_true_need(Show { ..show, capacity })
+  }
 }
 
 test "each jet's lowest flow is what a check of every millisecond finds" (sketch: Sketch) {

@@ -2,7 +2,7 @@
 // the formula for a rise with the planner.
 import ./plan { Plan }
 import ./show { Show }
-import ./sketches { Phrase, Sketch }
+import ./sketches { Passage, Phrase, Sketch }
 import ./water
 
 // `latest` is the last start that would leave the valve its rest.
@@ -141,4 +141,11 @@ test "no sweep or plume is left early when a move would help, or is the worse fo
 ) {
   set_time_limit(120s)
   expect_well_timed(sketch.show())
+}
+
+test "no jet is left early or made worse, in any bar, at any tempo, on any pump" (
+  passage: Passage,
+) {
+  set_time_limit(120s)
+  expect_well_timed(passage.show())
 }

@@ -1,7 +1,7 @@
 import ./cue { Cue }
 import ./plan { Plan }
 import ./show { Show }
-import ./sketches { Sketch, burst }
+import ./sketches { Passage, Sketch, burst }
 
 // A low burst, and a 5 m plume that runs for 6 s, and so throws 9.91 liters.
 fn two_arcs() -> List<Arc> {
@@ -27,10 +27,18 @@ test "in still air, all water lands in the pool" (nozzle: Nozzle, flow: Flow, gr
   expect park.path_wetted_from(Arc { nozzle, flow }.landing(grain, Breeze {})) is none
 }
 
+fn expect_true_limit(show: Show, breeze: Breeze) {
+  thrown = arcs(Plan(show).fountain)
+  expect wet_paths(thrown, breeze).is_empty() == (breeze.speed <= dry_up_to(thrown, breeze))
+}
+
 test "paths are dry up to the limit that's given, and wet beyond it" (
   sketch: Sketch,
   breeze: Breeze,
 ) {
-  thrown = arcs(Plan(sketch.show()).fountain)
-  expect wet_paths(thrown, breeze).is_empty() == (breeze.speed <= dry_up_to(thrown, breeze))
+  expect_true_limit(sketch.show(), breeze)
+}
+
+test "that limit is right for any passage too" (passage: Passage, breeze: Breeze) {
+  expect_true_limit(passage.show(), breeze)
 }
