@@ -1,6 +1,6 @@
 import ./cue { Cue }
 import ./plan { Plan }
-import ./sketches { Sketch, burst }
+import ./sketches { burst }
 
 fn exported(show: Show) -> Text { to_csv(rows(show, Plan(show))) }
 
@@ -23,17 +23,3 @@ test "the export marks the opening of a jet that sags" {
 }
 
 test "an empty show exports just the header" { expect exported(Show {}).lines().size == 1 }
-
-test "a controller that plays any export never misuses a valve" (sketch: Sketch) {
-  var is_open = [false; 9], last_moved = [-200; 9], clock = 0
-  for cells in csv.rows(exported(sketch.show()), ',')[1..] {
-    time = (Seconds.read(cells[0]) else panic("that isn't a time")).units
-    valve = (cells[1].to_int() else panic("that isn't a valve")) - 1
-    expect time >= clock
-    expect cells[3] == if is_open[valve] { "close" } else { "open" }
-    expect time - last_moved[valve] >= if is_open[valve] { 1 } else { 200 }
-    (is_open[valve], last_moved[valve], clock) = (not is_open[valve], time, time)
-  }
-
-  expect not is_open.has(true)
-}

@@ -1,0 +1,173 @@
+// Plays an exported CSV as a controller would, on README.md's model of the fountain, and compares
+// what happens with the show's cues. It works out its own times, flows and heights.
+import csv
+import ./cue { Cue }
+import ./nozzles
+import ./plan { Plan }
+import ./sheet
+import ./show { Show }
+import ./sketches { Passage, Phrase, Sketch, chord }
+import ./units { Seconds, Tenths }
+
+// A jet as the designer asked for it, or as the export describes it. Valves are numbered from 1.
+data Order { due: Int, valve: Int, setting: Int, duration: Int, cue: Text }
+Order is Ordered
+
+// An order as it's played. `start` is when its water leaves the nozzle.
+data Run { order: Order, start: Int, mark: Text }
+
+// A flow is also the water's speed, in centimeters a second, and a height is in tenths of a meter.
+fn rise_ms(flow: Int) -> Int { 1000 * flow / 981 }
+fn height_of(flow: Int) -> Int { flow * flow / (2 * 981 * 10) }
+
+fn setting_for(height: Int) -> Int {
+  var flow = 0
+  while height_of(flow) < height { flow += 1 }
+  flow
+}
+
+// The show's orders, by when they're due, and then by their cues' places in the show.
+fn orders_in(show: Show) -> List<Order> {
+  var orders = List<Order>()
+  for cue in show.cues {
+    (last, length) = match cue.shape {
+      :burst => (cue.nozzle, 0)
+      :sweep(last, length) => (last, length)
+      :plume(length) => (cue.nozzle, length)
+    }
+
+    from = 2000 + cue.step * 30_000 / show.tempo
+    to = 2000 + (cue.step + length) * 30_000 / show.tempo
+    for nozzle in min(cue.nozzle, last)..=max(cue.nozzle, last) {
+      wait = if nozzle == cue.nozzle {
+        0
+      } else {
+        (to - from) * (nozzle - cue.nozzle) / (last - cue.nozzle)
+      }
+
+      orders.push(Order {
+        due: from + wait,
+        valve: nozzle + 1,
+        setting: setting_for(cue.height),
+        duration: if cue.shape is :plume(_) { to - from } else { 300 },
+        cue: cue.name(),
+      })
+    }
+  }
+
+  orders.sorted_by(order => order.due)
+}
+
+fn Order.clashes_with(self, other: Order) -> Bool {
+  gap = (other.due - rise_ms(other.setting)) - (@due - rise_ms(@setting))
+  @valve == other.valve and gap < @duration + 200 and -gap < other.duration + 200
+}
+
+// Of two orders that are too close for one valve, the one that's due first is kept.
+fn playable(orders: [Order]) -> List<Order> {
+  var kept = List<Order>()
+  for order in orders {
+    if not kept.any(other => other.clashes_with(order)) { kept.push(order) }
+  }
+
+  kept
+}
+
+fn read_ms(cell: Str) -> Int { (Seconds.read(cell) else panic("that isn't a time")).units }
+fn read_flow(cell: Str) -> Int { (Tenths.read(cell) else panic("that isn't a setting")).units }
+
+// Obeys the commands in turn, and fails if one misuses its valve.
+fn play(export: Str) -> List<Run> {
+  var runs = List<Run>(), opened = Map<Int, Run>(), last_moved = [-200; 9], clock = 0
+  for cells in csv.rows(export, ',')[1..] {
+    [time_s, number, nozzle, action, setting, peak_s, cue, mark] =
+      cells else panic("a row has 8 cells")
+    (time, valve) = (read_ms(time_s), number.to_int() else panic("that isn't a valve"))
+    expect time >= clock
+    expect nozzle == nozzles.name(valve - 1)
+    expect action == if opened.has(valve) { "close" } else { "open" }
+    expect time - last_moved[valve - 1] >= if opened.has(valve) { 1 } else { 200 }
+    if opened.swap_remove(valve) is some(run) {
+      expect (read_flow(setting), read_ms(peak_s)) == (0, run.order.due)
+      expect cue == run.order.cue and mark == ""
+      runs.push(Run { ..run, order: Order { ..run.order, duration: time - last_moved[valve - 1] } })
+    } else {
+      order = Order { due: read_ms(peak_s), valve, setting: read_flow(setting), duration: 0, cue }
+      opened[valve] = Run { order, start: time + 80, mark }
+    }
+
+    (last_moved[valve - 1], clock) = (time, time)
+  }
+
+  expect opened.is_empty()
+  runs
+}
+
+fn Run.end(self) -> Int { @start + @order.duration }
+fn Run.covers(self, time: Int) -> Bool { @start <= time < @end() }
+
+// What leaves each nozzle at this time.
+fn flows_at(runs: [Run], capacity: Int, time: Int) -> List<Int> {
+  var asked = List.filled(9, 0)
+  for run in runs {
+    if run.covers(time) { asked[run.order.valve - 1] += run.order.setting }
+  }
+
+  asked.map(flow => flow * capacity / max(asked.sum(), capacity))
+}
+
+fn expect_faithful_export(show: Show) {
+  plan = Plan(show)
+  runs = play(sheet.to_csv(sheet.rows(show, plan)))
+
+  // The settings, peaks and lengths are the cues' own, and only a clash leaves one out.
+  orders = orders_in(show)
+  expect runs.map(run => run.order).sorted() == playable(orders).sorted()
+  expect plan.shortfalls.size == orders.size - runs.size + runs.count(run => run.mark != "")
+
+  // The preview shows the water that the export would throw.
+  changes = runs.flat_map(run => [run.start, run.end()])
+  for time in changes.flat_map(time => [time - 1, time]) {
+    expect plan.fountain.flows_at(time).map(flow => Int(flow))
+      == flows_at(runs, show.capacity, time)
+  }
+
+  for run in runs {
+    order = run.order
+    flows = changes
+      .filter(time => run.covers(time))
+      .sorted()
+      .map(time => flows_at(runs, show.capacity, time)[order.valve - 1])
+    lowest = flows.min() else panic("a run covers its own start")
+    early_ms = order.due - (run.start + rise_ms(flows[0]))
+    if lowest == order.setting {
+      expect run.mark == "" and early_ms == 0
+    } else {
+      (reached, wanted) = (Tenths.units(height_of(lowest)), Tenths.units(height_of(order.setting)))
+      early = if early_ms == 0 { "" } else { ", and peaks {early_ms} ms early" }
+      expect early_ms >= 0 and reached < wanted
+      expect run.mark == "{nozzles.name(order.valve - 1)} sags to {reached} m of {wanted} m{early}."
+    }
+  }
+}
+
+test "a controller that plays any export never misuses a valve, and throws what the cues ask for" (
+  sketch: Sketch,
+) {
+  expect_faithful_export(sketch.show())
+}
+
+test "so does one that plays any chord's export" (phrase: Phrase) {
+  expect_faithful_export(phrase.show())
+}
+
+test "so does one that plays an export from any bar, at any tempo, on any pump" (passage: Passage) {
+  expect_faithful_export(passage.show())
+}
+
+test "so does one that plays the ends of the longest show" {
+  last_plume = Cue { shape: :plume(64), nozzle: 4, step: 1599, height: 120 }
+  last_sweep = Cue { shape: :sweep(0, 64), nozzle: 8, step: 1599, height: 10 }
+  cues = chord(0, [12; 9]) + [last_plume, last_sweep] + chord(1599, [12; 9])
+  expect_faithful_export(Show { tempo: each(40, 200), capacity: each(2000, 13_814, 14_000), cues })
+}
