@@ -111,4 +111,12 @@ pub fn Valve.jet_at(self, time: Int) -> Jet? {
 }
 
 // The flow that the valve is asking of the pump at this time.
-pub fn Valve.asked_at(self, time: Int) -> Flow { @jet_at(time)?.flow else 0 }
+pub fn Valve.asked_at(self, time: Int) -> Flow {
+  claim every opening in @openings {
+    if opening.runs_at(time) { result == opening.jet.flow }
+  }
+
+  claim result == 0 or any opening in @openings { opening.runs_at(time) }
+
+  @jet_at(time)?.flow else 0
+}
