@@ -12,6 +12,7 @@ part proofs/settling
 
 fn set_of(jet: Jet) -> (Int, Int) { (jet.peak, jet.flow) }
 
+// proofs/settling.stet shows why this ends.
 pub fn settle(aimed: Fountain) -> Fountain {
   proved require timing.is_never_late(aimed)
   claim moves.is_no_worse(aimed, result)
@@ -44,6 +45,7 @@ pub fn settle(aimed: Fountain) -> Fountain {
       }
     }
 
+    // A pass that made no move has crossed off every set, so there's no first one left.
     prove unsettled.is_empty() or unsettled.has(unsettled.keys()[0])
     prove is_progress(at_first, fountain, places) or (fountain == at_first and unsettled.size == 0)
   }
@@ -83,10 +85,6 @@ fn move_set(edit fountain: Fountain, set: [Place]) -> Bool {
 
   spec before = fountain
   choices = gathering_moves(fountain, set) + later_moves(fountain, set)
-  prove every move in choices {
-    share_a_delay(fountain, move.places) or takes_all_that_can(fountain, move, set)
-  }
-
   has_moved = moves.make_first_helpful(edit fountain, choices)
   prove every move in choices {
     if moves.was_made(move, before, fountain) and not share_a_delay(before, move.places) {

@@ -35,7 +35,6 @@ pub fn Show.jets(self) -> List<Jet> {
   var jets = List<Jet>()
   for position, cue in @cues {
     invariant every jet in jets { jet.cue < position }
-    invariant jets.all_distinct(jet => jet)
 
     jets.append(cue.jets(position, @tempo))
   }

@@ -69,8 +69,6 @@ fn with_delays(fountain: Fountain, delay_for: fn(Opening) -> Int) -> Fountain {
     invariant if keeps_all { next == fountain }
 
     for index, opening in valve.openings {
-      invariant if keeps_all { next == fountain }
-
       next.valves[nozzle].set_delay(index, delay_for(opening))
     }
   }

@@ -95,8 +95,10 @@ proof fn a_move_is_progress(before: Fountain, after: Fountain, places: [Place]) 
 
   prove every place: Place { places.has(place) == place.is_in(before) }
 
+  // The total earliness doesn't grow, and either it or the count of stragglers falls.
   sum_le(places, place => early_ms_at(after, place), place => early_ms_at(before, place))
   if moves.brings_one_nearer(before, after) {
+    // One term is smaller, and none is larger.
     sum_falls(places, place => early_ms_at(after, place), place => early_ms_at(before, place))
   } else {
     sum_falls(places, place => Int(straggles(after, place)), place => Int(straggles(before, place)))
