@@ -42,3 +42,10 @@ test "paths are dry up to the limit that's given, and wet beyond it" (
 test "that limit is right for any passage too" (passage: Passage, breeze: Breeze) {
   expect_true_limit(passage.show(), breeze)
 }
+
+test "water that comes down on the east path wets it, even beside the north path" {
+  // The mist lands 18.4 m east and 5.7 m north, and the heavier drops stay in the pool.
+  thrown = arcs(Plan(Show { cues: [burst(6, 0, 90)] }).fountain)
+  expect wet_paths(thrown, Breeze { speed: 57, from: :southwest }).map(path => path.side)
+    == [:north, :east]
+}
