@@ -44,12 +44,15 @@ pub fn spot_of(nozzle: Nozzle) -> Spot {
 // How fast each nozzle's water moves east, as a fraction of how fast it starts upward.
 pub const leans = [0.4, 0.0, -0.16, -0.07, 0.0, 0.07, 0.16, 0.0, -0.4]
 
-// The path that water wets if it lands here. Water that clears a path has rained on it on the way.
-// The corners belong to the north and south paths.
-pub fn path_wetted_from(landing: Spot) -> Side? {
-  if landing.north > half_width - scatter { return :north }
-  if landing.north < scatter - half_width { return :south }
-  if landing.east > half_length - scatter { return :east }
-  if landing.east < scatter - half_length { return :west }
-  none
+// Whether water that lands here wets this path. Water that clears a path has rained on it on the
+// way, so in a corner or past one, it wets both of the paths that meet there.
+pub fn Side.is_wetted_from(self, landing: Spot) -> Bool {
+  match self {
+    :north => landing.north > half_width - scatter
+    :east => landing.east > half_length - scatter
+    :south => landing.north < scatter - half_width
+    :west => landing.east < scatter - half_length
+  }
 }
+
+pub fn Spot.wets_a_path(self) -> Bool { Side.all.any(side => side.is_wetted_from(self)) }

@@ -34,7 +34,7 @@ pub fn Arc.landing(self, grain: Grain, breeze: Breeze) -> Spot {
 // The fraction of an arc's water that wets this path.
 fn Arc.share_on(self, side: Side, breeze: Breeze) -> F64 {
   Grain.all.sum(grain => {
-    if park.path_wetted_from(@landing(grain, breeze)) == side { grain.share } else { 0.0 }
+    if side.is_wetted_from(@landing(grain, breeze)) { grain.share } else { 0.0 }
   })
 }
 
@@ -59,6 +59,6 @@ fn wet_path(side: Side, arcs: [Arc], breeze: Breeze) -> WetPath? {
 pub fn dry_up_to(arcs: [Arc], breeze: Breeze) -> Speed {
   max_speed.partition_point(slower => {
     faster = Breeze { ..breeze, speed: slower + 1 }
-    arcs.all(arc => park.path_wetted_from(arc.landing(:mist, faster)) is none)
+    arcs.all(arc => not arc.landing(:mist, faster).wets_a_path())
   })
 }

@@ -25,7 +25,7 @@ test "the mist wets the downwind path first, and then heavier drops do" {
 }
 
 test "in still air, all water lands in the pool" (nozzle: Nozzle, flow: Flow, grain: Grain) {
-  expect park.path_wetted_from(Arc { nozzle, flow }.landing(grain, Breeze {})) is none
+  expect not Arc { nozzle, flow }.landing(grain, Breeze {}).wets_a_path()
 }
 
 fn expect_true_limit(show: Show, breeze: Breeze) {
