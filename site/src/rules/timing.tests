@@ -1,6 +1,6 @@
 import ./plan { Plan }
 import ./show { Show }
-import ./sketches { Sketch, burst, chord }
+import ./sketches { Sketch, burst, chord, tangle }
 import ./water
 
 test "bursts that sag open later, and still peak on their beat" {
@@ -95,4 +95,10 @@ test "bursts of one height stay apart, if together they would peak earlier" {
 test "a pyramid in each of 200 bars lands on every beat" {
   cues = List.filled_by(200, bar => 8 * bar).flat_map(step => chord(step, pyramid))
   expect earliness(Plan(Show { tempo: 120, cues })).count(early_ms => early_ms == 0) == 1800
+}
+
+test "a pyramid stays on its beat when a tangle is added fifteen bars later" {
+  cues = chord(8, [4, 7, 8, 8, 12, 8, 8, 7, 4])
+  expect earliness(Plan(Show { ..tangle(), cues })) == [0; 9]
+  expect earliness(Plan(Show { ..tangle(), cues: cues + tangle().cues }))[..9] == [0; 9]
 }
