@@ -1,7 +1,8 @@
 import ./plan { Plan }
 import ./show { Show }
-import ./sketches { Sketch, burst, chord, tangle }
+import ./sketches { Passage, Sketch, burst, chord, tangle }
 import ./water
+import ./cue
 
 test "bursts that sag open later, and still peak on their beat" {
   plan = Plan(Show { capacity: 2000, cues: List.filled_by(4, nozzle => burst(nozzle, 0, 50)) })
@@ -101,4 +102,22 @@ test "a pyramid stays on its beat when a tangle is added fifteen bars later" {
   cues = chord(8, [4, 7, 8, 8, 12, 8, 8, 7, 4])
   expect earliness(Plan(Show { ..tangle(), cues })) == [0; 9]
   expect earliness(Plan(Show { ..tangle(), cues: cues + tangle().cues }))[..9] == [0; 9]
+}
+
+// Gives `other` the show's tempo and pump, and puts it 50 bars later.
+fn expect_timed_as_if_alone(show: Show, other: Show) {
+  (first, second) = (starting_at(show, 0), starting_at(Show { ..show, cues: other.cues }, 400))
+  both = Show { ..show, cues: first.cues + second.cues }
+  expect opening_times(Plan(both)) == opening_times(Plan(first)) + opening_times(Plan(second))
+}
+
+fn starting_at(show: Show, step: Int) -> Show {
+  first = show.cues.map(cue => cue.step).min() else 0
+  Show { ..show, cues: show.cues.map(cue => cue.Cue { ..cue, step: cue.step - first + step }) }
+}
+
+test "cues that are far apart don't change each other's valve times" (a: Passage, b: Passage) {
+  expect_timed_as_if_alone(a.show(), b.show())
+  expect_timed_as_if_alone(tangle(), b.show())
+  expect_timed_as_if_alone(Show { ..tangle(), cues: a.show().cues }, tangle())
 }
