@@ -2,7 +2,7 @@
 // the formula for a rise with the planner.
 import ./plan { Plan }
 import ./show { Show }
-import ./sketches { Passage, Phrase, Sketch }
+import ./sketches { Passage, Phrase, Sketch, chord, tangle }
 import ./water
 
 // `latest` is the last start that would leave the valve its rest.
@@ -109,13 +109,22 @@ fn Model.after_rounds_alone(self) -> Model {
     )
   }
 
-  for _ in 0..8 {
-    if model.runs.all(run => model.peak(run) <= run.due) { return model }
+  for _ in 0..7 {
     model =
       model.with_starts(run => if model.peak(run) > run.due { run.undelayed } else { run.start })
   }
 
-  @with_starts(run => run.undelayed)
+  // A jet that's still late loses its delay, and so does each that overlaps one which has.
+  var undone = model.runs.filter(run => model.peak(run) > run.due)
+  for _ in model.runs {
+    undone = model.runs.filter(run => undone.any(it => it.overlaps(run)))
+  }
+
+  model.with_starts(run => if undone.has(run) { run.undelayed } else { run.start })
+}
+
+fn Run.overlaps(self, other: Run) -> Bool {
+  @undelayed < other.start + other.duration and other.undelayed < @start + @duration
 }
 
 fn expect_well_timed(show: Show) {
@@ -148,4 +157,9 @@ test "no jet is left early or made worse, in any bar, at any tempo, on any pump"
 ) {
   set_time_limit(120s)
   expect_well_timed(passage.show())
+}
+
+test "no jet is left early or made worse in a tangle, or in a chord before, during or after it" {
+  cues = tangle().cues + chord(each(8, 124, 134, 176, 190), [4, 7, 8, 8, 12, 8, 8, 7, 4])
+  expect_well_timed(Show { ..tangle(), cues })
 }

@@ -58,6 +58,7 @@ pub fn Valve.set_delay(edit self, index: Size, wanted: Int) {
   claim @openings.size == old @openings.size
   claim every i in 0..@openings.size { @openings[i].jet == (old @openings)[i].jet }
   claim if wanted == old @openings[index].delay { self == old self }
+  claim if 0 <= wanted <= old @openings[index].delay { @openings[index].delay == wanted }
 
   @openings[index].delay = wanted.clamp(0, @most_delay(index))
   @starts[index] = i32(@openings[index].start())
