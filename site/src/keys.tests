@@ -1,4 +1,4 @@
-import test_tabs { css, role, wait }
+import test_tabs { BrowserTab, css, role, wait }
 import ./pages { click_cell, open_cues, point_at_cell, press_cell, release_at_cell, saved, seek }
 import ./rules/sketches { burst }
 
@@ -87,4 +87,22 @@ test "undoing a deletion doesn't pass the selection to another cue" {
   tab.press("ctrl+z")
   tab.press("delete")
   expect saved(tab).cues == [burst(2, 4, 50), burst(6, 4, 90)]
+}
+
+// Takes hold of a slider and pulls it to its far end.
+fn pull(tab: BrowserTab, slider: Str) {
+  box = tab.bounding_box(slider)
+  tab.point_at(slider, box.width / 3.0, box.height / 2.0)
+  tab.pointer_down()
+  tab.point_at(slider, box.width - 2.0, box.height / 2.0)
+}
+
+test "Escape puts back a height that's being dragged" {
+  tab = open_cues([burst(2, 4, 50)])
+  click_cell(tab, 2, 4)
+  pull(tab, "Height")
+  expect tab.texts(css(".cue")) == ["12"]
+  tab.press("escape")
+  tab.pointer_up()
+  expect tab.texts(css(".cue")) == ["5"] and saved(tab).cues == [burst(2, 4, 50)]
 }
