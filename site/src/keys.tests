@@ -1,5 +1,7 @@
-import test_tabs { BrowserTab, css, role, wait }
+import json
+import test_tabs { BrowserTab, css, open_tab, role, wait }
 import ./pages { click_cell, open_cues, point_at_cell, press_cell, release_at_cell, saved, seek }
+import ./rules/cue { Cue }
 import ./rules/sketches { burst }
 
 with test_tabs
@@ -105,4 +107,35 @@ test "Escape puts back a height that's being dragged" {
   tab.press("escape")
   tab.pointer_up()
   expect tab.texts(css(".cue")) == ["5"] and saved(tab).cues == [burst(2, 4, 50)]
+}
+
+// The pump's graph follows each cue's height and length, and the open tab has the other sliders.
+fn figures(tab: BrowserTab) -> List<Text?> {
+  [tab.attribute(css(".delivered"), "d"), tab.attribute(css(".check input"), "aria-valuetext")]
+}
+
+test "whatever key is pressed while a slider is held, what then shows has been saved" {
+  set_time_limit(120s)
+  (slider, check) = each(
+    ("Height", "Pump"),
+    ("Length", "Pump"),
+    ("Pump capacity", "Pump"),
+    ("Breeze speed", "Breeze"),
+  )
+
+  // With the plume selected, the playhead is at the burst, which the key 1 then selects.
+  tab = open_cues([Cue { shape: :plume(4), nozzle: 2, step: 0, height: 50 }, burst(0, 4, 50)])
+  (show, witness) = (saved(tab), open_tab("/"))
+  for it in [tab, witness] { it.click(check) }
+  for key in general.map(it => it.keys.replace("mod", "ctrl").replace("plus", "+")) + ["1", "2"] {
+    tab.store(:local, "show", json.encode(show))
+    tab.press_in(css("#cue-0"), "enter")
+    pull(tab, slider)
+    tab.press(key)
+    tab.pointer_up()
+    expect (key, figures(tab)) == (key, figures(witness))
+    if key is "space" | "?" {
+      tab.press(if key == "?" { "escape" } else { key })
+    }
+  }
 }
