@@ -77,8 +77,12 @@ pub fn press_on_page(event: KeyEvent) {
 pub fn press_on_lanes(event: KeyEvent) { run(@listener.press(event, arrows) else return, event) }
 
 fn run(action: Action, event: KeyEvent) {
-  // Otherwise a key's change would also save a drag that's only half done.
-  if action is not :play { gestures.cancel() }
+  // Otherwise a key's change would also save a drag that's only half done, or would remove the
+  // slider that was to save it.
+  if action is not :play {
+    gestures.cancel()
+    editor.cancel()
+  }
 
   match action {
     :play => player.toggle()
