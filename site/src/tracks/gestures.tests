@@ -1,5 +1,7 @@
+import json
 import test_tabs { css, open_tab, role }
 import ../pages { click_cell, open_cues, point_at_cell, press_cell, release_at_cell, saved }
+import ../rules/show { Show }
 import ../rules/sketches { burst }
 
 with test_tabs
@@ -69,6 +71,14 @@ test "two tabs edit one show, and neither a drag nor Undo erases the other's wor
   release_at_cell(tab, 1, 6)
   expect saved(tab).cues == [burst(0, 0, 70), burst(2, 8, 70)]
   expect tab.count(css(".cue")) == 2 and tab.is_disabled("Undo")
+}
+
+test "a tab that slept through another's work doesn't erase it" {
+  tab = open_cues([])
+  theirs = Show { tempo: 120, cues: [burst(2, 8, 70), burst(4, 8, 70)] }
+  tab.store(:local, "show", json.encode(theirs), is_heard: false)
+  click_cell(tab, 0, 0)
+  expect theirs.cues.all(cue => saved(tab).cues.has(cue))
 }
 
 test "a show can still be edited when the browser can't save it" {
