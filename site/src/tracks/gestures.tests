@@ -81,6 +81,30 @@ test "a tab that slept through another's work doesn't erase it" {
   expect theirs.cues.all(cue => saved(tab).cues.has(cue))
 }
 
+test "nor does any other edit from such a tab, and the tab catches up" {
+  tab = open_cues([burst(6, 0, 50)])
+  for step in [0, 8] { click_cell(tab, 0, step) }
+  tab.click("Undo")
+  click_cell(tab, 0, 0)
+  theirs = Show { tempo: 120, cues: [burst(2, 8, 70)] }
+  tab.store(:local, "show", json.encode(theirs), is_heard: false)
+  match each("Undo", "Redo", "Delete", "Gold", "Pump capacity", "Show name") {
+    "Pump capacity" => tab.type("Pump capacity", "3000")
+    "Show name" => tab.type("Show name", "A")
+    "Undo" => tab.press("ctrl+z")
+    "Redo" => tab.press("ctrl+shift+z")
+    button => tab.click(role(:button, button))
+  }
+
+  expect saved(tab) == theirs
+  expect tab.name_of(css(".cue")) == theirs.cues[0].name() and tab.is_disabled("Undo")
+  expect tab.is_visible(
+    "Another tab had changed the show, so this one has caught up. Try that again."
+  )
+  click_cell(tab, 0, 0)
+  expect saved(tab).cues == theirs.cues + [burst(0, 0, 70)]
+}
+
 test "a show can still be edited when the browser can't save it" {
   tab = open_cues([])
   tab.set_storage_full(true)
