@@ -1,6 +1,7 @@
 // The show that's being edited, and all that follows from it.
 import storage
 import extra/undo { History }
+import widgets/toasts
 import ./rules/cue { Cue }
 import ./rules/load
 import ./rules/plan { Plan }
@@ -52,7 +53,22 @@ pub fn commit(run: Text? = none) {
   if next == @store.value { return }
   if run is none or run != @latest_run { @history.record(@store.value) }
   @latest_run = run
-  @store.set(next)
+  save(next)
+}
+
+// A tab that was asleep may not have heard of another's work, and mustn't save over it.
+fn save(next: Show) {
+  known = copy @store.value
+  is_saved = @store.change(stored => {
+    if stored != known { return false }
+    stored = copy next
+    true
+  })
+
+  if not is_saved {
+    forget_edits()
+    toasts.show("Another tab had changed the show, so this one has caught up. Try that again.")
+  }
 }
 
 pub fn cancel() {
@@ -96,5 +112,5 @@ fn restore(version: Show) {
   // If a cue has come or gone, the selected position may now be another's.
   if version.cues.size != @store.value.cues.size or @draft is not none { @selection = none }
   (@draft, @latest_run) = (none, none)
-  @store.set(version)
+  save(version)
 }

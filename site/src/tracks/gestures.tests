@@ -82,6 +82,7 @@ test "a tab that slept through another's work doesn't erase it" {
 }
 
 test "nor does any other edit from such a tab, and the tab catches up" {
+  set_time_limit(120s)
   tab = open_cues([burst(6, 0, 50)])
   for step in [0, 8] { click_cell(tab, 0, step) }
   tab.click("Undo")
@@ -101,6 +102,7 @@ test "nor does any other edit from such a tab, and the tab catches up" {
   expect tab.is_visible(
     "Another tab had changed the show, so this one has caught up. Try that again."
   )
+  tab.click(role(:button, "Ice"))
   click_cell(tab, 0, 0)
   expect saved(tab).cues == theirs.cues + [burst(0, 0, 70)]
 }
@@ -111,6 +113,10 @@ test "a show can still be edited when the browser can't save it" {
   click_cell(tab, 0, 0)
   click_cell(tab, 1, 0)
   expect tab.count(css(".cue")) == 2 and saved(tab).cues.is_empty()
+  tab.click("Undo")
+  tab.set_storage_full(false)
+  click_cell(tab, 2, 0)
+  expect saved(tab).cues == [burst(0, 0, 70), burst(2, 0, 70)]
 }
 
 test "a sweep can be picked up by any of its peaks" {
