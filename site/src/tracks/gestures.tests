@@ -119,6 +119,24 @@ test "a show can still be edited when the browser can't save it" {
   expect saved(tab).cues == [burst(0, 0, 70), burst(2, 0, 70)]
 }
 
+test "the browser asks before a show that it couldn't save is left, and only then" {
+  tab = open_cues([])
+  click_cell(tab, 0, 0)
+  tab.reload()
+  expect tab.browser_messages() == []
+
+  tab.set_storage_full(true)
+  click_cell(tab, 1, 0)
+  tab.reload()
+  expect tab.browser_messages() == ["Leave site?"]
+
+  click_cell(tab, 1, 0)
+  tab.set_storage_full(false)
+  click_cell(tab, 2, 0)
+  tab.reload()
+  expect tab.browser_messages() == ["Leave site?"] and tab.count(css(".cue")) == 3
+}
+
 test "a sweep can be picked up by any of its peaks" {
   tab = open_cues([Cue { shape: :sweep(4, 8), nozzle: 0, step: 0, height: 50 }])
   press_cell(tab, 2, 4)
