@@ -1,4 +1,5 @@
 // The show that's being edited, and all that follows from it.
+import router
 import storage
 import extra/undo { History }
 import widgets/toasts
@@ -34,6 +35,12 @@ pub live stretches = load.stretches(@plan.fountain)
 pub live peak_demand = @stretches.map(stretch => stretch.demand).max() else 0
 pub live arcs = wetness.arcs(@plan.fountain)
 pub live wet_paths = wetness.wet_paths(@arcs, @show.breeze)
+
+task guard_unsaved_show {
+  run while @store.has_failed
+
+  await router.ask_before_leaving("This browser couldn't save the show. Leave anyway?")
+}
 
 // Another tab has changed the show, and Undo mustn't erase its work.
 fn forget_edits() {
