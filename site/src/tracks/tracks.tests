@@ -36,6 +36,15 @@ test "the ruler moves the playhead while it's held, and by the arrow keys" {
   expect tab.texts(role(:timer)) == ["3.250 s"]
 }
 
+test "the arrow keys go the way that they point in the lead-in too" {
+  tab = open_cues([])
+  tab.click("Back to the start")
+  tab.press_in("Playhead", "left")
+  expect tab.texts(role(:timer)) == ["0.000 s"]
+  tab.press("right")
+  expect tab.texts(role(:timer)) == ["0.250 s"]
+}
+
 test "the tracks follow the playhead, which stops once the water has landed" {
   tab = open_cues([burst(2, 80, 50)])
   tab.set_frame_rate(4)
