@@ -32,9 +32,8 @@ pub fn seek_step(step: Int) {
   seek(beat.time_of(beat.within_show(step), editor.show.tempo))
 }
 
-pub fn step_by(steps: Int) {
-  seek_step(beat.nearest_step(@time, editor.show.tempo) + steps)
-}
+pub fn nudge_earlier() { seek(beat.nudged(@time, false, editor.show.tempo)) }
+pub fn nudge_later() { seek(beat.nudged(@time, true, editor.show.tempo)) }
 
 // A sweep or a plume is shown a little after its first peak, once it has taken shape.
 pub fn look_at_selected() {

@@ -32,6 +32,13 @@ pub fn nearest_step(time: Int, tempo: Tempo) -> Step {
   within_show(((time - lead_in_ms) * tempo * steps_per_beat + minute_ms / 2).floor_div(minute_ms))
 }
 
+// The time that's a step later or earlier, on the beat.
+pub fn nudged(time: Time, is_later: Bool, tempo: Tempo) -> Int {
+  claim if is_later { result > time } else { result < time }
+
+  time_of(within_show(nearest_step(time, tempo) + if is_later { 1 } else { -1 }), tempo)
+}
+
 pub fn within_show(step: Int) -> Step { step.clamp(0, max_bars * steps_per_bar - 1) }
 
 // A step as a musician would count it.
@@ -56,4 +63,15 @@ expect name(15) == "bar 2, beat 4½"
 
 test "a step is the nearest one to its own time" (step: Step, tempo: Tempo) {
   expect nearest_step(time_of(step, tempo), tempo) == step
+}
+
+test "nudges from the start of the clock stop on every step, there and back" (tempo: Tempo) {
+  var time = 0
+  while time < lead_in_ms { time = nudged(time, true, tempo) }
+  for step in 0..=max_bars * steps_per_bar {
+    expect time == time_of(step, tempo)
+    later = nudged(time, true, tempo)
+    expect nudged(later, false, tempo) == time
+    time = later
+  }
 }

@@ -86,8 +86,8 @@ view Ruler() {
     on.pointermove={if @is_scrubbing { scrub(event.x) }}
     on.pointerup={@is_scrubbing = false}
     on.pointercancel={@is_scrubbing = false}
-    on.keydown.left.prevent={player.step_by(-1)}
-    on.keydown.right.prevent={player.step_by(1)}
+    on.keydown.left.prevent={player.nudge_earlier()}
+    on.keydown.right.prevent={player.nudge_later()}
   >
     <BarNumbers/>
   </div>
