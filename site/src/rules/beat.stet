@@ -24,19 +24,26 @@ pub const minute_ms = 60_000
 pub fn time_of(step: Int, tempo: Tempo) -> Time {
   require 0 <= step <= 2 * max_bars * steps_per_bar
 
-  lead_in_ms + step * minute_ms / (tempo * steps_per_beat)
+  grid_time(step, tempo)
+}
+
+// The grid goes on through the lead-in, and past the last bar.
+fn grid_time(step: Int, tempo: Tempo) -> Int {
+  lead_in_ms + (step * minute_ms).floor_div(tempo * steps_per_beat)
+}
+
+fn nearest_on_grid(time: Int, tempo: Tempo) -> Int {
+  ((time - lead_in_ms) * tempo * steps_per_beat + minute_ms / 2).floor_div(minute_ms)
 }
 
 // The step that's closest to this time.
-pub fn nearest_step(time: Int, tempo: Tempo) -> Step {
-  within_show(((time - lead_in_ms) * tempo * steps_per_beat + minute_ms / 2).floor_div(minute_ms))
-}
+pub fn nearest_step(time: Int, tempo: Tempo) -> Step { within_show(nearest_on_grid(time, tempo)) }
 
-// The time that's a step later or earlier, on the beat.
+// The time that's a step later or earlier, on the grid.
 pub fn nudged(time: Time, is_later: Bool, tempo: Tempo) -> Int {
   claim if is_later { result > time } else { result < time }
 
-  time_of(within_show(nearest_step(time, tempo) + if is_later { 1 } else { -1 }), tempo)
+  grid_time(nearest_on_grid(time, tempo) + if is_later { 1 } else { -1 }, tempo)
 }
 
 pub fn within_show(step: Int) -> Step { step.clamp(0, max_bars * steps_per_bar - 1) }
