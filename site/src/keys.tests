@@ -38,6 +38,13 @@ test "a sweep is placed, shaped, mirrored and deleted by keys alone" {
   expect saved(tab).cues.size == 2
 }
 
+test "a cue in the middle of a show is given a light by keys alone" {
+  tab = open_cues([burst(0, 0, 50), burst(2, 4, 50), burst(4, 8, 50)])
+  tab.focus(css("#cue-0"))
+  for key in ["tab", "l"] { tab.press(key) }
+  expect saved(tab).cues.map(it => it.light) == [:ice, :aqua, :ice]
+}
+
 test "Escape drops a cue that's being drawn, and puts back one that's being moved" {
   tab = open_cues([burst(2, 4, 50)])
   press_cell(tab, 2, each(4, 12))
