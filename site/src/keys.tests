@@ -1,7 +1,7 @@
 import json
 import test_tabs { BrowserTab, css, open_tab, role, wait }
 import ./pages { click_cell, open_cues, point_at_cell, press_cell, release_at_cell, saved, seek }
-import ./rules/cue { Cue }
+import ./rules/cue { Cue, Light }
 import ./rules/sketches { burst }
 
 with test_tabs
@@ -43,6 +43,19 @@ test "a cue in the middle of a show is given a light by keys alone" {
   tab.focus(css("#cue-0"))
   for key in ["tab", "l"] { tab.press(key) }
   expect saved(tab).cues.map(it => it.light) == [:ice, :aqua, :ice]
+}
+
+test "keys alone change every part of a cue that's between two others, to any light" {
+  set_time_limit(120s)
+  sweep = Cue { shape: :sweep(4, 4), nozzle: 2, step: 4, height: 50 }
+  tab = open_cues([burst(0, 0, 50), sweep, burst(8, 8, 50)])
+  tab.focus(css("#cue-1"))
+  for key in ["right", "down", "shift+right", "shift+down", "="] { tab.press(key) }
+  for light in Light.all[1..] + [Light.ice] {
+    tab.press("l")
+    changed = Cue { shape: :sweep(6, 5), nozzle: 3, step: 5, height: 55, light }
+    expect saved(tab).cues == [burst(0, 0, 50), changed, burst(8, 8, 50)]
+  }
 }
 
 test "Escape drops a cue that's being drawn, and puts back one that's being moved" {
@@ -134,7 +147,7 @@ test "whatever key is pressed while a slider is held, what then shows has been s
   tab = open_cues([Cue { shape: :plume(4), nozzle: 2, step: 0, height: 50 }, burst(0, 4, 50)])
   (show, witness) = (saved(tab), open_tab("/"))
   for it in [tab, witness] { it.click(check) }
-  for key in general.map(it => it.keys.replace("mod", "ctrl").replace("plus", "+")) + ["1", "2"] {
+  for key in general.map(it => it.keys.replace("mod", "ctrl").replace("plus", "=")) + ["1", "2"] {
     tab.store(:local, "show", json.encode(show))
     tab.press_in(css("#cue-0"), "enter")
     pull(tab, slider)
