@@ -17,6 +17,7 @@ type Action =
   | choose(Kind)
   | place(Nozzle)
   | raise(notches: Int)
+  | next_light
   | move(steps: Int, lanes: Int)
   | stretch(steps: Int, lanes: Int)
   | mirror
@@ -40,6 +41,7 @@ const general: List<Command<Action>> = [
   command(:choose(:plume), "Place plumes", "p"),
   command(:raise(1), "Higher", "plus"),
   command(:raise(-1), "Lower", "-"),
+  command(:next_light, "Next light", "l"),
   command(:mirror, "Mirror the cue", "m"),
   command(:repeat, "Repeat the cue", "r"),
   command(:delete, "Delete the cue", "delete"),
@@ -91,6 +93,7 @@ fn run(action: Action, event: KeyEvent) {
     :choose(kind) => brush.choose_kind(kind)
     :place(nozzle) => selection.place_at_playhead(nozzle)
     :raise(notches) => selection.raise(notches)
+    :next_light => selection.next_light()
     :move(steps, lanes) => selection.move(steps, lanes)
     :stretch(steps, lanes) => selection.stretch(steps, lanes)
     :mirror => selection.mirror()

@@ -61,6 +61,11 @@ pub fn set_light(light: Light) {
   editor.commit()
 }
 
+pub fn next_light() {
+  light = editor.selected?.light else brush.light
+  set_light(Light.all[(Int(light) + 1) % Light.all.size])
+}
+
 pub fn raise(notches: Int) {
   preview_height((editor.selected?.height else brush.height) + notches * height_step)
   editor.commit()
