@@ -1,8 +1,9 @@
 import test_tabs { BrowserTab, css, role }
-import ../pages { open_cues, saved }
+import ../pages { open_cues, open_show, saved }
 import ../rules/breeze { Breeze, Compass }
 import ../rules/cue { Cue }
 import ../rules/park { Side }
+import ../rules/show { Show }
 import ../rules/sketches { burst }
 
 with test_tabs
@@ -58,4 +59,14 @@ test "from any direction, the verdict names just the paths that get wet" {
     expect not wet.is_empty()
     expect Side.all.filter(side => verdict.contains(side.label)) == wet
   }
+}
+
+test "the verdict stays in sight when the cue that's to blame is a sweep that sags" {
+  sweep = Cue { shape: :sweep(8, 1), nozzle: 0, step: 4, height: 120 }
+  tab = open_show(Show { tempo: 200, capacity: 2000, breeze: Breeze { speed: 100 }, cues: [sweep] })
+  tab.resize(1280, 720)
+  tab.click("Breeze 2 wet")
+  tab.click(css(".cue"))
+  expect tab.count(css(".shortfall")) == 9
+  expect verdict_in_sight(tab).contains("South path")
 }
