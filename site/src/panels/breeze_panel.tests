@@ -1,7 +1,7 @@
 import test_tabs { BrowserTab, css, role }
 import ../pages { open_cues, open_show, saved }
 import ../rules/breeze { Breeze, Compass }
-import ../rules/cue { Cue }
+import ../rules/cue { Cue, Shape }
 import ../rules/park { Side }
 import ../rules/show { Show }
 import ../rules/sketches { burst }
@@ -69,4 +69,27 @@ test "the verdict stays in sight when the cue that's to blame is a sweep that sa
   tab.click(css(".cue"))
   expect tab.count(css(".shortfall")) == 9
   expect verdict_in_sight(tab).contains("South path")
+}
+
+test "either tab's verdict stays in sight, whichever cue is selected" {
+  set_time_limit(120s)
+  shapes: List<Shape> = [:burst, :plume(4)] + List.filled_by(9, last => Shape.sweep(last, 1))
+  cues =
+    List.filled_by(shapes.size, i => Cue { shape: shapes[i], nozzle: 0, step: 16 * i, height: 120 })
+  rivals = [burst(4, 0, 120), burst(4, 16, 120)]
+  tab = open_show(Show {
+    tempo: 200,
+    capacity: 2000,
+    breeze: Breeze { speed: 100 },
+    cues: cues + rivals,
+  })
+
+  tab.resize(1280, 720)
+  for check in tab.texts(role(:tab)) {
+    tab.click(check)
+    for position in 0..cues.size {
+      tab.focus(css("#cue-{position}"))
+      expect verdict_in_sight(tab) != ""
+    }
+  }
 }
