@@ -14,6 +14,9 @@ p { margin: 0 }
 .times div:last-child { margin-top: 0.2rem; padding-top: 0.2rem; border-top: 1px solid var(--border) }
 .times div:first-child { color: var(--water); font-weight: bold }
 .times :is(dt, dd) { margin: 0; color: inherit; font: inherit; font-variant-numeric: tabular-nums }
+
+/* A sweep can have nine, which would push the checks out of sight. */
+.shortfalls { display: grid; gap: 0.2rem; max-height: 4.7rem; overflow-y: auto; scrollbar-width: thin }
 .shortfall { color: var(--short); font-size: 0.8rem }
 
 .diagram { width: 100%; max-width: 22rem; margin-top: 0.2rem; border-radius: var(--radius); background: var(--background) }

@@ -89,10 +89,13 @@ view Length(cue: Cue) {
 // A sweep has a valve for each of its jets, and this shows the times of the first.
 view Timing() {
   first = editor.selected_outcomes.first() else return
+  short = editor.selected_outcomes.filter(outcome => outcome.falls_short())
 
   <ValveTimes outcome={first}/>
-  for i, outcome in editor.selected_outcomes key i {
-    if outcome.falls_short() { <p class="shortfall">{editor.plan.explain(outcome)}</p> }
+  if not short.is_empty() {
+    <div class="shortfalls" role="group" aria-label="Jets that fall short" tabindex="0">
+      for i, outcome in short key i { <p class="shortfall">{editor.plan.explain(outcome)}</p> }
+    </div>
   }
 }
 
