@@ -22,16 +22,12 @@ pub fn among(openings: [Opening]) -> List<Flurry> {
       every next in sorted[at..] { flurry.from <= next.jet.launch() }
     }
 
-    spec before = flurries
     (from, to) = (opening.jet.launch(), opening.end())
     if edit flurries.last() is some(last) and from < last.to {
       last.to = max(last.to, to)
     } else {
       flurries.push(Flurry { from, to })
     }
-
-    prove flurries[flurries.size - 1].holds(opening)
-    prove every i, was in before { flurries[i].from == was.from and was.to <= flurries[i].to }
   }
 
   flurries

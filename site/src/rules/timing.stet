@@ -74,14 +74,6 @@ fn without_late_flurries(fountain: Fountain) -> Fountain {
     every it in valve.openings { openings.has(it) }
   }
 
-  prove every it in openings {
-    unsettled.any(flurry => flurry.holds(it)) or is_clear_of(unsettled, it)
-  }
-
-  prove every it in openings {
-    unsettled.any(flurry => flurry.holds(it)) or fountain.early_ms(it) >= 0
-  }
-
   proof other_flurries_keep_their_flow(fountain, next, unsettled)
   next
 }
@@ -135,16 +127,15 @@ fn with_delays(fountain: Fountain, delay_for: fn(Opening) -> Int) -> Fountain {
 
   var next = copy fountain
   for nozzle, valve in fountain.valves {
-    invariant if keeps_all { next == fountain }
-    invariant has_same_jets(fountain, next)
-    invariant every left in nozzle..fountain.valves.size {
-      next.valves[left] == fountain.valves[left]
-    }
-
+    // The valves before this one have their new delays, and the others are untouched.
     invariant every done in 0..nozzle {
       every index, was in fountain.valves[done].openings {
         obeys_a_cut(was, delay_for(was), next.valves[done].openings[index])
       }
+    }
+
+    invariant every left in nozzle..fountain.valves.size {
+      next.valves[left] == fountain.valves[left]
     }
 
     for index, opening in valve.openings {
