@@ -64,6 +64,15 @@ test "a saved show that can't be read is reported, and not silently replaced" {
   tab.reload()
   expect tab.has_text(css(".unreadable"), "couldn't be read")
   expect tab.stored(:local, "show") == `{"tempo": 0}`
+  tab.type("Show name", "Mine")
+  expect saved(tab).name == "Mine" and tab.stored(:local, "show.unread") == `{"tempo": 0}`
+}
+
+test "a first visit's edits are saved" {
+  tab = open_tab("/")
+  tab.type("Show name", "Mine")
+  tab.reload()
+  expect tab.value("Show name") == "Mine"
 }
 
 test "random use doesn't break the page" {
