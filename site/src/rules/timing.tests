@@ -43,6 +43,36 @@ fn played(plan: Plan) -> List<Opening> { plan.outcomes.filter_map(it => it.openi
 fn opening_times(plan: Plan) -> List<Int> { played(plan).map(it => it.opens()) }
 fn earliness(plan: Plan) -> List<Int> { played(plan).map(it => plan.fountain.early_ms(it)) }
 
+// How late each jet's highest water peaks, from a look at every millisecond.
+fn lateness(plan: Plan) -> List<Int> {
+  played(plan).map(opening => {
+    jet = opening.jet
+    flows = List.filled_by(jet.duration, ms => plan.fountain.flows_at(opening.start() + ms))
+    highest = flows.map(it => it[jet.nozzle]).max() else panic("a jet runs for some time")
+    opening.opens() + 80 + water.rise_ms(highest) - jet.peak
+  })
+}
+
+test "a pyramid's arches aren't delayed so far that their highest water is a beat late" {
+  plan = plan_chord([10, 11, 11, 11, 12, 11, 11, 11, 10])
+  expect lateness(plan).filter(late_ms => late_ms > 150) == []
+  expect opening_times(plan) == opening_times(plan).reversed()
+}
+
+test "a plume doesn't hold back the bursts of its height, and isn't delayed with them" {
+  var cues = chord(8, [12; 9])
+  cues[4].shape = :plume(8)
+  plan = Plan(Show { tempo: 120, cues })
+  expect opening_times(plan) == [3128, 3128, 3128, 3128, 2356, 3128, 3128, 3128, 3128]
+  expect played(plan)[4].closes() == 4356 and earliness(plan) == [0; 9]
+}
+
+test "a delay that would break the limit is cut back to it, and not dropped" {
+  plan = plan_chord([6, 12, 12, 12, 12, 12, 12, 12, 6])
+  expect opening_times(plan) == [2814, 3051, 3051, 3051, 3051, 3051, 3051, 3051, 2814]
+  expect earliness(plan)[1..8] == [22; 7] and lateness(plan)[1..8] == [150; 7]
+}
+
 test "a pyramid's low bursts wait until its crown has closed, and land on the beat" {
   plan = plan_chord(pyramid)
   expect opening_times(plan) == [3050, 3050, 3050, 2814, 2726, 2814, 3050, 3050, 3050]
