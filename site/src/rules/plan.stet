@@ -89,6 +89,16 @@ pub fn Plan.new(show: Show) -> Plan {
   claim every time: Int { result.fountain.flows_at(time).sum() <= show.capacity }
   claim timing.is_never_late(result.fountain)
 
+  // No flow that a jet ever gets has a rise that would put its peak over 150 ms late.
+  claim every nozzle, valve in result.fountain.valves {
+    every opening in valve.openings {
+      every time in opening.start()..opening.end() {
+        flow = result.fountain.flows_at(time)[nozzle]
+        opening.opens() + jet.lag_ms + water.rise_ms(flow) - opening.jet.peak <= 150
+      }
+    }
+  }
+
   // Settling leaves no jet earlier than the rounds did, or newly short.
   claim moves.is_no_worse(timing.retime(assign(show.jets(), show.capacity)), result.fountain)
 

@@ -139,7 +139,10 @@ fn expect_faithful_export(show: Show) {
       .sorted()
       .map(time => flows_at(runs, show.capacity, time)[order.valve - 1])
     lowest = flows.min() else panic("a run covers its own start")
+    highest = flows.max() else panic("a run covers its own start")
     early_ms = order.due - (run.start + rise_ms(flows[0]))
+    late_ms = run.start + rise_ms(highest) - order.due
+    expect late_ms <= 150
     if lowest == order.setting {
       expect run.mark == "" and early_ms == 0
     } else {
