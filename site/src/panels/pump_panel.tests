@@ -40,12 +40,14 @@ test "a sagging jet that can't be delayed is said to peak early" {
 }
 
 test "a jet that can only come near its beat is listed with how near, and the list follows an edit" {
-  // The spires start at 2.801 s, when 840 L/min is asked for. They get 110.7, and rise for 1,128
-  // ms.
+  // The spires start at 2.796 s, when 840 L/min is asked for. They get 110.7, and rise for 1,128
+  // ms. The limit holds both them and the arches back.
   tab = open_cues(chord(8, [8, 9, 10, 11, 12, 11, 10, 9, 8]))
   expect tab.texts(css(".findings small", showing: "early")) == [
-    "West spire sags to 6.2 m of 9.0 m, and peaks 71 ms early.",
-    "East spire sags to 6.2 m of 9.0 m, and peaks 71 ms early.",
+    "West arch sags to 6.1 m of 8.0 m, and peaks 5 ms early.",
+    "West spire sags to 6.2 m of 9.0 m, and peaks 76 ms early.",
+    "East spire sags to 6.2 m of 9.0 m, and peaks 76 ms early.",
+    "East arch sags to 6.1 m of 8.0 m, and peaks 5 ms early.",
   ]
 
   tab.click("Burst on West spire at bar 2, beat 1")

@@ -42,12 +42,46 @@ pub fn Fountain.flows_at(self, time: Int) -> List<Flow> {
   pump.deliver(@valves.map(valve => valve.asked_at(time)), @capacity)
 }
 
+// When any water next starts or stops, or `end` if that's sooner.
+pub fn Fountain.steady_until(self, time: Int, end: Int) -> Int {
+  require time < end
+  claim time < result <= end
+  claim every later in time..result { @demand_at(later) == @demand_at(time) }
+
+  var until = end
+  for valve in @valves { until = valve.steady_until(time, until) }
+  until
+}
+
+// What an opening gets at a time when it's running.
+pub fn Fountain.flow_of(self, opening: Opening, time: Int) -> Flow {
+  pump.share(opening.jet.flow, @demand_at(time), @capacity)
+}
+
+// An opening's highest water is the greatest flow that it gets.
+pub fn Fountain.highest_flow(self, opening: Opening) -> Flow {
+  claim every time in opening.start()..opening.end() { @flow_of(opening, time) <= result }
+  claim any time in opening.start()..opening.end() { @flow_of(opening, time) == result }
+
+  var time = opening.start(), highest = @flow_of(opening, time)
+  while highest < opening.jet.flow {
+    invariant opening.start() <= time < opening.end()
+    invariant every done in opening.start()..=time { @flow_of(opening, done) <= highest }
+    invariant any done in opening.start()..=time { @flow_of(opening, done) == highest }
+
+    time = @steady_until(time, opening.end())
+    if time == opening.end() { break }
+    highest = max(highest, @flow_of(opening, time))
+  }
+
+  highest
+}
+
 // When an opening's first water really reaches the top.
 pub fn Fountain.first_peak(self, opening: Opening) -> Int {
   claim result <= opening.jet.peak + opening.delay
 
-  flow = pump.share(opening.jet.flow, @demand_at(opening.start()), @capacity)
-  opening.start() + water.rise_ms(flow)
+  opening.start() + water.rise_ms(@flow_of(opening, opening.start()))
 }
 
 pub fn Fountain.early_ms(self, opening: Opening) -> Int { opening.jet.peak - @first_peak(opening) }

@@ -24,6 +24,9 @@ pub fn Opening.start(self) -> Int { @jet.launch() + @delay }
 pub fn Opening.end(self) -> Int { @start() + @jet.duration }
 pub fn Opening.runs_at(self, time: Int) -> Bool { @start() <= time < @end() }
 
+// How late it would peak if it had this flow from the start.
+pub fn Opening.late_ms(self, flow: Flow) -> Int { @start() + water.rise_ms(flow) - @jet.peak }
+
 // These are the times of the valve's two commands.
 pub fn Opening.opens(self) -> Int { @start() - lag_ms }
 pub fn Opening.closes(self) -> Int { @end() - lag_ms }

@@ -38,7 +38,7 @@ pub data Move { places: List<Place>, delay: Int, early_ms: Int }
 // How an opening fares before a move.
 data Standing { place: Place, early_ms: Int, sags: Bool }
 
-spec fn differs_only_at(before: Fountain, after: Fountain, places: [Place]) -> Bool {
+pub spec fn differs_only_at(before: Fountain, after: Fountain, places: [Place]) -> Bool {
   has_same_jets(before, after) and every nozzle, valve in before.valves {
     every index, was in valve.openings {
       places.has(Place { nozzle, index }) or after.valves[nozzle].openings[index] == was
@@ -47,7 +47,8 @@ spec fn differs_only_at(before: Fountain, after: Fountain, places: [Place]) -> B
 }
 
 spec fn fares_no_worse(before: Fountain, was: Opening, after: Fountain, now: Opening) -> Bool {
-  before.first_peak(was) <= after.first_peak(now) <= was.jet.peak
+  before.first_peak(was) <= after.first_peak(now)
+    and not timing.is_late(after, now)
     and if is_fully_fed(before, was) { is_fully_fed(after, now) }
 }
 
@@ -161,7 +162,10 @@ pub fn make_first_helpful(edit fountain: Fountain, moves: [Move]) -> Bool {
     delays = move.places.map(place => (place, place.opening(fountain).delay))
     set_delays(edit fountain, move.places.map(place => (place, move.delay)))
     prove differs_only_at(before, fountain, move.places)
+
+    // The limit is the slowest to check, and few moves get that far.
     is_harmless = standings.all(standing => standing.is_kept_in(fountain))
+      and standings.all(it => timing.excess_ms(fountain, it.place.opening(fountain)) == 0)
     if is_harmless and (gathers or standings.any(standing => standing.is_bettered_in(fountain))) {
       proof harm_would_be_nearby(before, fountain, move.places, from, to)
       return true
@@ -186,7 +190,7 @@ fn Standing.is_bettered_in(self, fountain: Fountain) -> Bool {
   fountain.early_ms(@place.opening(fountain)) < @early_ms
 }
 
-fn set_delays(edit fountain: Fountain, delays: [(Place, Int)]) {
+pub fn set_delays(edit fountain: Fountain, delays: [(Place, Int)]) {
   claim differs_only_at(old fountain, fountain, delays.map(it => it.0))
   claim every (place, _) in delays {
     any (other, delay) in delays {
@@ -236,4 +240,10 @@ proof fn harm_would_be_nearby(
       from <= time < to or after.valves[nozzle].asked_at(time) == valve.asked_at(time)
     }
   }
+}
+
+pub proof fn sum_falls(places: [Place], after: fn(Place) -> Int, before: fn(Place) -> Int) {
+  require every place in places { after(place) <= before(place) }
+  require any place in places { after(place) < before(place) }
+  claim places.sum(after) < places.sum(before)
 }

@@ -25,8 +25,24 @@ fn delay_taken(starts: [Int], delays: [Int]) -> Int {
 }
 
 test "a move is refused if it makes its own jet late" {
-  expect delay_taken([1000, 1000, 1100], [200]) == 0
-  expect delay_taken([1000, 1000, 1100], [200, 199, 198]) == 199
+  // The first two end 100 ms after it starts.
+  expect delay_taken([1000, 1000, 1200], [100]) == 0
+  expect delay_taken([1000, 1000, 1200], [100, 99, 98]) == 99
+}
+
+test "a move is refused if it takes its own jet's highest water past the limit" {
+  expect delay_taken([1000, 1000, 1100], [200, 199, 151]) == 0
+  expect delay_taken([1000, 1000, 1100], [151, 150, 149]) == 150
+}
+
+test "a move is refused if it lifts a sag that kept another jet within the limit" {
+  // The first jet is delayed to 1.2 s, and sags beside the second and the third, and then the
+  // fourth. A gap between those last two would give it all of its flow, 200 ms late.
+  gap = each(0, 1)
+  var fountain = starting_at([1000, 1200, 1001 - gap, 1300])
+  fountain.valves[0].set_delay(0, 200)
+  later = Move { places: [Place { nozzle: 3, index: 0 }], delay: 1, early_ms: 0 }
+  expect make_first_helpful(edit fountain, [later]) == (gap == 0)
 }
 
 test "a move is refused if it makes another jet earlier" {

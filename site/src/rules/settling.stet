@@ -1,16 +1,17 @@
 // The rounds in timing.stet move every jet at once, and can leave some early that needn't be. This
 // goes on from there, moving one set at a time until no move helps. A set is the jets of one height
-// that are due together.
+// and one length that are due together.
 import ./fountain { Fountain, has_same_jets }
 import ./jet { Jet }
-import ./moves { Move, Place, are_together, share_a_delay }
+import ./load { Level }
+import ./moves { Move, Place, are_together, share_a_delay, sum_falls }
 import ./pump
 import ./timing
 import ./water
 
 part proofs/settling
 
-fn set_of(jet: Jet) -> (Int, Int) { (jet.peak, jet.flow) }
+fn set_of(jet: Jet) -> (Int, Int, Int) { (jet.peak, jet.flow, jet.duration) }
 
 // proofs/settling.stet shows why this ends.
 pub fn settle(aimed: Fountain) -> Fountain {
@@ -53,12 +54,12 @@ pub fn settle(aimed: Fountain) -> Fountain {
   fountain
 }
 
-fn sets_among(fountain: Fountain, places: [Place]) -> Map<(Int, Int), List<Place>> {
+fn sets_among(fountain: Fountain, places: [Place]) -> Map<(Int, Int, Int), List<Place>> {
   proved require are_all_places(fountain, places)
   claim every _, set in result { is_whole_set(fountain, set) }
   claim every place in places { result.has(set_of(place.opening(fountain).jet)) }
 
-  var sets = Map<(Int, Int), List<Place>>()
+  var sets = Map<(Int, Int, Int), List<Place>>()
   for at, place in places {
     invariant every key, set in sets {
       set.size > 0 and every member in set {
@@ -159,17 +160,21 @@ fn moves_from(fountain: Fountain, set: [Place], least: Int) -> List<Move> {
   claim every move in result { takes_all_that_can(fountain, move, set) }
 
   jet = set[0].opening(fountain).jet
-  var found = List<Move>(), first = least
-  for last in edges(fountain, set, least) {
+  rooms = set.map(place => min(place.most_delay(fountain), water.rise_ms(jet.flow)))
+  most = rooms.max() else panic("a set has at least one jet")
+  if most < least { return [] }
+  levels = load.levels(fountain, jet.launch() + least, jet.launch() + most + jet.duration)
+  edges = (rooms + meetings(jet, levels)).filter(delay => least <= delay <= most).sorted()
+
+  // From one edge to the next, the same jets move and every jet gets the same flows. A longer delay
+  // then only makes the set peak later, so one try is enough.
+  var found = List<Move>(), first = least, at = 0
+  for last in edges {
     if last < first { continue }
     places = set.filter(place => last <= place.most_delay(fountain))
-    start = jet.launch() + last
-    joining = places.count(place => not place.opening(fountain).runs_at(start))
-    flow = pump.share(jet.flow, fountain.demand_at(start) + joining * jet.flow, fountain.capacity)
-    on_beat = water.rise_ms(jet.flow) - water.rise_ms(flow)
-    delay = min(on_beat, last)
-    if delay >= first {
-      found.push(Move { places, delay, early_ms: on_beat - delay })
+    while at + 1 < levels.size and levels[at + 1].time <= jet.launch() + last { at += 1 }
+    if best_between(fountain, jet, places, levels[at..], first, last) is some((delay, early_ms)) {
+      found.push(Move { places, delay, early_ms })
     }
 
     first = last + 1
@@ -178,25 +183,46 @@ fn moves_from(fountain: Fountain, set: [Place], least: Int) -> List<Move> {
   found.sorted_by(move => move.early_ms)
 }
 
-// The delays, in order, past which a set's water would meet different jets, or a rest would hold
-// one back. From one to the next, a longer delay only makes the set peak later, so one try is
-// enough.
-fn edges(fountain: Fountain, set: [Place], least: Int) -> List<Int> {
-  proved require set.size > 0 and every place in set { place.is_in(fountain) }
-  proved require 0 <= least <= water.max_rise_ms + 1
-  claim every delay in result { 0 <= delay <= water.max_rise_ms }
+// The longest delay from `first` to `last` with which these jets wouldn't be late, and how early
+// they would then peak. `levels` begins with the one that they would start in.
+fn best_between(
+  fountain: Fountain,
+  jet: Jet,
+  places: [Place],
+  levels: [Level],
+  first: Int,
+  last: Int,
+) -> (Int, Int)? {
+  proved require levels.size > 0 and every place in places { place.is_in(fountain) }
+  proved require 0 <= first <= last <= water.max_rise_ms
+  claim if result is some((delay, _)) { first <= delay <= last }
 
-  jet = set[0].opening(fountain).jet
-  launch = jet.launch()
-  var found = set.map(place => min(place.most_delay(fountain), water.rise_ms(jet.flow)))
-  most = found.max() else panic("a set has at least one jet")
-  for duration in Set.of(set.map(place => place.opening(fountain).jet.duration)) {
-    for place in moves.running_between(fountain, launch + least, launch + most + duration) {
-      other = place.opening(fountain)
-      (starts, ends) = (other.start() - launch, other.end() - launch)
-      found.extend([starts - duration, starts - 1, starts, ends - 1])
-    }
+  on_beat = time_saved(fountain, jet, places, levels[0])
+  var delay = min(on_beat, last)
+  for level in levels[1..] {
+    if delay < first or level.time >= jet.launch() + last + jet.duration { break }
+    delay = min(delay, time_saved(fountain, jet, places, level) + timing.max_late_ms)
   }
 
-  found.filter(delay => least <= delay <= most).sorted()
+  if delay >= first { (delay, on_beat - delay) } else { none }
+}
+
+// The delays past which a jet's start or end would reach a new level, or leave that moment behind.
+fn meetings(jet: Jet, levels: [Level]) -> List<Int> {
+  var found = List<Int>()
+  for level in levels {
+    starts = level.time - jet.launch()
+    found.extend([starts - jet.duration - 1, starts - jet.duration, starts - 1, starts])
+  }
+
+  found
+}
+
+// How much the sag would shorten the rise of these jets, if they all ran at this level's time.
+fn time_saved(fountain: Fountain, jet: Jet, places: [Place], level: Level) -> Int {
+  proved require every place in places { place.is_in(fountain) }
+
+  joining = places.count(place => not place.opening(fountain).runs_at(level.time))
+  flow = pump.share(jet.flow, level.demand + joining * jet.flow, fountain.capacity)
+  water.rise_ms(jet.flow) - water.rise_ms(flow)
 }

@@ -30,14 +30,31 @@ fn planned(show: Show) -> Model {
 }
 
 fn Run.covers(self, time: Int) -> Bool { @start <= time < @start + @duration }
-fn Run.is_like(self, other: Run) -> Bool { @flow == other.flow and @due == other.due }
+
+fn Run.is_like(self, other: Run) -> Bool {
+  @flow == other.flow and @duration == other.duration and @due == other.due
+}
 
 fn Model.demand(self, time: Int) -> Int {
   @runs.sum(run => if run.covers(time) { run.flow } else { 0 })
 }
 
-fn Model.peak(self, run: Run) -> Int {
-  run.start + water.rise_ms(min(run.flow, run.flow * @capacity / @demand(run.start)))
+fn Model.flow(self, run: Run, time: Int) -> Int {
+  min(run.flow, run.flow * @capacity / @demand(time))
+}
+
+fn Model.peak(self, run: Run) -> Int { run.start + water.rise_ms(@flow(run, run.start)) }
+
+// How far its first water is past its beat, or its highest past the limit. A flow grows only when
+// another run ends.
+fn Model.overdue(self, run: Run) -> Int {
+  var highest = @flow(run, run.start)
+  for other in @runs {
+    end = other.start + other.duration
+    if run.covers(end) { highest = max(highest, @flow(run, end)) }
+  }
+
+  max(0, max(@peak(run), run.start + water.rise_ms(highest) - 150) - run.due)
 }
 
 fn Model.is_short(self, run: Run) -> Bool {
@@ -52,7 +69,7 @@ fn Model.with_starts(self, start_for: fn(Run) -> Int) -> Model {
 fn Model.is_worse_than(self, before: Model) -> Bool {
   for i, run in @runs {
     was = before.runs[i]
-    if not (before.peak(was) <= @peak(run) <= run.due) { return true }
+    if @peak(run) < before.peak(was) or @overdue(run) > 0 { return true }
     if not before.is_short(was) and @is_short(run) { return true }
   }
 
@@ -100,7 +117,7 @@ fn Model.shared_start(self, index: Int) -> Int? {
   none
 }
 
-// The schedule that the moves start from. Designers have shows that were timed like this.
+// The schedule that the moves start from.
 fn Model.after_rounds_alone(self) -> Model {
   var model = @with_starts(run => run.undelayed)
   for _ in 0..8 {
@@ -109,22 +126,11 @@ fn Model.after_rounds_alone(self) -> Model {
     )
   }
 
-  for _ in 0..7 {
-    model =
-      model.with_starts(run => if model.peak(run) > run.due { run.undelayed } else { run.start })
+  while model.runs.any(run => model.overdue(run) > 0) {
+    model = model.with_starts(run => run.start - model.overdue(run))
   }
 
-  // A jet that's still late loses its delay, and so does each that overlaps one which has.
-  var undone = model.runs.filter(run => model.peak(run) > run.due)
-  for _ in model.runs {
-    undone = model.runs.filter(run => undone.any(it => it.overlaps(run)))
-  }
-
-  model.with_starts(run => if undone.has(run) { run.undelayed } else { run.start })
-}
-
-fn Run.overlaps(self, other: Run) -> Bool {
-  @undelayed < other.start + other.duration and other.undelayed < @start + @duration
+  model
 }
 
 fn expect_well_timed(show: Show) {
@@ -162,4 +168,22 @@ test "no jet is left early or made worse, in any bar, at any tempo, on any pump"
 test "no jet is left early or made worse in a tangle, or in a chord before, during or after it" {
   cues = tangle().cues + chord(each(8, 124, 134, 176, 190), [4, 7, 8, 8, 12, 8, 8, 7, 4])
   expect_well_timed(Show { ..tangle(), cues })
+}
+
+test "none of the 1,287 pyramids from 4 m to 12 m is late, and each opens with its mirror image" {
+  set_time_limit(120s)
+  var halves: List<List<Int>> = [[]]
+  for _ in 0..5 {
+    halves = halves.flat_map(half => {
+      lowest = half.last() else 4
+      List.filled_by(13 - lowest, more => half + [lowest + more])
+    })
+  }
+
+  expect halves.size == 1287
+  for half in halves {
+    model = planned(Show { tempo: 120, cues: chord(8, half + half[..4].reversed()) })
+    starts = model.runs.map(run => run.start)
+    expect model.runs.all(run => model.overdue(run) == 0) and starts == starts.reversed()
+  }
 }

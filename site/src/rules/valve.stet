@@ -83,6 +83,20 @@ pub fn Valve.starts_between(self, from: Int, to: Int) -> List<Int> {
   @openings[@count_started(from)..@count_started(to)].map(opening => opening.start())
 }
 
+// When the valve's water next starts or stops, or `end` if that's sooner.
+pub fn Valve.steady_until(self, time: Int, end: Int) -> Int {
+  require time < end
+  claim time < result <= end
+  claim every later in time..result { @asked_at(later) == @asked_at(time) }
+
+  started = @count_started(time)
+  if started > 0 and time < @openings[started - 1].end() {
+    return min(end, @openings[started - 1].end())
+  }
+
+  if started < @starts.size { min(end, Int(@starts[started])) } else { end }
+}
+
 // The range of the openings that run at any time from `from` to `to`.
 pub fn Valve.running_between(self, from: Int, to: Int) -> (Int, Int) {
   claim 0 <= result.0 and result.1 <= @openings.size

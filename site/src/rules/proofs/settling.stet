@@ -13,6 +13,7 @@ spec fn are_of_one_set(fountain: Fountain, a: Place, b: Place) -> Bool {
     and b.is_in(fountain)
     and a.opening(fountain).jet.peak == b.opening(fountain).jet.peak
     and a.opening(fountain).jet.flow == b.opening(fountain).jet.flow
+    and a.opening(fountain).jet.duration == b.opening(fountain).jet.duration
 }
 
 spec fn is_whole_set(fountain: Fountain, set: [Place]) -> Bool {
@@ -79,12 +80,6 @@ spec fn is_progress(before: Fountain, after: Fountain, places: [Place]) -> Bool 
 proof fn delays_leave_sets_whole(before: Fountain, after: Fountain, set: [Place]) {
   require has_same_jets(before, after) and is_whole_set(before, set)
   claim is_whole_set(after, set)
-}
-
-proof fn sum_falls(places: [Place], after: fn(Place) -> Int, before: fn(Place) -> Int) {
-  require every place in places { after(place) <= before(place) }
-  require any place in places { after(place) < before(place) }
-  claim places.sum(after) < places.sum(before)
 }
 
 proof fn a_move_is_progress(before: Fountain, after: Fountain, places: [Place]) {
