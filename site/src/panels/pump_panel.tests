@@ -1,6 +1,8 @@
+import csv
 import test_tabs { css, open_tab, role }
-import ../pages { open_cues, open_show, saved }
+import ../pages { click_cell, open_cues, open_show, saved }
 import ../rules/cue { Cue }
+import ../rules/nozzles
 import ../rules/show { Show }
 import ../rules/sketches { burst, chord }
 
@@ -61,4 +63,57 @@ test "an empty show has nothing that falls short" {
 
 test "the sample falls short only at its climax" {
   expect open_tab("/").is_visible("7 jets fall short.")
+}
+
+// What the list, the selected cue and the export each say of the cue on this nozzle in bar 2.
+fn reasons_for(cues: List<Cue>, nozzle: Int) -> List<Text> {
+  tab = open_cues(cues)
+  name = nozzles.name(nozzle)
+  listed = tab.texts(css(".findings small", showing: "{name} sags"))
+  click_cell(tab, nozzle, 8)
+  selected = tab.texts(css(".shortfall"))
+  tab.click("Valve schedule")
+  tab.click("Download CSV")
+  rows = csv.rows(tab.downloads()[0].text(), ',')
+  listed + selected + rows.filter(row => row[2] == name and row[7] != "").map(row => row[7])
+}
+
+test "a jet whose flow varies is given how long it's that low, its best, and how late that is" {
+  set_time_limit(120s)
+  pyramid = chord(8, [5, 5, 5, 6, 7, 6, 5, 5, 5])
+  var held = chord(8, [12; 9])
+  held[4].shape = :plume(8)
+  (cues, nozzle, reason) = each(
+    (
+      pyramid,
+      0,
+      "West arch sags to 3.7 m of 5.0 m. It's that low for 64 of its 300 ms, and at best reaches 5.0 m, 140 ms late.",
+    ),
+    (
+      pyramid,
+      3,
+      "West lily sags to 4.4 m of 6.0 m. It's that low for 64 of its 300 ms, and at best reaches 6.0 m.",
+    ),
+    (
+      held,
+      4,
+      "Crown sags to 3.0 m of 12.0 m. It's that low for 300 of its 2000 ms, and at best reaches 12.0 m.",
+    ),
+    (
+      chord(8, [6, 12, 12, 12, 12, 12, 12, 12, 6]),
+      4,
+      "Crown sags to 3.5 m of 12.0 m, and peaks 22 ms early. It's that low for 63 of its 300 ms, and at best reaches 5.0 m, 150 ms late.",
+    ),
+  )
+
+  expect reasons_for(cues, nozzle) == [reason, reason, reason]
+}
+
+test "a steady sag has just the one sentence" {
+  reason = "Crown sags to 3.0 m of 8.0 m."
+  expect reasons_for(chord(8, [8; 9]), 4) == [reason, reason, reason]
+}
+
+test "a crown that's fed in full isn't listed with the rest of its pyramid" {
+  expect reasons_for(chord(8, [5, 5, 5, 6, 7, 6, 5, 5, 5]), 4) == []
 }
