@@ -134,10 +134,8 @@ fn expect_faithful_export(show: Show) {
 
   for run in runs {
     order = run.order
-    flows = changes
-      .filter(time => run.covers(time))
-      .sorted()
-      .map(time => flows_at(runs, show.capacity, time)[order.valve - 1])
+    moments = changes.filter(time => run.covers(time)).sorted()
+    flows = moments.map(time => flows_at(runs, show.capacity, time)[order.valve - 1])
     lowest = flows.min() else panic("a run covers its own start")
     highest = flows.max() else panic("a run covers its own start")
     early_ms = order.due - (run.start + rise_ms(flows[0]))
@@ -149,7 +147,19 @@ fn expect_faithful_export(show: Show) {
       (reached, wanted) = (Tenths.units(height_of(lowest)), Tenths.units(height_of(order.setting)))
       early = if early_ms == 0 { "" } else { ", and peaks {early_ms} ms early" }
       expect early_ms >= 0 and reached < wanted
-      expect run.mark == "{nozzles.name(order.valve - 1)} sags to {reached} m of {wanted} m{early}."
+      var mark = "{nozzles.name(order.valve - 1)} sags to {reached} m of {wanted} m{early}."
+      if highest != lowest {
+        var low_ms = 0
+        for i, flow in flows {
+          if flow == lowest { low_ms += (moments.get(i + 1) else run.end()) - moments[i] }
+        }
+
+        late = if late_ms > 0 { ", {late_ms} ms late" } else { "" }
+        mark.add(" It's that low for {low_ms} of its {order.duration} ms,")
+        mark.add(" and at best reaches {Tenths.units(height_of(highest))} m{late}.")
+      }
+
+      expect run.mark == mark
     }
   }
 }
