@@ -40,3 +40,6 @@
 .findings small { display: block; color: var(--short); font-size: 0.75rem }
 .findings .skipped { color: var(--skipped) }
 [role="tab"] { flex: 1; justify-content: center }
+
+/* On a phone, the schedule's shortfalls would otherwise wrap into a very tall row. */
+td.wrap { min-width: 16rem }

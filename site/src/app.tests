@@ -26,7 +26,8 @@ test "a pyramid's later openings reach the Pump tab, the cue's times, the previe
   tab = open_cues(chord(8, [5, 5, 5, 6, 7, 6, 5, 5, 5]))
 
   // Once Crown has closed, the others ask for 811.6 L/min, so a 5 m burst gets 85.4 of its 99.1.
-  expect tab.texts(css(".findings small"))[0] == "West arch sags to 3.7 m of 5.0 m."
+  expect tab.texts(css(".findings small"))[0]
+    == "West arch sags to 3.7 m of 5.0 m. It's that low for 64 of its 300 ms, and at best reaches 5.0 m, 140 ms late."
   click_cell(tab, 0, 8)
   expect tab.texts(css(".times dd")) == ["3.050 s", "+ 0.080 s", "+ 0.870 s", "4.000 s"]
 

@@ -18,7 +18,7 @@ pub view ScheduleDialog(on.close) {
     column("setting", "Setting (L/min)"),
     column("peak", "Peak due (s)"),
     column("cue", "Cue"),
-    column("shortfall", "Shortfall"),
+    column("shortfall", "Shortfall", cell_class: "wrap"),
   ]
   live table = data_table.table(@rows, row => "{row.number}", @columns)
 

@@ -1,7 +1,7 @@
 import test_tabs { css, open_tab }
 import ./pages { open_cues, open_show }
 import ./rules/show { Show }
-import ./rules/sketches { burst }
+import ./rules/sketches { burst, chord }
 
 with test_tabs
 
@@ -30,6 +30,15 @@ test "the schedule warns of jets that fall short" {
   tab = open_tab("/")
   tab.click("Valve schedule")
   expect tab.texts(css("dialog .alert"))[0].starts_with("7 jets fall short")
+}
+
+test "a long shortfall can be read without scrolling sideways" {
+  tab = open_cues(chord(8, [6, 12, 12, 12, 12, 12, 12, 12, 6]))
+  tab.resize(1280, 720)
+  tab.click("Valve schedule")
+  dialog = tab.bounding_box(css("dialog"))
+  cells = tab.bounding_boxes(css("td", showing: "150 ms late."))
+  expect cells.size == 7 and cells.all(cell => cell.x + cell.width <= dialog.x + dialog.width)
 }
 
 test "an empty show has nothing to download" {

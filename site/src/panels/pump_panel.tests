@@ -16,7 +16,7 @@ test "each jet that sags or is skipped is named, and a larger pump mends only th
   tab = open_show(Show { tempo: 120, capacity: 2500, cues })
   skipped = "Burst on West spire at bar 3, beat 1½ West spire is skipped: its valve must first close and rest for 200 ms."
   expect tab.texts(css(".findings li")) == [
-    "Plume on Crown at bar 1, beat 1 Crown sags to 4.7 m of 8.0 m.",
+    "Plume on Crown at bar 1, beat 1 Crown sags to 4.7 m of 8.0 m. It's that low for 300 of its 2000 ms, and at best reaches 8.0 m.",
     "Burst on West arch at bar 1, beat 3 West arch sags to 2.9 m of 5.0 m.",
     "Burst on East arch at bar 1, beat 3 East arch sags to 2.9 m of 5.0 m.",
     skipped,
@@ -45,12 +45,10 @@ test "a jet that can only come near its beat is listed with how near, and the li
   // The spires start at 2.796 s, when 840 L/min is asked for. They get 110.7, and rise for 1,128
   // ms. The limit holds both them and the arches back.
   tab = open_cues(chord(8, [8, 9, 10, 11, 12, 11, 10, 9, 8]))
-  expect tab.texts(css(".findings small", showing: "early")) == [
-    "West arch sags to 6.1 m of 8.0 m, and peaks 5 ms early.",
-    "West spire sags to 6.2 m of 9.0 m, and peaks 76 ms early.",
-    "East spire sags to 6.2 m of 9.0 m, and peaks 76 ms early.",
-    "East arch sags to 6.1 m of 8.0 m, and peaks 5 ms early.",
-  ]
+  arch = "arch sags to 6.1 m of 8.0 m, and peaks 5 ms early. It's that low for 54 of its 300 ms, and at best reaches 8.0 m, 150 ms late."
+  spire = "spire sags to 6.2 m of 9.0 m, and peaks 76 ms early. It's that low for 6 of its 300 ms, and at best reaches 9.0 m, 150 ms late."
+  expect tab.texts(css(".findings small", showing: "early"))
+    == ["West {arch}", "West {spire}", "East {spire}", "East {arch}"]
 
   tab.click("Burst on West spire at bar 2, beat 1")
   tab.click("Delete")

@@ -77,6 +77,24 @@ pub fn Fountain.highest_flow(self, opening: Opening) -> Flow {
   highest
 }
 
+// All of the time for which an opening gets just this flow, whether or not that's in one piece.
+pub fn Fountain.ms_at_flow(self, opening: Opening, flow: Flow) -> Int {
+  spec start = opening.start()
+  claim result == range_list(start, opening.end()).count(time => @flow_of(opening, time) == flow)
+
+  var time = opening.start(), total = 0
+  while time < opening.end() {
+    invariant start <= time <= opening.end()
+    invariant total == range_list(start, time).count(done => @flow_of(opening, done) == flow)
+
+    until = @steady_until(time, opening.end())
+    if @flow_of(opening, time) == flow { total += until - time }
+    time = until
+  }
+
+  total
+}
+
 // When an opening's first water really reaches the top.
 pub fn Fountain.first_peak(self, opening: Opening) -> Int {
   claim result <= opening.jet.peak + opening.delay

@@ -15,6 +15,13 @@ test "jets sag while too many share the pump, and recover afterward" {
   expect crowded().flows_at(1300) == [0, 981, 981, 0, 0, 0, 0, 0, 0]
 }
 
+test "the time at a flow adds up every spell of it" {
+  // The second jet gets all of its flow before 1.2 s, and again from 1.3 s.
+  opening = crowded().valves[1].openings[0]
+  expect crowded().highest_flow(opening) == 981
+  expect [981, 666, 980].map(flow => crowded().ms_at_flow(opening, flow)) == [200, 100, 0]
+}
+
 test "the worst demand counts a single millisecond of overlap" {
   expect crowded().worst_demand(1000, 1200) == 1962
   expect crowded().worst_demand(1000, 1201) == 2943

@@ -12,9 +12,10 @@ import ./units
 import ./valve
 import ./water { Flow }
 
-// `lowest` is the least flow that the jet gets. It has no opening, and no flow, if it's skipped
-// because its valve hasn't rested.
-pub data Outcome { jet: Jet, opening: Opening?, lowest: Flow }
+// `lowest` and `highest` are the least and the greatest flow that the jet gets, and `lowest_ms` is
+// all of its time at the least. It has no opening, and no flow, if it's skipped because its valve
+// hasn't rested.
+pub data Outcome { jet: Jet, opening: Opening?, lowest: Flow, highest: Flow, lowest_ms: Int }
 
 pub fn Outcome.falls_short(self) -> Bool { @lowest < @jet.flow }
 
@@ -57,20 +58,22 @@ spec fn is_crowded_out(fountain: Fountain, jet: Jet) -> Bool {
   }
 }
 
-// An outcome has the opening that the valve really plays, and the least flow that it really gets.
+// An outcome has the opening that the valve really plays, and the flows that it really gets.
 spec fn is_truthful(fountain: Fountain, outcome: Outcome) -> Bool {
   opaque
 
   jet = outcome.jet
   opening = outcome.opening else return outcome.lowest == 0 and not is_played(fountain, jet)
+  (start, end) = (opening.start(), opening.end())
   opening.jet == jet
     and fountain.valves[jet.nozzle].openings.has(opening)
-    and every time in opening.start()..opening.end() {
-      fountain.flows_at(time)[jet.nozzle] >= outcome.lowest
+    and every time in start..end {
+      outcome.lowest <= fountain.flows_at(time)[jet.nozzle] <= outcome.highest
     }
-    and any time in opening.start()..opening.end() {
-      fountain.flows_at(time)[jet.nozzle] == outcome.lowest
-    }
+    and any time in start..end { fountain.flows_at(time)[jet.nozzle] == outcome.lowest }
+    and any time in start..end { fountain.flows_at(time)[jet.nozzle] == outcome.highest }
+    and outcome.lowest_ms
+      == range_list(start, end).count(time => fountain.flows_at(time)[jet.nozzle] == outcome.lowest)
 }
 
 // The jet is skipped, or runs at a moment when the valves ask for more than the pump has.
@@ -202,9 +205,32 @@ fn outcome_of(fountain: Fountain, jet: Jet) -> Outcome {
   claim is_truthful(fountain, result)
 
   opening = fountain.valves[jet.nozzle].openings.first_where(it => it.jet == jet)
-    else return Outcome { jet, opening: none, lowest: 0 }
+    else return Outcome { jet, opening: none, lowest: 0, highest: 0, lowest_ms: 0 }
   demand = fountain.worst_demand(opening.start(), opening.end())
-  Outcome { jet, opening, lowest: pump.share(jet.flow, demand, fountain.capacity) }
+  lowest = pump.share(jet.flow, demand, fountain.capacity)
+  highest = fountain.highest_flow(opening)
+  lowest_ms = if lowest == highest { jet.duration } else { fountain.ms_at_flow(opening, lowest) }
+  proof flows_are_the_nozzles(fountain, opening, lowest)
+  Outcome { jet, opening, lowest, highest, lowest_ms }
+}
+
+// While an opening runs, what it gets is what leaves its nozzle.
+proof fn flows_are_the_nozzles(fountain: Fountain, opening: Opening, flow: Flow) {
+  require fountain.valves[opening.jet.nozzle].openings.has(opening)
+
+  spec nozzle = opening.jet.nozzle
+  spec times = range_list(opening.start(), opening.end())
+  claim every time in opening.start()..opening.end() {
+    fountain.flows_at(time)[nozzle] == fountain.flow_of(opening, time)
+  }
+
+  claim times.count(time => fountain.flows_at(time)[nozzle] == flow)
+    == times.count(time => fountain.flow_of(opening, time) == flow)
+  claim if every time in opening.start()..opening.end() {
+    fountain.flow_of(opening, time) == flow
+  } {
+    times.count(time => fountain.flow_of(opening, time) == flow) == opening.jet.duration
+  }
 }
 
 // The smallest pump on which no jet would sag.
@@ -223,5 +249,12 @@ pub fn Plan.explain(self, outcome: Outcome) -> Text {
   wanted = units.meters(water.reach(outcome.jet.flow))
   early_ms = @fountain.early_ms(opening)
   early = if early_ms > 0 { ", and peaks {early_ms} ms early" } else { "" }
-  "{nozzle} sags to {lowest} m of {wanted} m{early}."
+  sag = "{nozzle} sags to {lowest} m of {wanted} m{early}."
+  if outcome.highest == outcome.lowest { return sag }
+
+  how_long = "{outcome.lowest_ms} of its {outcome.jet.duration} ms"
+  best = units.meters(water.reach(outcome.highest))
+  late_ms = opening.late_ms(outcome.highest)
+  late = if late_ms > 0 { ", {late_ms} ms late" } else { "" }
+  "{sag} It's that low for {how_long}, and at best reaches {best} m{late}."
 }
