@@ -1,5 +1,5 @@
 import json
-import test_tabs { css, open_tab, role }
+import test_tabs { BrowserTab, css, open_tab, role }
 import ../pages { click_cell, open_cues, point_at_cell, press_cell, release_at_cell, saved }
 import ../rules/show { Show }
 import ../rules/sketches { burst }
@@ -151,4 +151,30 @@ test "a burst can be pulled out from under a plume, even one that's selected" {
   press_cell(tab, 0, 4)
   release_at_cell(tab, 1, 4)
   expect saved(tab).cues.map(it => it.nozzle) == [1, 0]
+}
+
+// Clicks or taps this point of the lanes.
+fn touch(tab: BrowserTab, x: F64, y: F64, is_finger: Bool) {
+  if is_finger {
+    tab.finger_down(css("#lanes"), x, y)
+    tab.finger_up()
+  } else {
+    tab.point_at(css("#lanes"), x, y)
+    tab.pointer_down()
+    tab.pointer_up()
+  }
+}
+
+test "a click or a tap just below a burst selects it, and places nothing" {
+  tab = open_cues([burst(4, 8, 80)])
+  touch(tab, 240.0, 132.0 + 13.0, each(false, true))
+  expect saved(tab).cues == [burst(4, 8, 80)] and tab.is_disabled("Undo")
+  expect tab.count(css(".cue")) == 1 and tab.attribute(css(".cue"), "aria-pressed") == "true"
+}
+
+test "a click or a tap in bar 203 places nothing" {
+  tab = open_cues([burst(4, 1599, 80)])
+  tab.press_in(css("#cue-0"), "enter")
+  touch(tab, 120.0 + 15.0 * 1618.0, 12.0, each(false, true))
+  expect saved(tab).cues == [burst(4, 1599, 80)] and tab.is_disabled("Undo")
 }
