@@ -1,6 +1,9 @@
 import json
 import test_tabs { BrowserTab, css, open_tab, role }
-import ../pages { click_cell, open_cues, point_at_cell, press_cell, release_at_cell, saved }
+import ../pages {
+  click_cell, open_cues, open_show, point_at_cell, press_cell, release_at_cell, saved, seek,
+}
+import ../rules/cue { Shape }
 import ../rules/show { Show }
 import ../rules/sketches { burst }
 
@@ -177,4 +180,52 @@ test "a click or a tap in bar 203 places nothing" {
   tab.press_in(css("#cue-0"), "enter")
   touch(tab, 120.0 + 15.0 * 1618.0, 12.0, each(false, true))
   expect saved(tab).cues == [burst(4, 1599, 80)] and tab.is_disabled("Undo")
+}
+
+fn starts(tab: BrowserTab) -> List<(Int, Int)> { saved(tab).cues.map(it => (it.nozzle, it.step)) }
+
+test "around any cue, a click or a tap selects what starts in its cell, or else places a cue there" {
+  set_time_limit(120s)
+  is_finger = each(false, true)
+  shapes: List<Shape> = [:burst, :plume(2), :sweep(8, 4)]
+  cues = List.filled_by(3, i => Cue { shape: shapes[i], nozzle: 3 * i, step: 4, height: 50 })
+
+  // At this tempo, step 4 is at 300 pixels, and its cell reaches 22.5 to each side.
+  tab = open_show(Show { tempo: 40, cues })
+  var kind = 0
+  for cue in cues {
+    for (x, y) in [(279, 12), (276, 12), (300, 0), (321, 29), (324, 29), (300, 31)] {
+      kind += 1
+      tab.press(["b", "s", "p"][kind % 3])
+      touch(tab, F64(x), F64(30 * cue.nozzle + y) + 0.5, is_finger)
+      cell = (cue.nozzle + y / 30, (x - 120 + 22) / 45)
+      is_taken = cell == (cue.nozzle, cue.step)
+      expect starts(tab)[3..] == if is_taken { [] } else { [cell] }
+      expect tab.texts(css("aside h2"))
+        == [(if is_taken { cue } else { saved(tab).cues[3] }).name()]
+      if not is_taken { tab.press("ctrl+z") }
+      expect saved(tab).cues == cues and tab.is_disabled("Undo")
+    }
+
+    kind += 1
+  }
+}
+
+test "however a cue is placed, it can go in bar 200 up to its very end, and nowhere after that" {
+  set_time_limit(120s)
+  way = each("click", "tap", "name", "key")
+  tab = open_cues([burst(4, 1599, 80)])
+  tab.press_in(css("#cue-0"), "enter")
+
+  // Bar 200 ends at 402 s, which is 24,120 pixels.
+  for x in [24_390.0, 24_127.0, 24_121.0, 24_119.0] {
+    if way is "name" | "key" { seek(tab, x / 60.0) }
+    match way {
+      "name" => tab.click("Place on West arch")
+      "key" => tab.press("1")
+      else => touch(tab, x, 12.0, way == "tap")
+    }
+
+    expect starts(tab)[1..] == if x < 24_120.0 { [(0, 1599)] } else { [] }
+  }
 }
