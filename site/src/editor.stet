@@ -95,7 +95,10 @@ pub fn preview_new_cue(cue: Cue) {
   @selection = @show.cues.size - 1
 }
 
+// If a cue already starts there, it's selected instead, since the new one would hide it.
 pub fn add_cue(cue: Cue) {
+  @selection = @show.cue_starting_at(cue.nozzle, cue.step)
+  if @selection is not none { return }
   preview_new_cue(cue)
   commit()
 }

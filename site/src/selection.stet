@@ -85,11 +85,9 @@ fn reshape(cue: Cue) {
   player.look_at_selected()
 }
 
-// If a cue already starts there, it's selected instead.
 pub fn place_at_playhead(nozzle: Nozzle) {
-  step = beat.nearest_step(player.time, editor.show.tempo)
-  editor.select(editor.show.cue_starting_at(nozzle, step))
-  if editor.selected is none { editor.add_cue(brush.cue_at(nozzle, step)) }
+  step = beat.nearest_step(player.time, editor.show.tempo) else return
+  editor.add_cue(brush.cue_at(nozzle, step))
   if not player.is_playing { player.seek_step(step) }
 }
 

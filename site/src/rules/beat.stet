@@ -36,8 +36,11 @@ fn nearest_on_grid(time: Int, tempo: Tempo) -> Int {
   ((time - lead_in_ms) * tempo * steps_per_beat + minute_ms / 2).floor_div(minute_ms)
 }
 
-// The step that's closest to this time.
-pub fn nearest_step(time: Int, tempo: Tempo) -> Step { within_show(nearest_on_grid(time, tempo)) }
+// The step that's closest to this time, unless the last bar is over.
+pub fn nearest_step(time: Int, tempo: Tempo) -> Step? {
+  if time >= time_of(max_bars * steps_per_bar, tempo) { return none }
+  within_show(nearest_on_grid(time, tempo))
+}
 
 // The time that's a step later or earlier, on the grid.
 pub fn nudged(time: Time, is_later: Bool, tempo: Tempo) -> Int {
@@ -64,7 +67,8 @@ expect [1, 2, 3, 4].map(length_name) == ["½ beat", "1 beat", "1½ beats", "2 be
 expect time_of(0, 120) == 2000
 expect time_of(8, 120) == 4000
 expect time_of(1400, 70) == 602_000
-expect [0, 2124, 2125].map(time => nearest_step(time, 120)) == [0, 0, 1]
+expect [0, 2124, 2125, 401_999].filter_map(time => nearest_step(time, 120)) == [0, 0, 1, 1599]
+expect nearest_step(402_000, 120) is none
 expect name(0) == "bar 1, beat 1"
 expect name(15) == "bar 2, beat 4½"
 

@@ -35,12 +35,19 @@ pub fn press_lane(event: PointerEvent) {
   (x, y) = point_of(event)
   tempo = editor.show.tempo
   is_in_lead_in = x < scale.x_of_step(0, tempo) - scale.step_width(tempo)
-  if is_in_lead_in { editor.select(none) }
-  if is_in_lead_in or not can_begin(event) { return }
+  nearest = if is_in_lead_in { none } else { beat.nearest_step(scale.time_at(x), tempo) }
+  step = nearest else return editor.select(none)
+  if not can_begin(event) { return }
 
-  cue = brush.cue_at(scale.nozzle_at(y), beat.nearest_step(scale.time_at(x), tempo))
-  if not event.touch { editor.preview_new_cue(cue) }
-  begin(if event.touch { :tapping } else { :drawing }, event, cue)
+  cue = brush.cue_at(scale.nozzle_at(y), step)
+  if event.touch {
+    begin(:tapping, event, cue)
+  } else if editor.show.cue_starting_at(cue.nozzle, step) is some(position) {
+    press_cue(event, position, :moving)
+  } else {
+    editor.preview_new_cue(cue)
+    begin(:drawing, event, cue)
+  }
 }
 
 pub fn press_cue(event: PointerEvent, position: Size, purpose: Purpose) {

@@ -182,6 +182,20 @@ test "a click or a tap in bar 203 places nothing" {
   expect saved(tab).cues == [burst(4, 1599, 80)] and tab.is_disabled("Undo")
 }
 
+test "a drag from just beside a cue moves it, but a finger that scrolls from there does nothing" {
+  // The cue is at 480 pixels. Chromium would take a finger that's any nearer as being on it.
+  tab = open_show(Show { tempo: 40, cues: [burst(4, 8, 80)] })
+  tab.finger_down(css("#lanes"), 501.0, 149.0)
+  tab.finger_move(css("#lanes"), 401.0, 149.0)
+  tab.finger_up()
+  expect saved(tab).cues == [burst(4, 8, 80)] and tab.is_visible("Your next burst")
+  tab.point_at(css("#lanes"), 501.0, 149.0)
+  tab.pointer_down()
+  tab.point_at(css("#lanes"), 591.0, 149.0)
+  tab.pointer_up()
+  expect saved(tab).cues == [burst(4, 10, 80)]
+}
+
 fn starts(tab: BrowserTab) -> List<(Int, Int)> { saved(tab).cues.map(it => (it.nozzle, it.step)) }
 
 test "around any cue, a click or a tap selects what starts in its cell, or else places a cue there" {
@@ -195,6 +209,8 @@ test "around any cue, a click or a tap selects what starts in its cell, or else 
   var kind = 0
   for cue in cues {
     for (x, y) in [(279, 12), (276, 12), (300, 0), (321, 29), (324, 29), (300, 31)] {
+      // That's just under the plume's body, and Chromium moves a finger onto it.
+      if is_finger and cue.kind() == :plume and x == 324 { continue }
       kind += 1
       tab.press(["b", "s", "p"][kind % 3])
       touch(tab, F64(x), F64(30 * cue.nozzle + y) + 0.5, is_finger)
