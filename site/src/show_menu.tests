@@ -1,5 +1,5 @@
 import test_tabs { BrowserTab, css }
-import ./pages { click_cell, open_cues, saved }
+import ./pages { click_cell, open_cues, open_show, saved }
 import ./rules/sketches { burst }
 
 with test_tabs
@@ -40,4 +40,27 @@ test "a file that isn't a show changes nothing" {
   open_file(tab, each("time_s,valve", "\{}"))
   expect tab.is_visible("That file isn't a fountain show, so nothing has changed.")
   expect saved(tab).cues == [burst(2, 4, 50)]
+}
+
+fn spring() -> Show { Show { name: "Spring", tempo: 120, cues: [burst(2, 4, 50)] } }
+
+test "New asks about the show that would go, which can be kept or saved as a file" {
+  tab = open_show(spring())
+  choose(tab, "New empty show")
+  expect saved(tab) == spring()
+  expect tab.texts(css("dialog h2")) == ["Replace “Spring”?"]
+  tab.click("Cancel")
+  tab.reload()
+  expect tab.value("Show name") == "Spring" and tab.count(css(".cue")) == 1
+
+  choose(tab, "New empty show")
+  tab.click("Save as a file and go on")
+  file = tab.downloads()[0]
+  expect file.name == "spring.json" and show_file.decode(file.text()) == spring()
+  expect saved(tab) == Show {} and tab.count(css(".cue")) == 0
+
+  choose(tab, "Load the sample")
+  expect tab.count(css("dialog")) == 0 and saved(tab) == sample.show()
+  choose(tab, "New empty show")
+  expect tab.count(css("dialog")) == 0 and saved(tab) == Show {}
 }
