@@ -1,3 +1,4 @@
+import json
 import test_tabs { BrowserTab, css }
 import ./pages { click_cell, open_cues, open_show, saved }
 import ./rules/sketches { burst }
@@ -63,4 +64,65 @@ test "New asks about the show that would go, which can be kept or saved as a fil
   expect tab.count(css("dialog")) == 0 and saved(tab) == sample.show()
   choose(tab, "New empty show")
   expect tab.count(css("dialog")) == 0 and saved(tab) == Show {}
+}
+
+fn autumn() -> Show { Show { name: "Autumn", cues: [burst(6, 0, 90)] } }
+
+// Each way of replacing the show, and the show that it brings.
+const ways: List<(Text, Show)> = [
+  ("New empty show", Show {}),
+  ("Load the sample", sample.show()),
+  ("Open", autumn()),
+]
+
+fn replace_by(tab: BrowserTab, way: Str) {
+  if way == "Open" { open_file(tab, show_file.encode(autumn())) } else { choose(tab, way) }
+}
+
+test "however a show is replaced, it outlasts a reload unless its designer chose to let it go" {
+  set_time_limit(120s)
+  (way, next) = each(ways)
+  tab = open_show(spring())
+  for answer in ["Cancel", "escape", "reload", "Replace it", "Save as a file and go on"] {
+    tab.store(:local, "show", json.encode(spring()))
+    replace_by(tab, way)
+    expect saved(tab) == spring()
+    expect tab.texts(css("dialog h2")) == ["Replace “Spring”?"]
+    match answer {
+      "escape" => tab.press("escape")
+      "reload" => tab.reload()
+      button => tab.click(button)
+    }
+
+    goes_on = answer is "Replace it" | "Save as a file and go on"
+    expect tab.count(css("dialog")) == 0 and tab.is_disabled("Undo") == not goes_on
+    tab.reload()
+    kept = if goes_on { next } else { spring() }
+    expect saved(tab) == kept and tab.value("Show name") == kept.name
+    expect tab.downloads().filter_map(file => show_file.decode(file.text()))
+      == if answer == "Save as a file and go on" { [spring()] } else { [] }
+  }
+}
+
+test "it asks about any show that has work in it, and about no other" {
+  set_time_limit(120s)
+  (way, next) = each(ways)
+  overture = sample.show()
+  spared: List<Show> = [Show { name: "Notes", tempo: 90 }, overture, next]
+  worked_on: List<Show> = [
+    Show { ..overture, name: "Mine" },
+    Show { ..overture, capacity: 9000 },
+    Show { ..overture, cues: overture.cues[1..] },
+    Show { ..autumn(), tempo: 101 },
+  ]
+
+  tab = open_cues([])
+  for show in spared + worked_on {
+    tab.store(:local, "show", json.encode(show))
+    replace_by(tab, way)
+    asks = worked_on.has(show)
+    expect saved(tab) == if asks { show } else { next }
+    expect tab.count(css("dialog")) == Int(asks)
+    if asks { tab.click("Cancel") }
+  }
 }
