@@ -2,6 +2,7 @@
 import browser
 import icons { Icon }
 import uploads
+import widgets/dialog
 import widgets/menus { Menu, MenuItem }
 import widgets/toasts
 import ./editor
@@ -9,6 +10,9 @@ import ./player
 import ./rules/sample
 import ./rules/show { Show }
 import ./rules/show_file
+
+// The show that's waiting to take this one's place, while the designer is asked.
+var waiting: Show? = none
 
 pub view ShowMenu() {
   <input
@@ -19,8 +23,8 @@ pub view ShowMenu() {
   />
   <Menu class="ghost">
     view label() { "Show" <Icon name={icons.chevron_down}/> }
-    <MenuItem on.click={switch_to(Show {})}>"New empty show"</MenuItem>
-    <MenuItem on.click={switch_to(sample.show())}>"Load the sample"</MenuItem>
+    <MenuItem on.click={offer(Show {})}>"New empty show"</MenuItem>
+    <MenuItem on.click={offer(sample.show())}>"Load the sample"</MenuItem>
     <MenuItem on.click={save()}>"Save as a file"</MenuItem>
   </Menu>
   <uploads.FileButton
@@ -31,6 +35,37 @@ pub view ShowMenu() {
   >
     "Open…"
   </uploads.FileButton>
+  if @waiting is not none { <Question/> }
+}
+
+view Question() {
+  fn go_on() { switch_to(@waiting.take() else return) }
+
+  name = if editor.show.name.is_blank() { "this unnamed show" } else { "“{editor.show.name}”" }
+
+  <dialog.AlertDialog aria-label="Replace {name}?" on.close={@waiting = none}>
+    <h2>"Replace {name}?"</h2>
+    <p>"This browser keeps only one show. After a reload, Undo can't bring this one back."</p>
+    <footer>
+      <button autofocus on.click={@waiting = none}>"Cancel"</button>
+      <button class="danger" on.click={go_on()}>"Replace it"</button>
+      <button
+        class="primary"
+        on.click={
+          save()
+          go_on()
+        }
+      >
+        "Save as a file and go on"
+      </button>
+    </footer>
+  </dialog.AlertDialog>
+}
+
+// Asks first, if there's any work to lose.
+fn offer(show: Show) {
+  has_work = not editor.show.cues.is_empty() and editor.show != sample.show()
+  if has_work and show != editor.show { @waiting = show } else { switch_to(show) }
 }
 
 fn switch_to(show: Show) {
@@ -52,7 +87,7 @@ action open(file: File) {
 
   text = await Files.read_text(file)
   if text is some(contents) and show_file.decode(contents) is some(show) {
-    switch_to(show)
+    offer(show)
   } else {
     toasts.show("That file isn't a fountain show, so nothing has changed.", kind: :error)
   }

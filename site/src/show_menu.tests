@@ -1,5 +1,5 @@
 import json
-import test_tabs { BrowserTab, css }
+import test_tabs { BrowserTab, css, open_tab }
 import ./pages { click_cell, open_cues, open_show, saved }
 import ./rules/sketches { burst }
 
@@ -21,6 +21,7 @@ test "a show is named, saved as a file, and opened again" {
   before = saved(tab)
   choose(tab, "Save as a file")
   choose(tab, "New empty show")
+  tab.click("Replace it")
   expect tab.count(css(".cue")) == 0 and tab.downloads()[0].name == "spring-1812.json"
   open_file(tab, tab.downloads()[0].body)
   expect saved(tab) == before and tab.value("Show name") == "Spring 1812"
@@ -31,6 +32,7 @@ test "Undo brings back a show that was replaced" {
   tab = open_cues([burst(2, 4, 50)])
   click_cell(tab, 2, 4)
   choose(tab, "Load the sample")
+  tab.click("Replace it")
   expect tab.is_visible("Your next burst") and tab.value("Show name") == "Evening overture"
   tab.click("Undo")
   expect saved(tab).cues == [burst(2, 4, 50)]
@@ -40,7 +42,7 @@ test "a file that isn't a show changes nothing" {
   tab = open_cues([burst(2, 4, 50)])
   open_file(tab, each("time_s,valve", "\{}"))
   expect tab.is_visible("That file isn't a fountain show, so nothing has changed.")
-  expect saved(tab).cues == [burst(2, 4, 50)]
+  expect saved(tab).cues == [burst(2, 4, 50)] and tab.count(css("dialog")) == 0
 }
 
 fn spring() -> Show { Show { name: "Spring", tempo: 120, cues: [burst(2, 4, 50)] } }
@@ -125,4 +127,35 @@ test "it asks about any show that has work in it, and about no other" {
     expect tab.count(css("dialog")) == Int(asks)
     if asks { tab.click("Cancel") }
   }
+}
+
+test "keys don't reach the show behind the question, and Escape leaves its cue selected" {
+  tab = open_show(spring())
+  click_cell(tab, 2, 4)
+  choose(tab, "New empty show")
+  for key in ["delete", "1", "=", "escape"] { tab.press(key) }
+  expect saved(tab) == spring() and tab.attribute(css(".cue"), "aria-pressed") == "true"
+
+  // Space presses the button that has the focus, which is Cancel.
+  choose(tab, "New empty show")
+  tab.press("space")
+  expect tab.count(css("dialog")) == 0 and saved(tab) == spring() and tab.is_visible("Play")
+}
+
+test "the question names and saves the show as it is now, if another tab changes it meanwhile" {
+  tab = open_show(Show { ..spring(), name: "" })
+  choose(tab, "New empty show")
+  expect tab.texts(css("dialog h2")) == ["Replace this unnamed show?"]
+  open_tab("/").type("Show name", "Spring")
+  expect tab.texts(css("dialog h2")) == ["Replace “Spring”?"]
+  tab.click("Save as a file and go on")
+  expect show_file.decode(tab.downloads()[0].text()) == spring()
+}
+
+test "replacing a show doesn't erase another tab's work that this one has missed" {
+  tab = open_show(spring())
+  choose(tab, "New empty show")
+  tab.store(:local, "show", json.encode(autumn()), is_heard: false)
+  tab.click("Replace it")
+  expect saved(tab) == autumn() and tab.value("Show name") == "Autumn"
 }
