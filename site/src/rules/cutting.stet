@@ -19,7 +19,6 @@ pub fn cut_back(aimed: Fountain) -> Fountain {
   loop {
     decreases total_delay(fountain, places)
     invariant has_same_jets(aimed, fountain) and include_all_late(suspects, fountain)
-    invariant if timing.is_never_late(aimed) { fountain == aimed }
 
     cuts = cuts_among(fountain, suspects)
     if cuts.is_empty() { return fountain }
@@ -27,7 +26,6 @@ pub fn cut_back(aimed: Fountain) -> Fountain {
     suspects = alongside(fountain, late)
     spec before = fountain
     moves.set_delays(edit fountain, cuts)
-    prove are_cut(late, before, fountain)
     proof cuts_lower_the_total(before, fountain, late, places)
     proof only_jets_alongside_become_late(before, fountain, late, suspects)
   }

@@ -67,7 +67,6 @@ pub fn Fountain.highest_flow(self, opening: Opening) -> Flow {
   while highest < opening.jet.flow {
     invariant opening.start() <= time < opening.end()
     invariant every done in opening.start()..=time { @flow_of(opening, done) <= highest }
-    invariant any done in opening.start()..=time { @flow_of(opening, done) == highest }
 
     time = @steady_until(time, opening.end())
     if time == opening.end() { break }

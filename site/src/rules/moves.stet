@@ -167,6 +167,12 @@ pub fn make_first_helpful(edit fountain: Fountain, moves: [Move]) -> Bool {
     is_harmless = standings.all(standing => standing.is_kept_in(fountain))
       and standings.all(it => timing.excess_ms(fountain, it.place.opening(fountain)) == 0)
     if is_harmless and (gathers or standings.any(standing => standing.is_bettered_in(fountain))) {
+      // The checks cover every jet that runs alongside, and the lemma covers the rest.
+      prove every standing in standings {
+        place = standing.place
+        fares_no_worse(before, place.opening(before), fountain, place.opening(fountain))
+      }
+
       proof harm_would_be_nearby(before, fountain, move.places, from, to)
       return true
     }

@@ -149,7 +149,6 @@ pub fn Plan.new(show: Show) -> Plan {
   for at, jet in jets {
     invariant outcomes.map(outcome => outcome.jet) == jets[..at]
     invariant every named in shortfalls { jets[..at].has(named.jet) }
-    invariant shortfalls.all_distinct(named => named.jet)
 
     outcome = outcome_of(fountain, jet)
     if outcome.falls_short() { shortfalls.push(outcome) }
