@@ -1,10 +1,20 @@
 // The tempo, which is tapped or typed.
 import icons { Icon }
 import ./editor
-import ./rules/beat { Tempo }
 import ./rules/taps { Taps }
+import ./rules/units { Hundredths }
+
+// The field holds a float, since a Tempo would show as 92.50 or 120.00.
+type TypedTempo = F64
+  where 40.0 <= it <= 200.0 and (100.0 * it).round() / 100.0 == it,
+    "Choose a tempo from 40 to 200, with up to two decimals."
 
 var taps = Taps()
+
+fn set_tempo(typed: TypedTempo) {
+  tempo = Hundredths.from_float(typed, :half_up) else panic("a typed tempo is in range")
+  editor.change(show => show.tempo = tempo)
+}
 
 // `time_stamp` is the event's, since on a busy page the handler may run well after the tap.
 pub fn tap(time_stamp: F64) {
@@ -14,7 +24,7 @@ pub fn tap(time_stamp: F64) {
 }
 
 pub view TempoControls() {
-  live tempo: Tempo = editor.show.tempo
+  live tempo: TypedTempo = F64(editor.show.tempo)
 
   <div class="row tempo">
     // A pointer taps as it goes down. A key makes a click that has no count.
@@ -26,10 +36,10 @@ pub view TempoControls() {
       <Icon name={icons.drum}/>"Tap the beat"
     </button>
     <input
-      inputmode="numeric"
+      inputmode="decimal"
       aria-label="Beats a minute"
       value={@tempo}
-      on.change={editor.change(show => show.tempo = value)}
+      on.change={set_tempo(value)}
     />
     <span class="muted">"bpm"</span>
   </div>

@@ -33,3 +33,25 @@ test "a typed tempo is taken only if it's in range" {
     expect saved(tab).tempo == 90 and tab.value("Beats a minute") == "90"
   }
 }
+
+test "a tempo has up to two decimals, which reach the valve's times" {
+  tab = open_cues([burst(4, 69 * 8, 80)])
+  for text in ["92.5", "92.555", "39.99", "200.01"] {
+    tab.type("Beats a minute", text)
+    tab.press("tab")
+    expect saved(tab).tempo == 92.5 and tab.value("Beats a minute") == "92.5"
+  }
+
+  tab.focus(css(".cue"))
+  expect tab.texts(css(".times dd")) == ["179.670 s", "+ 0.080 s", "+ 1.277 s", "181.027 s"]
+}
+
+test "nine taps that are 649 ms apart give 92.45" {
+  tab = open_cues([])
+  for _ in 0..9 {
+    tab.press("t")
+    wait(649ms)
+  }
+
+  expect saved(tab).tempo == 92.45 and tab.value("Beats a minute") == "92.45"
+}

@@ -1,11 +1,12 @@
 // The music's grid of bars and beats, and where that falls on the show's clock.
 import ./jet { Time }
+import ./units { Hundredths }
 
 pub const min_tempo = 40
 pub const max_tempo = 200
 
 // A tempo is in beats a minute.
-pub type Tempo = Int where min_tempo <= it <= max_tempo, "Choose a tempo from 40 to 200."
+pub type Tempo = Hundredths where min_tempo <= it <= max_tempo, "Choose a tempo from 40 to 200."
 
 // Cues are placed on steps, which are half beats, counted from 0.
 pub const steps_per_beat = 2
@@ -20,6 +21,11 @@ pub const lead_in_ms = 2000
 
 pub const minute_ms = 60_000
 
+// The tempo at which these beats take this long, to the nearest hundredth.
+pub fn tempo_of(beats: Int, ms: Int) -> Hundredths {
+  Hundredths.units((100 * beats * minute_ms + ms / 2) / ms)
+}
+
 // When a step falls. Each is worked out from the start, so that rounding never adds up to a drift.
 pub fn time_of(step: Int, tempo: Tempo) -> Time {
   require 0 <= step <= 2 * max_bars * steps_per_bar
@@ -29,11 +35,11 @@ pub fn time_of(step: Int, tempo: Tempo) -> Time {
 
 // The grid goes on through the lead-in, and past the last bar.
 fn grid_time(step: Int, tempo: Tempo) -> Int {
-  lead_in_ms + (step * minute_ms).floor_div(tempo * steps_per_beat)
+  lead_in_ms + (step * 100 * minute_ms).floor_div(tempo.units * steps_per_beat)
 }
 
 fn nearest_on_grid(time: Int, tempo: Tempo) -> Int {
-  ((time - lead_in_ms) * tempo * steps_per_beat + minute_ms / 2).floor_div(minute_ms)
+  ((time - lead_in_ms) * tempo.units * steps_per_beat + 50 * minute_ms).floor_div(100 * minute_ms)
 }
 
 // The step that's closest to this time, unless the last bar is over.

@@ -36,8 +36,8 @@ fn orders_in(show: Show) -> List<Order> {
       :plume(length) => (cue.nozzle, length)
     }
 
-    from = 2000 + cue.step * 30_000 / show.tempo
-    to = 2000 + (cue.step + length) * 30_000 / show.tempo
+    from = 2000 + cue.step * 3_000_000 / show.tempo.units
+    to = 2000 + (cue.step + length) * 3_000_000 / show.tempo.units
     for nozzle in min(cue.nozzle, last)..=max(cue.nozzle, last) {
       wait = if nozzle == cue.nozzle {
         0

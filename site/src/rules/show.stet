@@ -5,6 +5,7 @@ import ./breeze { Breeze }
 import ./cue { Cue, burst_ms }
 import ./jet { Jet, Time, lag_ms }
 import ./pump { Capacity }
+import ./units { Hundredths }
 import ./water
 
 pub data Show {
@@ -15,7 +16,27 @@ pub data Show {
   cues: List<Cue> = [],
 }
 
-pub Show is Json
+pub Show is Json {
+  is_saved = true
+  version = 2
+  fn upgrade(take old: ShowV1) -> Show {
+    ShowV1 { name, tempo, capacity, breeze, cues } = take old
+    Show { name, tempo: Hundredths.units(100 * tempo), capacity, breeze, cues }
+  }
+}
+
+// A show as it was saved while a tempo was a whole number.
+data ShowV1 {
+  name: Text = "Untitled show",
+  tempo: WholeTempo = 100,
+  capacity: Capacity = 7000,
+  breeze: Breeze = Breeze {},
+  cues: List<Cue> = [],
+}
+
+pub ShowV1 is Json
+
+type WholeTempo = Int where 40 <= it <= 200
 
 // All of the show's jets, in the order of their peaks.
 pub fn Show.jets(self) -> List<Jet> {

@@ -25,3 +25,17 @@ test "a file that was saved earlier opens, with each kind of cue, and can be exp
 test "a file that's cut short anywhere is refused" {
   for size in 0..kept.size { expect decode(kept.first_bytes(size)) is none }
 }
+
+// This file and its schedule were made while a tempo was whole and there were no pins. At 97 bpm
+// every step is rounded, and so is each of the sweep's peaks between them.
+const older = `{"fountain_show":{"name":"Odd","tempo":97,"capacity":2500,"cues":[`
+  + `{"shape":{"sweep":[3,7]},"nozzle":0,"step":5,"height":55},`
+  + `{"shape":{"plume":5},"nozzle":4,"step":6,"height":120},`
+  + `{"shape":"burst","nozzle":8,"step":1599,"height":80}]}}`
+
+const older_schedule: [u8] = embed "golden/older-valves.csv"
+
+test "an older file exports the schedule that it did, byte for byte" {
+  show = decode(older) else panic("it's a show")
+  expect sheet.to_csv(sheet.rows(show, Plan(show))).bytes == older_schedule
+}

@@ -7,12 +7,13 @@ import ./nozzles { Nozzle }
 import ./plan { Plan }
 import ./pump
 import ./show { Show }
+import ./units { Hundredths }
 import ./water { Height }
 
 type Early = Int where 0 <= it < 8
 type Brief = Int where 1 <= it <= 6
 type Weak = Int where 2000 <= it <= 5000
-type Brisk = Int where 90 <= it <= 200
+type Brisk = Hundredths where 90 <= it <= 200
 
 data Mark { kind: Kind, nozzle: Nozzle, last: Nozzle, step: Early, length: Brief, height: Height }
 
@@ -81,7 +82,8 @@ pub fn Passage.show(self) -> Show {
   }
 
   dice.shuffle(edit cues)
-  Show { tempo: draw(edit dice, beat.min_tempo, beat.max_tempo), capacity, cues }
+  tempo = Hundredths.units(draw(edit dice, 100 * beat.min_tempo, 100 * beat.max_tempo))
+  Show { tempo, capacity, cues }
 }
 
 // Any number in the range, and often one of its ends.

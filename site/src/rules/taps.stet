@@ -29,5 +29,5 @@ pub fn Taps.tempo(self) -> Tempo? {
   beats = min(@times.size - 1, beats_averaged)
   if beats < 1 { return none }
   span = @times[@times.size - 1] - @times[@times.size - 1 - beats]
-  ((beats * beat.minute_ms + span / 2) / span).clamp(min_tempo, max_tempo)
+  beat.tempo_of(beats, span).clamp(min_tempo, max_tempo)
 }

@@ -11,3 +11,4 @@ expect tempo_of([0, 500, 9000, 9750]) == 80
 expect tempo_of([0, 1900]) == 40
 expect tempo_of([0, 200]) == 200
 expect tempo_of([0] + List.filled_by(9, i => 1500 + 600 * i)) == 100
+expect tempo_of(List.filled_by(9, i => 649 * i)) == 92.45

@@ -2,6 +2,7 @@
 
 pub type Seconds = Decimal(3)
 pub type Tenths = Decimal(1)
+pub type Hundredths = Decimal(2)
 
 pub fn seconds(ms: Int) -> Seconds { Seconds.units(ms) }
 pub fn meters(height: Int) -> Tenths { Tenths.units(height) }
