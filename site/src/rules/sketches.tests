@@ -4,6 +4,7 @@ import random
 import ./beat
 import ./cue { Cue, Kind, Shape, max_length }
 import ./nozzles { Nozzle }
+import ./pinning { Pins }
 import ./plan { Plan }
 import ./pump
 import ./show { Show }
@@ -117,6 +118,16 @@ test "passages sag in each corner of what a show can be, and some are skipped or
 
 pub fn burst(nozzle: Nozzle, step: Int, height: Height) -> Cue {
   Cue { shape: :burst, nozzle, step, height }
+}
+
+// Pins each bar at its time, in turn.
+pub fn pinned(times: [(Int, Int)]) -> Pins {
+  var pins = pinning.at_first
+  for (bar, time) in times {
+    pins = pinning.with_pin(pins, bar, time) else panic("that time isn't allowed")
+  }
+
+  pins
 }
 
 // Bursts that are due together, with heights in meters from west to east.
