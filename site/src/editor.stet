@@ -24,6 +24,7 @@ var draft: Show? = none
 pub var selection: Size? = none
 
 pub live show = @draft else @store.value
+pub live grid = @show.grid()
 pub live selected: Cue? = if @selection is some(position) { @show.cues.get(position) } else { none }
 pub live is_save_unreadable = @store.is_unreadable
 pub live can_undo = @history.can_undo()

@@ -19,7 +19,7 @@ pub live time = min(@position else fullest_early_moment(), editor.show.tracks_en
 
 // The page opens on a moment with plenty of water in the air.
 fn fullest_early_moment() -> Time {
-  moments = List.filled_by(4 * beat.steps_per_bar, step => beat.time_of(step, editor.show.tempo))
+  moments = List.filled_by(4 * beat.steps_per_bar, step => editor.grid.time_of(step))
   moments.max_by(time => spray.airborne(editor.plan.fountain, time).size) else 0
 }
 
@@ -28,12 +28,10 @@ pub fn seek(time: Int) {
   @jump_count += 1
 }
 
-pub fn seek_step(step: Int) {
-  seek(beat.time_of(beat.within_show(step), editor.show.tempo))
-}
+pub fn seek_step(step: Int) { seek(editor.grid.time_of(beat.within_show(step))) }
 
-pub fn nudge_earlier() { seek(beat.nudged(@time, false, editor.show.tempo)) }
-pub fn nudge_later() { seek(beat.nudged(@time, true, editor.show.tempo)) }
+pub fn nudge_earlier() { seek(editor.grid.nudged(@time, false)) }
+pub fn nudge_later() { seek(editor.grid.nudged(@time, true)) }
 
 // A sweep or a plume is shown a little after its first peak, once it has taken shape.
 pub fn look_at_selected() {

@@ -2,7 +2,6 @@
 import ./brush
 import ./editor
 import ./player
-import ./rules/beat
 import ./rules/cue { Cue, Light }
 import ./rules/nozzles { Nozzle }
 import ./rules/placing
@@ -86,7 +85,7 @@ fn reshape(cue: Cue) {
 }
 
 pub fn place_at_playhead(nozzle: Nozzle) {
-  step = beat.nearest_step(player.time, editor.show.tempo) else return
+  step = editor.grid.nearest_step(player.time) else return
   editor.add_cue(brush.cue_at(nozzle, step))
   if not player.is_playing { player.seek_step(step) }
 }

@@ -1,6 +1,7 @@
 // A cue is what the designer places: a moment when water should peak, and how high.
 import json { Json }
-import ./beat { Step, Tempo }
+import ./beat { Step }
+import ./grid { Grid }
 import ./jet { Jet, Time, lag_ms }
 import ./nozzles { Nozzle }
 import ./water { Height }
@@ -68,10 +69,10 @@ pub fn Cue.name(self) -> Text {
 }
 
 // The jets that play this cue, which is at `position` in its show.
-pub fn Cue.jets(self, position: Size, tempo: Tempo) -> List<Jet> {
+pub fn Cue.jets(self, position: Size, grid: Grid) -> List<Jet> {
   claim every jet in result { jet.cue == position and water.reach(jet.flow) >= @height }
   claim result.size == (@last_nozzle() - @nozzle).abs() + 1
-  claim result[0].nozzle == @nozzle and result[0].peak == beat.time_of(@step, tempo)
+  claim result[0].nozzle == @nozzle and result[0].peak == grid.time_of(@step)
 
   // They take each nozzle in turn, and ask for no more height than the cue does.
   claim every hop, jet in result {
@@ -81,10 +82,16 @@ pub fn Cue.jets(self, position: Size, tempo: Tempo) -> List<Jet> {
   claim every jet in result { jet.flow == water.flow_for(@height) }
 
   // A sweep's peaks are evenly spaced, rounded down to a millisecond, and its last is on its step.
-  spec starts = beat.time_of(@step, tempo)
-  spec ends = beat.time_of(@last_step(), tempo)
+  // Across a pin, they're evenly spaced in beats.
+  spec starts = grid.time_of(@step)
+  spec ends = grid.time_of(@last_step())
   claim every hop in 1..result.size {
-    result[hop].peak == starts + (ends - starts) * hop / (result.size - 1)
+    result[hop].peak
+      == if grid.has_pin_between(@step, @last_step()) {
+        grid.time_of_part(@step * (result.size - 1) + @length() * hop, result.size - 1)
+      } else {
+        starts + (ends - starts) * hop / (result.size - 1)
+      }
   }
 
   claim result.size == 1 or result[result.size - 1].peak == ends
@@ -97,16 +104,23 @@ pub fn Cue.jets(self, position: Size, tempo: Tempo) -> List<Jet> {
   // Even on the first beat, the valve needn't open before the clock starts.
   claim every jet in result { jet.launch() >= lag_ms }
 
-  first_peak = beat.time_of(@step, tempo)
-  span = beat.time_of(@last_step(), tempo) - first_peak
+  first_peak = grid.time_of(@step)
+  span = grid.time_of(@last_step()) - first_peak
   duration = if @shape is :plume(_) { span } else { burst_ms }
   flow = water.flow_for(@height)
   across = @last_nozzle() - @nozzle
   hops = across.abs()
+  crosses_pin = hops > 0 and grid.has_pin_between(@step, @last_step())
 
   List.filled_by(hops + 1, hop => {
     nozzle = @nozzle + hop * across.sign()
-    Jet { cue: position, nozzle, flow, peak: first_peak + span * hop / max(hops, 1), duration }
+    peak = if crosses_pin {
+      grid.time_of_part(@step * hops + @length() * hop, hops)
+    } else {
+      first_peak + span * hop / max(hops, 1)
+    }
+
+    Jet { cue: position, nozzle, flow, peak, duration }
   })
 }
 

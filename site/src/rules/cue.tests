@@ -1,12 +1,15 @@
+import ./beat { Tempo }
+import ./sketches { Pinned, pinned }
+
 // At 120 beats a minute, this peaks at 3 s, and each step is 250 ms.
 fn on_crown(shape: Shape) -> Cue { Cue { shape, nozzle: 4, step: 4, height: 50 } }
 
 fn outline(shape: Shape) -> List<(Int, Int, Int)> {
-  on_crown(shape).jets(0, 120).map(jet => (jet.nozzle, jet.peak, jet.duration))
+  on_crown(shape).jets(0, Grid { tempo: 120 }).map(jet => (jet.nozzle, jet.peak, jet.duration))
 }
 
 test "a burst is one short jet" {
-  expect on_crown(:burst).jets(7, 120)
+  expect on_crown(:burst).jets(7, Grid { tempo: 120 })
     == [Jet { cue: 7, nozzle: 4, flow: 991, peak: 3000, duration: 300 }]
 }
 
@@ -18,13 +21,28 @@ test "a sweep spreads its peaks evenly, in either direction" {
   expect outline(:sweep(4, 4)) == [(4, 3000, 300)]
 }
 
+test "across a pin, a sweep is evenly spaced in beats, and a plume keeps its length in beats" {
+  grid = Grid { tempo: 120, pins: pinned([(2, 6000)]) }
+  sweep = Cue { shape: :sweep(8, 8), nozzle: 0, step: 4, height: 80 }
+  expect sweep.jets(0, grid).map(jet => jet.peak)
+    == [4000, 4500, 5000, 5500, 6000, 6250, 6500, 6750, 7000]
+  expect Cue { ..sweep, shape: :sweep(3, 8) }.jets(0, grid).map(jet => jet.peak)
+    == [4000, 5333, 6333, 7000]
+  plume = jet.Opening { jet: Cue { ..sweep, shape: :plume(8) }.jets(0, grid)[0] }
+  expect (plume.opens(), plume.closes()) == (2643, 5643)
+}
+
 test "a cue is named by where it is" {
   expect on_crown(:plume(2)).name() == "Plume on Crown at bar 1, beat 3"
   expect on_crown(:sweep(8, 2)).name() == "Sweep from Crown to East arch at bar 1, beat 3"
 }
 
-test "every jet of any cue asks for its height, and has time to rise" (cue: Cue, tempo: Tempo) {
-  for one in cue.jets(0, tempo) {
+test "every jet of any cue asks for its height, and has time to rise" (
+  cue: Cue,
+  tempo: Tempo,
+  drawn: Pinned,
+) {
+  for one in cue.jets(0, Grid { tempo }) + cue.jets(0, Grid { tempo, pins: drawn.pins() }) {
     expect water.reach(one.flow) == cue.height
     expect one.launch() >= jet.lag_ms
   }

@@ -6,7 +6,7 @@ import ./nozzles
 import ./plan { Plan }
 import ./sheet
 import ./show { Show }
-import ./sketches { Passage, Phrase, Sketch, chord }
+import ./sketches { Passage, Phrase, Sketch, chord, modeled_time, pinned }
 import ./units { Seconds, Tenths }
 
 // A jet as the designer asked for it, or as the export describes it. Valves are numbered from 1.
@@ -36,11 +36,15 @@ fn orders_in(show: Show) -> List<Order> {
       :plume(length) => (cue.nozzle, length)
     }
 
-    from = 2000 + cue.step * 3_000_000 / show.tempo.units
-    to = 2000 + (cue.step + length) * 3_000_000 / show.tempo.units
+    from = modeled_time(show.tempo, show.pins, cue.step, 1)
+    to = modeled_time(show.tempo, show.pins, cue.step + length, 1)
+    crosses_pin = show.pins.any(pin => cue.step < 8 * (pin.bar - 1) < cue.step + length)
     for nozzle in min(cue.nozzle, last)..=max(cue.nozzle, last) {
       wait = if nozzle == cue.nozzle {
         0
+      } else if crosses_pin {
+        (hop, hops) = ((nozzle - cue.nozzle).abs(), (last - cue.nozzle).abs())
+        modeled_time(show.tempo, show.pins, cue.step * hops + length * hop, hops) - from
       } else {
         (to - from) * (nozzle - cue.nozzle) / (last - cue.nozzle)
       }
@@ -178,9 +182,15 @@ test "so does one that plays an export from any bar, at any tempo, on any pump" 
   expect_faithful_export(passage.show())
 }
 
+test "so does one that plays an export with any pins" (passage: Passage) {
+  expect_faithful_export(passage.pinned_show())
+}
+
 test "so does one that plays the ends of the longest show" {
   last_plume = Cue { shape: :plume(64), nozzle: 4, step: 1599, height: 120 }
   last_sweep = Cue { shape: :sweep(0, 64), nozzle: 8, step: 1599, height: 10 }
   cues = chord(0, [12; 9]) + [last_plume, last_sweep] + chord(1599, [12; 9])
   expect_faithful_export(Show { tempo: each(40, 200), capacity: each(2000, 13_814, 14_000), cues })
+  slowest = pinned([(1, 62_000), (200, 1_256_000)])
+  expect_faithful_export(Show { tempo: 40, pins: slowest, cues })
 }

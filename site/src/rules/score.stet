@@ -17,9 +17,10 @@ pub fn notes(show: Show) -> List<Note> {
     seconds: 1.0 + F64(jet.duration) / 1000.0,
   })
 
+  grid = show.grid()
   for step in 0..show.bar_count() * beat.steps_per_bar by beat.steps_per_beat {
     hertz = if step % beat.steps_per_bar == 0 { 1568.0 } else { 1046.5 }
-    notes.push(Note { time: beat.time_of(step, show.tempo), hertz, volume: 0.06, seconds: 0.05 })
+    notes.push(Note { time: grid.time_of(step), hertz, volume: 0.06, seconds: 0.05 })
   }
 
   notes.sorted_by(note => note.time)

@@ -3,7 +3,9 @@ import json { Json }
 import ./beat { Tempo }
 import ./breeze { Breeze }
 import ./cue { Cue, burst_ms }
+import ./grid { Grid }
 import ./jet { Jet, Time, lag_ms }
+import ./pinning { Pins }
 import ./pump { Capacity }
 import ./units { Hundredths }
 import ./water
@@ -11,6 +13,7 @@ import ./water
 pub data Show {
   name: Text = "Untitled show",
   tempo: Tempo = 100,
+  pins: Pins = pinning.at_first,
   capacity: Capacity = 7000,
   breeze: Breeze = Breeze {},
   cues: List<Cue> = [],
@@ -38,26 +41,29 @@ pub ShowV1 is Json
 
 type WholeTempo = Int where 40 <= it <= 200
 
+pub fn Show.grid(self) -> Grid { Grid { tempo: @tempo, pins: @pins } }
+
 // All of the show's jets, in the order of their peaks.
 pub fn Show.jets(self) -> List<Jet> {
   claim every position, cue in @cues {
-    every jet in cue.jets(position, @tempo) { result.has(jet) }
+    every jet in cue.jets(position, @grid()) { result.has(jet) }
   }
 
   // There are no others, and none is there twice.
   claim every jet in result {
-    jet.cue < @cues.size and @cues[jet.cue].jets(jet.cue, @tempo).has(jet)
+    jet.cue < @cues.size and @cues[jet.cue].jets(jet.cue, @grid()).has(jet)
   }
 
   claim result.all_distinct(jet => jet)
   claim every i in 1..result.size { result[i - 1].peak <= result[i].peak }
   claim every jet in result { jet.launch() >= lag_ms }
 
+  grid = @grid()
   var jets = List<Jet>()
   for position, cue in @cues {
     invariant every jet in jets { jet.cue < position }
 
-    jets.append(cue.jets(position, @tempo))
+    jets.append(cue.jets(position, grid))
   }
 
   jets.sorted_by(jet => jet.peak)
@@ -81,16 +87,20 @@ pub fn Show.cue_starting_at(self, nozzle: Int, step: Int) -> Size? {
 
 fn Show.last_step(self) -> Int { @cues.map(cue => cue.last_step()).max() else 0 }
 
-// The tracks always have some empty bars after the last cue, for the show to grow into.
-pub fn Show.bar_count(self) -> Int { max(16, @last_step() / beat.steps_per_bar + 5) }
+fn Show.last_pinned_bar(self) -> Int { @pins[@pins.size - 1].bar }
 
-pub fn Show.tracks_end(self) -> Time { beat.time_of(@bar_count() * beat.steps_per_bar, @tempo) }
+// The tracks always have some empty bars after the last cue or pin, for the show to grow into.
+pub fn Show.bar_count(self) -> Int {
+  max(16, max(@last_step() / beat.steps_per_bar + 1, @last_pinned_bar()) + 4)
+}
 
-// Playing stops here, when all the water has landed. Even an empty show plays for four bars, so
-// that cues can be played into it.
+pub fn Show.tracks_end(self) -> Time { @grid().time_of_bar(@bar_count() + 1) }
+
+// Playing stops here, when all the water has landed and the last pinned bar is over. Even an empty
+// show plays for four bars, so that cues can be played into it.
 pub fn Show.end(self) -> Time {
-  landed = beat.time_of(@last_step(), @tempo) + burst_ms + 2 * water.max_rise_ms
-  max(landed, beat.time_of(4 * beat.steps_per_bar, @tempo))
+  landed = @grid().time_of(@last_step()) + burst_ms + 2 * water.max_rise_ms
+  max(landed, @grid().time_of_bar(max(4, @last_pinned_bar()) + 1))
 }
 
 test "the tracks go on past the end of any show" (show: Show) {

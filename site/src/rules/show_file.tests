@@ -2,6 +2,7 @@ import ./breeze { Breeze }
 import ./cue { Cue }
 import ./plan { Plan }
 import ./sheet
+import ./sketches { Passage, pinned }
 
 // Designers keep files like this one, so it's written out here and not made by `encode`.
 const kept = `{"fountain_show":{"name":"Fête","tempo":90,"capacity":2500,`
@@ -37,5 +38,34 @@ const older_schedule: [u8] = embed "golden/older-valves.csv"
 
 test "an older file exports the schedule that it did, byte for byte" {
   show = decode(older) else panic("it's a show")
+  expect show.pins == pinned([])
   expect sheet.to_csv(sheet.rows(show, Plan(show))).bytes == older_schedule
+}
+
+test "any pins open as they were saved" (passage: Passage) {
+  expect decode(encode(passage.pinned_show())) == passage.pinned_show()
+}
+
+fn with_pins(pins: [(Int, Int)]) -> Text {
+  listed = pins.map(((bar, time)) => `{"bar":` + "{bar}" + `,"time":` + "{time}}").join(",")
+  `{"fountain_show":{"stet_version":2,"tempo":92.45,"pins":[` + listed + "]}}"
+}
+
+test "a file whose pins break a rule isn't a show" {
+  expect decode(with_pins([(1, 2000), (2, 3200), (3, 6000)]))
+    == Show { tempo: 92.45, pins: pinned([(2, 3200), (3, 6000)]) }
+  broken: List<List<(Int, Int)>> = [
+    [(1, 2000), (2, 3199), (3, 6000)],
+    [(1, 2000), (2, 8001)],
+    [(1, 2000), (3, 6000), (3, 6000)],
+    [(1, 2000), (3, 6000), (3, 8000)],
+    [(1, 2000), (3, 6000), (2, 4000)],
+    [(1, 2000), (201, 402_000)],
+    [(1, 1999)],
+    [(1, 62_001)],
+    [(2, 4000)],
+    [],
+  ]
+
+  for pins in broken { expect decode(with_pins(pins)) is none }
 }

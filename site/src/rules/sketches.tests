@@ -1,10 +1,10 @@
 // Shows for tests. Cues that are drawn from a whole show's length would seldom meet, so a sketch
 // crowds its cues into two bars, on a small pump.
 import random
-import ./beat
+import ./beat { Tempo }
 import ./cue { Cue, Kind, Shape, max_length }
 import ./nozzles { Nozzle }
-import ./pinning { Pins }
+import ./pinning { Pin, Pins }
 import ./plan { Plan }
 import ./pump
 import ./show { Show }
@@ -85,6 +85,46 @@ pub fn Passage.show(self) -> Show {
   dice.shuffle(edit cues)
   tempo = Hundredths.units(draw(edit dice, 100 * beat.min_tempo, 100 * beat.max_tempo))
   Show { tempo, capacity, cues }
+}
+
+pub fn Passage.pinned_show(self) -> Show {
+  Show { ..@show(), pins: Pinned { seed: @seed ^ 0x5555 }.pins() }
+}
+
+// Pins from the seed, on few of the bars or on all, with stretches that are often at a limit.
+pub type Pinned { seed: u32 }
+
+pub fn Pinned.pins(self) -> Pins {
+  var dice = random.new(@seed)
+  draw_pins(edit dice)
+}
+
+fn draw_pins(edit dice: random.Rng) -> Pins {
+  var pins: List<Pin> = [Pin { bar: 1, time: draw(edit dice, 2000, 62_000) }]
+  (share, last_bar) = ([0.02, 0.3, 1.0][dice.below(3)], draw(edit dice, 1, 300))
+  for bar in 2..=min(last_bar, beat.max_bars) {
+    if not dice.chance(share) { continue }
+    last = pins[pins.size - 1]
+    bars = bar - last.bar
+    pins.push(Pin { bar, time: last.time + draw(edit dice, 1200 * bars, 6000 * bars) })
+  }
+
+  pins
+}
+
+// When the point that's `part / parts` half beats in falls, from the words of README.md alone.
+pub fn modeled_time(tempo: Tempo, pins: [Pin], part: Int, parts: Int) -> Int {
+  var pin = pins[0]
+  for next in pins[1..] {
+    if part < 8 * (next.bar - 1) * parts {
+      gone = part - 8 * (pin.bar - 1) * parts
+      return pin.time + (next.time - pin.time) * gone / (8 * (next.bar - pin.bar) * parts)
+    }
+
+    pin = next
+  }
+
+  pin.time + (part - 8 * (pin.bar - 1) * parts) * 3_000_000 / (tempo.units * parts)
 }
 
 // Any number in the range, and often one of its ends.

@@ -165,6 +165,11 @@ test "no jet is left early or made worse, in any bar, at any tempo, on any pump"
   expect_well_timed(passage.show())
 }
 
+test "no jet is left early or made worse, whatever the pins" (passage: Passage) {
+  set_time_limit(120s)
+  expect_well_timed(passage.pinned_show())
+}
+
 test "no jet is left early or made worse in a tangle, or in a chord before, during or after it" {
   cues = tangle().cues + chord(each(8, 124, 134, 176, 190), [4, 7, 8, 8, 12, 8, 8, 7, 4])
   expect_well_timed(Show { ..tangle(), cues })

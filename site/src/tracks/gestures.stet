@@ -3,7 +3,6 @@ import page
 import ../brush
 import ../editor
 import ../player
-import ../rules/beat
 import ../rules/cue { Cue }
 import ../rules/placing
 import ../selection
@@ -33,9 +32,8 @@ fn begin(purpose: Purpose, event: PointerEvent, cue: Cue) {
 
 pub fn press_lane(event: PointerEvent) {
   (x, y) = point_of(event)
-  tempo = editor.show.tempo
-  is_in_lead_in = x < scale.x_of_step(0, tempo) - scale.step_width(tempo)
-  nearest = if is_in_lead_in { none } else { beat.nearest_step(scale.time_at(x), tempo) }
+  is_in_lead_in = scale.steps_at(x, editor.grid) < -1.0
+  nearest = if is_in_lead_in { none } else { editor.grid.nearest_step(scale.time_at(x)) }
   step = nearest else return editor.select(none)
   if not can_begin(event) { return }
 
@@ -63,7 +61,8 @@ pub fn drag(event: PointerEvent) {
   if held.pointer != event.id or held.position != editor.selection { return }
 
   (x, y) = point_of(event)
-  steps = ((x - held.x) / scale.step_width(editor.show.tempo)).round().to_int_clamped()
+  distance = scale.steps_at(x, editor.grid) - scale.steps_at(held.x, editor.grid)
+  steps = distance.round().to_int_clamped()
   lanes = ((y - held.y) / scale.lane_height).round().to_int_clamped()
   editor.preview_selected(match held.purpose {
     :tapping => return

@@ -5,7 +5,7 @@ import ../pages {
 }
 import ../rules/cue { Shape }
 import ../rules/show { Show }
-import ../rules/sketches { burst }
+import ../rules/sketches { burst, pinned }
 
 with test_tabs
 
@@ -243,5 +243,25 @@ test "however a cue is placed, it can go in bar 200 up to its very end, and nowh
     }
 
     expect starts(tab)[1..] == if x < 24_120.0 { [(0, 1599)] } else { [] }
+  }
+}
+
+test "the grid, a click, a drag and the playhead's steps all follow the pins" {
+  // Bar 1 starts at 180 pixels, and a step is 30 of them. From bar 2, at 420, it's 15.
+  tab = open_show(Show { tempo: 120, pins: pinned([(1, 3000), (2, 7000)]) })
+  expect tab.attribute(css(".bars"), "d")?.starts_with("M180 0V270M420 0V270M540 0V270") == true
+  for x in [140.0, 355.0] { touch(tab, x, 12.0, false) }
+  expect saved(tab).cues == [burst(0, 6, 70)] and tab.texts(role(:timer)) == ["6.000 s"]
+
+  tab.point_at(css("#lanes"), 360.0, 12.0)
+  tab.pointer_down()
+  tab.point_at(css("#lanes"), 480.0, 12.0)
+  tab.pointer_up()
+  expect saved(tab).cues == [burst(0, 12, 70)]
+
+  seek(tab, 6.0)
+  for time in ["6.500 s", "7.000 s", "7.250 s"] {
+    tab.press_in("Playhead", "right")
+    expect tab.texts(role(:timer)) == [time]
   }
 }

@@ -38,13 +38,13 @@ view Grid() {
   fn lines_every(steps: Int) -> Text {
     var path = ""
     for step in 0..editor.show.bar_count() * beat.steps_per_bar by steps {
-      path.add("M{scale.x_of_step(step, editor.show.tempo)} 0V{scale.height}")
+      path.add("M{scale.x_of_step(step, editor.grid)} 0V{scale.height}")
     }
 
     path
   }
 
-  <rect class="lead-in" width={scale.x_of(beat.lead_in_ms)} height={scale.height}/>
+  <rect class="lead-in" width={scale.x_of_step(0, editor.grid)} height={scale.height}/>
   <path class="beats" d={lines_every(beat.steps_per_beat)}/>
   <path class="bars" d={lines_every(beat.steps_per_bar)}/>
 }
@@ -61,7 +61,7 @@ view JetTrace(outcome: Outcome, cue: Cue) {
           class="link"
           x1={x}
           y1={y}
-          x2={scale.x_of_step(cue.last_step(), editor.show.tempo)}
+          x2={scale.x_of_step(cue.last_step(), editor.grid)}
           y2={scale.peak_y(cue.last_nozzle())}
         />
       }
@@ -92,8 +92,8 @@ view Rise(opening: Opening) {
 }
 
 view Handle(position: Size, cue: Cue, is_short: Bool) {
-  left = scale.x_of_step(cue.step, editor.show.tempo)
-  right = scale.x_of_step(cue.last_step(), editor.show.tempo)
+  left = scale.x_of_step(cue.step, editor.grid)
+  right = scale.x_of_step(cue.last_step(), editor.grid)
 
   <button
     id="cue-{position}"

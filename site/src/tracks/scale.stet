@@ -1,5 +1,5 @@
 // Where times and nozzles are on the tracks, in pixels.
-import ../rules/beat { Tempo }
+import ../rules/grid { Grid }
 import ../rules/nozzles { Nozzle }
 
 const pixels_a_second = 60.0
@@ -8,10 +8,10 @@ pub const lane_height = 30.0
 pub const height = lane_height * F64(nozzles.count)
 
 pub fn x_of(time: Int) -> F64 { F64(time) * pixels_a_second / 1000.0 }
-pub fn x_of_step(step: Int, tempo: Tempo) -> F64 { x_of(beat.time_of(step, tempo)) }
+pub fn x_of_step(step: Int, grid: Grid) -> F64 { x_of(grid.time_of(step)) }
 pub fn time_at(x: F64) -> Int { (x * 1000.0 / pixels_a_second).round().to_int_clamped() }
 
-pub fn step_width(tempo: Tempo) -> F64 { pixels_a_second * 60.0 / F64(tempo * beat.steps_per_beat) }
+pub fn steps_at(x: F64, grid: Grid) -> F64 { grid.steps_at(x * 1000.0 / pixels_a_second) }
 
 pub fn nozzle_at(y: F64) -> Nozzle { (y / lane_height).to_int_clamped(0, nozzles.count - 1) }
 

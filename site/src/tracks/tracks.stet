@@ -96,8 +96,6 @@ view Ruler() {
 view BarNumbers() {
   <span>"Lead-in"</span>
   for bar in 0..editor.show.bar_count() {
-    <span style.left="{scale.x_of_step(bar * beat.steps_per_bar, editor.show.tempo)}px">
-      "{bar + 1}"
-    </span>
+    <span style.left="{scale.x_of_step(bar * beat.steps_per_bar, editor.grid)}px">"{bar + 1}"</span>
   }
 }
