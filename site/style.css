@@ -16,6 +16,7 @@
   --muted-foreground: light-dark(#4d5670, #a5afcd);
   --border: #232c4a;
   --water: #4cc4f5;
+  --pin: #e6cf8a;
   --short: #ffa24c;
   --skipped: #ff7a7a;
 }

@@ -3,6 +3,7 @@ import widgets/dialog
 import widgets/shortcuts { Command }
 import ./brush
 import ./editor
+import ./pins
 import ./player
 import ./rules/cue { Kind }
 import ./rules/nozzles { Nozzle }
@@ -14,6 +15,7 @@ type Action =
   | play
   | rewind
   | tap
+  | pin
   | choose(Kind)
   | place(Nozzle)
   | raise(notches: Int)
@@ -36,6 +38,7 @@ const general: List<Command<Action>> = [
   command(:play, "Play or pause", "space"),
   command(:rewind, "Back to the start", "0"),
   command(:tap, "Tap the beat", "t"),
+  command(:pin, "Pin the bar", "d"),
   command(:choose(:burst), "Place bursts", "b"),
   command(:choose(:sweep), "Place sweeps", "s"),
   command(:choose(:plume), "Place plumes", "p"),
@@ -90,6 +93,7 @@ fn run(action: Action, event: KeyEvent) {
     :play => player.toggle()
     :rewind => player.seek(0)
     :tap => tempo.tap(event.time_stamp)
+    :pin => pins.pin_at_playhead(event.time_stamp)
     :choose(kind) => brush.choose_kind(kind)
     :place(nozzle) => selection.place_at_playhead(nozzle)
     :raise(notches) => selection.raise(notches)

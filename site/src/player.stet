@@ -4,6 +4,9 @@ import ./rules/beat
 import ./rules/jet { Time }
 import ./rules/spray
 
+// A hidden tab gets no frames, and the show waits for it.
+const longest_frame_ms = 250
+
 pub var is_playing = false
 
 // This is none until the person has played the show or moved the playhead.
@@ -11,6 +14,9 @@ var position: Time? = none
 
 // This counts the times that the playhead has been moved other than by playing.
 pub var jump_count = 0
+
+// When the frame that last moved the playhead was drawn, on the clock of an event's `time_stamp`.
+var last_frame: Int? = none
 
 pub live has_moved = @position is not none
 
@@ -21,6 +27,12 @@ pub live time = min(@position else fullest_early_moment(), editor.show.tracks_en
 fn fullest_early_moment() -> Time {
   moments = List.filled_by(4 * beat.steps_per_bar, step => editor.grid.time_of(step))
   moments.max_by(time => spray.airborne(editor.plan.fountain, time).size) else 0
+}
+
+// Where the playhead was when an event happened, which may be well before or after the last frame.
+pub fn time_at(time_stamp: F64) -> Time {
+  if not @is_playing { return @time }
+  max(0, @time + min(time_stamp.to_int_clamped() - (@last_frame else return @time), longest_frame_ms))
 }
 
 pub fn seek(time: Int) {
@@ -54,13 +66,11 @@ pub fn toggle() {
 task play {
   run while @is_playing
 
-  var last_frame = (await Window.next_frame()).to_int_clamped()
+  @last_frame = none
   while @time < editor.show.end() {
-    now = (await Window.next_frame()).to_int_clamped()
-
-    // A hidden tab gets no frames, and the show waits for it.
-    @position = min(@time + min(now - last_frame, 250), editor.show.end())
-    last_frame = now
+    now = await Window.next_frame()
+    @position = min(time_at(now), editor.show.end())
+    @last_frame = now.to_int_clamped()
   }
 
   @is_playing = false

@@ -1,6 +1,7 @@
 // The tempo, which is tapped or typed.
 import icons { Icon }
 import ./editor
+import ./pins { PinButton }
 import ./rules/taps { Taps }
 import ./rules/units { Hundredths }
 
@@ -42,5 +43,6 @@ pub view TempoControls() {
       on.change={set_tempo(value)}
     />
     <span class="muted">"bpm"</span>
+    <PinButton/>
   </div>
 }

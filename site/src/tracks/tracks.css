@@ -25,8 +25,10 @@
 .names > * { display: flex; align-items: center; justify-content: space-between; padding: 0 10px }
 .name { color: var(--foreground); font: inherit; min-height: 0; border-radius: 0 }
 
+.corner, .ruler { height: 24px }
+
 /* The margin is for the badges and rings of the cues on the top track. */
-.corner, .ruler { height: 24px; margin-bottom: 4px }
+.pins { height: 22px; margin-bottom: 4px }
 .pump { height: 56px }
 
 .roll { position: relative }

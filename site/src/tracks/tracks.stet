@@ -6,6 +6,7 @@ import ../rules/beat
 import ../rules/nozzles { Nozzle }
 import ../selection
 import ./lanes { Lanes }
+import ./pin_row { PinRow }
 import ./pump_graph { PumpGraph }
 import ./scale
 
@@ -24,6 +25,7 @@ pub view Tracks() {
   <div id="tracks">
     <div class="names" style.width="{names_width}px">
       <span class="corner">"Bar"</span>
+      <span class="pins">"Pins"</span>
       for nozzle in 0..nozzles.count {
         <Name nozzle={nozzle}/>
       }
@@ -31,6 +33,7 @@ pub view Tracks() {
     </div>
     <div class="roll" style.width="{scale.x_of(editor.show.tracks_end())}px">
       <Ruler/>
+      <PinRow/>
       <Lanes/>
       <PumpGraph/>
       <Playhead/>

@@ -1,0 +1,1 @@
+button { touch-action: manipulation }
