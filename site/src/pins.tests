@@ -1,3 +1,4 @@
+import csv
 import test_tabs { BrowserTab, css, open_tab, role, wait }
 import ./pages { open_cues, open_show, saved, seek }
 import ./rules/show { Show }
@@ -76,4 +77,99 @@ test "a bar line past bar 200 isn't pinned, and nor is bar 200 in its place" {
   seek(tab, 401.0)
   tab.press("d")
   expect saved(tab).pins == pinned([(200, 401_000)])
+}
+
+fn type_pin(tab: BrowserTab, bar: Str, time: Str) {
+  tab.click("Pins…")
+  tab.type(role(:field, "Bar"), bar)
+  tab.type("Time (s)", time)
+  tab.click("Set pin")
+}
+
+// Each opening in the export, as its time and its peak's.
+fn openings(tab: BrowserTab) -> List<Text> {
+  tab.click("Valve schedule")
+  tab.click("Download CSV")
+  tab.click("Close")
+  rows = csv.rows((tab.downloads().last() else panic("it was downloaded")).text(), ',')
+  rows.filter(row => row[3] == "open").map(row => "{row[0]} {row[5]}")
+}
+
+fn peaks(tab: BrowserTab) -> Text { openings(tab).map(it => it.cut(' ').1 else "").join(" ") }
+
+test "typed pins, the tempo and a removed pin all reach the export, and outlast a reload" {
+  set_time_limit(120s)
+  tab = open_cues([0, 9, 32, 44, 56].map(step => burst(4, step, 80)))
+  for (bar, time) in [("1", "2.350"), ("5", "11.35"), ("7", "14.550")] {
+    type_pin(tab, bar, time)
+    tab.press("escape")
+  }
+
+  tab.reload()
+  expect openings(tab)[0] == "0.993 2.350"
+  expect peaks(tab) == "2.350 4.881 11.350 13.750 16.550"
+  tab.type("Beats a minute", "60")
+  tab.press("enter")
+  expect peaks(tab) == "2.350 4.881 11.350 13.750 18.550"
+  tab.click("Bar 5 is pinned at 11.350 s")
+  expect (tab.value(role(:field, "Bar")), tab.value("Time (s)")) == ("5", "11.350")
+  tab.click("Remove pin")
+  tab.press("escape")
+  expect peaks(tab) == "2.350 4.637 10.483 13.533 18.550"
+  tab.click("Undo")
+  expect peaks(tab) == "2.350 4.881 11.350 13.750 18.550"
+}
+
+test "a pin that takes a valve's rest has its jet named as skipped, until it's undone" {
+  tab = open_cues([burst(4, 0, 80), burst(4, 2, 80)])
+  expect peaks(tab) == "2.000 2.500"
+  type_pin(tab, "2", "3.996")
+  tab.press("escape")
+  expect tab.texts(css(".findings small"))
+    == ["Crown is skipped: its valve must first close and rest for 200 ms."]
+  expect peaks(tab) == "2.000"
+  tab.click("Undo")
+  expect peaks(tab) == "2.000 2.500" and tab.count(css(".findings small")) == 0
+}
+
+test "a typed pin is taken up to its limits, and past them the page gives the times allowed" {
+  set_time_limit(120s)
+  (bar, earliest, latest) = each((2, 3200, 4800), (4, 7200, 12_000))
+  tab = open_pinned([(3, 6000)])
+  (from, to) = (units.seconds(earliest), units.seconds(latest))
+  for time in [earliest - 1, latest + 1, earliest, latest] {
+    type_pin(tab, "{bar}", "{units.seconds(time)}")
+    is_allowed = earliest <= time <= latest
+    if not is_allowed {
+      expect tab.texts(css("form p"))
+        == ["Nothing has changed. Bar {bar} can be pinned from {from} s to {to} s."]
+    }
+
+    tab.press("escape")
+    if is_allowed {
+      expect saved(tab).pins == pinned([(3, 6000), (bar, time)])
+      tab.click("Undo")
+    }
+
+    expect saved(tab).pins == pinned([(3, 6000)]) and tab.is_disabled("Undo")
+  }
+}
+
+test "what isn't a bar, or a time in milliseconds, pins nothing" {
+  tab = open_cues([])
+  for (bar, time) in [("0", "2"), ("201", "402"), ("2", "4.0005"), ("2", ""), ("2", "-4")] {
+    type_pin(tab, bar, time)
+    tab.press("escape")
+    expect tab.is_disabled("Undo")
+  }
+}
+
+test "Delete removes the pin that has the focus and not the selected cue, but bar 1's stays" {
+  tab = open_show(Show { tempo: 120, pins: pinned([(3, 6000)]), cues: [burst(2, 4, 50)] })
+  tab.click(css(".cue"))
+  tab.press_in("Bar 3 is pinned at 6.000 s", "delete")
+  tab.press_in("Bar 1 is pinned at 2.000 s", "delete")
+  expect saved(tab) == Show { tempo: 120, cues: [burst(2, 4, 50)] }
+  tab.press("enter")
+  expect tab.is_disabled("Remove pin")
 }

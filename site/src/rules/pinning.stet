@@ -18,6 +18,8 @@ pub Pin is Json
 
 pub fn Pin.step(self) -> Int { (@bar - 1) * beat.steps_per_bar }
 
+pub fn Pin.describe(self) -> Text { "Bar {@bar} is pinned at {units.seconds(@time)} s" }
+
 // A show's pins, in order. Any that are read from a file or a save are held to this too.
 pub type Pins = List<Pin> where are_sound(it)
 

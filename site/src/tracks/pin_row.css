@@ -1,4 +1,4 @@
-#pins { position: relative; height: 22px; margin-bottom: 4px }
+#pins { position: relative; height: 22px; margin-bottom: 4px; outline: none }
 
 .pin {
   position: absolute;

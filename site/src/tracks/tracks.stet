@@ -1,6 +1,7 @@
 // The timeline, which has a ruler, a lane for each nozzle, and the pump's load.
 import browser
 import ../editor
+import ../pins { PinPopover }
 import ../player
 import ../rules/beat
 import ../rules/nozzles { Nozzle }
@@ -25,7 +26,7 @@ pub view Tracks() {
   <div id="tracks">
     <div class="names" style.width="{names_width}px">
       <span class="corner">"Bar"</span>
-      <span class="pins">"Pins"</span>
+      <div class="pins"><PinPopover/></div>
       for nozzle in 0..nozzles.count {
         <Name nozzle={nozzle}/>
       }
