@@ -7,6 +7,7 @@ import widgets/menus { Menu, MenuItem }
 import widgets/toasts
 import ./editor
 import ./player
+import ./rules/pinning
 import ./rules/sample
 import ./rules/show { Show }
 import ./rules/show_file
@@ -64,7 +65,8 @@ view Question() {
 
 // Asks first, if there's any work to lose.
 fn offer(show: Show) {
-  has_work = not editor.show.cues.is_empty() and editor.show != sample.show()
+  is_empty = editor.show.cues.is_empty() and editor.show.pins == pinning.at_first
+  has_work = not is_empty and editor.show != sample.show()
   if has_work and show != editor.show { @waiting = show } else { switch_to(show) }
 }
 

@@ -1,7 +1,7 @@
 import json
 import test_tabs { BrowserTab, css, open_tab }
 import ./pages { click_cell, open_cues, open_show, saved }
-import ./rules/sketches { burst }
+import ./rules/sketches { burst, pinned }
 
 with test_tabs
 
@@ -116,6 +116,8 @@ test "it asks about any show that has work in it, and about no other" {
     Show { ..overture, capacity: 9000 },
     Show { ..overture, cues: overture.cues[1..] },
     Show { ..autumn(), tempo: 101 },
+    Show { pins: pinned([(1, 2350)]) },
+    Show { pins: pinned([(3, 6000)]) },
   ]
 
   tab = open_cues([])
