@@ -24,6 +24,8 @@ var draft: Show? = none
 pub var selection: Size? = none
 
 pub live show = @draft else @store.value
+pub live saved_show = @store.value
+pub live has_draft = @draft is not none
 pub live grid = @show.grid()
 pub live selected: Cue? = if @selection is some(position) { @show.cues.get(position) } else { none }
 pub live is_save_unreadable = @store.is_unreadable

@@ -109,6 +109,15 @@ pub fn with_pin(pins: Pins, bar: Bar, time: Int) -> Pins? {
   all
 }
 
+// The same, but it stops at the nearest time that's allowed.
+pub fn with_pin_near(pins: Pins, bar: Bar, time: Int) -> Pins {
+  claim never panics
+  claim differ_only_at(bar, pins, result)
+
+  (earliest, latest) = allowed(pins, bar)
+  with_pin(pins, bar, time.clamp(earliest, latest)) else panic("that time is allowed")
+}
+
 // Any pin but bar 1's can go, since the stretch that's left is an average of two that were in
 // range.
 pub fn without_pin(pins: Pins, bar: Bar) -> Pins {

@@ -21,7 +21,7 @@
   background: var(--pin);
   rotate: 45deg;
 }
-.pin:hover::before { background: #fff }
+.pin:is(:hover, :focus)::before { background: #fff }
 
 /* The shortest stretch is 72 pixels wide, and its tempo has to fit. */
 .stretch { position: absolute; padding-left: 8px; color: var(--pin); font-size: 10px; line-height: 20px; white-space: nowrap }

@@ -15,6 +15,9 @@ import ./scale
 const names_width = 100.0
 
 pub view Tracks() {
+  // If the tracks shrank during a drag, they could scroll away under the pointer.
+  live end = max(editor.show.tracks_end(), editor.saved_show.tracks_end())
+
   task follow_playhead {
     restart on player.time
     run while player.has_moved
@@ -32,7 +35,7 @@ pub view Tracks() {
       }
       <span class="pump">"Pump load"</span>
     </div>
-    <div class="roll" style.width="{scale.x_of(editor.show.tracks_end())}px">
+    <div class="roll" style.width="{scale.x_of(@end)}px">
       <Ruler/>
       <PinRow/>
       <Lanes/>

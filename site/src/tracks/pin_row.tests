@@ -1,0 +1,82 @@
+import json
+import test_tabs { BrowserTab, css }
+import ../pages { open_show, saved }
+import ../rules/show { Show }
+import ../rules/sketches { pinned }
+
+with test_tabs
+
+// Bar 1's pin is at 120 pixels, and bar 3's at 360.
+fn two_pins() -> Show { Show { tempo: 120, pins: pinned([(3, 6000)]) } }
+
+fn pull(tab: BrowserTab, from: F64, through: [F64]) {
+  tab.point_at(css("#pins"), from, 10.0)
+  tab.pointer_down()
+  for x in through { tab.point_at(css("#pins"), x, 10.0) }
+}
+
+test "a dragged pin follows the pointer, stops at its limits, and is one step to undo" {
+  tab = open_show(two_pins())
+  for (from, to, bar, time) in [
+    (120.0, 800.0, 1, 3600),
+    (365.0, 425.0, 3, 7000),
+    (360.0, 10.0, 3, 4400),
+    (360.0, 850.0, 3, 14_000),
+  ] {
+    pull(tab, from, [300.0, to])
+    expect saved(tab) == two_pins()
+    tab.pointer_up()
+    expect saved(tab).pins == pinned([(3, 6000), (bar, time)]) and tab.count(css("form")) == 0
+    tab.click("Undo")
+    expect saved(tab) == two_pins() and tab.is_disabled("Undo")
+  }
+}
+
+test "a click that wobbles opens the pin's form, and doesn't move it" {
+  tab = open_show(two_pins())
+  pull(tab, 360.0, [362.0])
+  tab.pointer_up()
+  expect tab.value("Time (s)") == "6.000" and saved(tab) == two_pins()
+}
+
+test "Escape, or another tab's change, ends a pin's drag" {
+  tab = open_show(two_pins())
+  kept = each(two_pins(), Show { tempo: 120 }, Show { ..two_pins(), name: "Theirs" })
+  pull(tab, 360.0, [420.0])
+  expect tab.texts(css(".stretch"))[0] == "96 bpm"
+  if kept == two_pins() {
+    tab.press("escape")
+  } else {
+    tab.store(:local, "show", json.encode(kept))
+  }
+
+  tab.point_at(css("#pins"), 480.0, 10.0)
+  tab.pointer_up()
+  expect saved(tab) == kept and tab.texts(css(".stretch"))[0] == "120 bpm"
+}
+
+test "a finger drags a pin, and a tap then opens its form" {
+  tab = open_show(two_pins())
+  tab.resize(390, 800)
+  tab.finger_down(css("#pins"), 120.0, 10.0)
+  tab.finger_move(css("#pins"), 200.0, 10.0)
+  tab.cancel_touch()
+  expect tab.texts(css(".stretch"))[0] == "120 bpm"
+  tab.finger_down(css("#pins"), 120.0, 10.0)
+  tab.finger_move(css("#pins"), 180.0, 10.0)
+  tab.finger_up()
+  expect saved(tab).pins == pinned([(3, 6000), (1, 3000)])
+  tab.tap("Bar 1 is pinned at 3.000 s")
+  form = tab.bounding_box(css("form"))
+  expect form.x >= 0.0 and form.x + form.width <= 390.0
+}
+
+test "the tracks stay put while the last pin is dragged back from their end" {
+  tab = open_show(Show { tempo: 120, pins: pinned([(20, 40_000)]) })
+  tab.scroll_by(css("#tracks"), 5000.0, 0.0)
+  left = tab.bounding_box(css("#pins")).x
+  pull(tab, 2400.0, [2370.0, 2340.0])
+  expect tab.bounding_box(css("#pins")).x == left
+  tab.pointer_up()
+  expect saved(tab).pins == pinned([(20, 39_000)])
+}
