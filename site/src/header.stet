@@ -2,6 +2,7 @@
 import icons { Icon }
 import ./editor
 import ./keys
+import ./music_controls { MusicControls }
 import ./schedule_dialog { ScheduleDialog }
 import ./show_menu { ShowMenu }
 
@@ -11,6 +12,7 @@ pub view Header() {
   <header>
     <h1><Icon name={icons.droplets}/>"Fountain Choreographer"</h1>
     <ShowMenu/>
+    <MusicControls/>
     <UndoButtons/>
     <button
       class="ghost icon wide-only"

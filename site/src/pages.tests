@@ -43,3 +43,25 @@ pub fn click_cell(tab: BrowserTab, nozzle: Int, step: Int) {
 pub fn saved(tab: BrowserTab) -> Show {
   json.try_decode<Show>(tab.stored(:local, "show") else "") else panic("no show is saved")
 }
+
+// A WAV file that's silent but for a 2 ms click at each of these times.
+pub fn wav(ms: Int, clicks: [Int]) -> List<u8> {
+  var samples = List.filled(4 * ms, u8(128)), file = List<u8>()
+  for time in clicks { samples[4 * time..4 * time + 8].fill(255) }
+  file.extend("RIFF")
+  file.put_le32(u32(36 + samples.size))
+  file.extend("WAVEfmt ")
+
+  // There's one channel, with 4,000 samples a second, of a byte each.
+  for word in [16, 0x1_0001, 4000, 4000, 0x8_0001] { file.put_le32(u32(word)) }
+  file.extend("data")
+  file.put_le32(u32(samples.size))
+  file + samples
+}
+
+pub fn spring_wav() -> List<u8> { wav(60_000, [10_000]) }
+
+pub fn choose_music(tab: BrowserTab, name: Str, contents: [u8]) {
+  tab.add_file(name, "audio/wav", contents)
+  tab.type(css(".music input"), name)
+}

@@ -6,6 +6,7 @@ import widgets/dialog
 import widgets/menus { Menu, MenuItem }
 import widgets/toasts
 import ./editor
+import ./music
 import ./player
 import ./rules/pinning
 import ./rules/sample
@@ -75,6 +76,7 @@ fn switch_to(show: Show) {
     toasts.show("Opened “{show.name}”. Undo brings back the show you had.")
   }
 
+  music.choose.stop()
   editor.select(none)
   editor.change(it => it = show)
   player.reset()

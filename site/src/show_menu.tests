@@ -12,7 +12,7 @@ fn choose(tab: BrowserTab, item: Str) {
 
 fn open_file(tab: BrowserTab, contents: [u8]) {
   tab.add_file("show.json", "application/json", contents)
-  tab.type(css("input[type=file]"), "show.json")
+  tab.type(css("input[accept='.json']"), "show.json")
 }
 
 test "a show is named, saved as a file, and opened again" {

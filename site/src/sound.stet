@@ -28,9 +28,13 @@ task accompany {
   }
 }
 
-fn ring(note: Note, delay_ms: Int) {
+pub fn context() -> AudioContext? {
   if @audio is none and window.supports("AudioContext") { @audio = AudioContext() }
-  context = @audio else return
+  @audio
+}
+
+fn ring(note: Note, delay_ms: Int) {
+  context = context() else return
   start = context.current_time + F64(max(0, delay_ms)) / 1000.0
   tone = OscillatorNode(context, frequency: note.hertz, type: :triangle)
   volume = GainNode(context)

@@ -10,8 +10,10 @@ import ./pump { Capacity }
 import ./units { Hundredths }
 import ./water
 
+// `music` is the name of its music's file.
 pub data Show {
   name: Text = "Untitled show",
+  music: Text? = none,
   tempo: Tempo = 100,
   pins: Pins = pinning.at_first,
   capacity: Capacity = 7000,

@@ -1,0 +1,41 @@
+// An audio file, decoded. Played from memory, it starts from just the sample that's asked for, which
+// an <audio> element can't do in every kind of file.
+import browser
+import ./sound
+
+const longest_ms = 15 * 60_000
+
+pub data Recording { name: Text, samples: AudioBuffer, ms: Int }
+
+pub type Refusal = unplayable | too_long
+
+pub fn read(file: File) -> Recording fails Refusal {
+  // Hours of sound would fill the memory before they could be measured. What a file says of its
+  // length may be only a guess, so it's believed only if it's far over.
+  if await stated_seconds(file) > F64(2 * longest_ms / 1000) { fail Refusal.too_long }
+
+  context = sound.context() else fail Refusal.unplayable
+  samples = (await context.decode_audio_data(await file.array_buffer())) catch _ {
+    fail Refusal.unplayable
+  }
+
+  ms = (1000.0 * samples.duration).round().to_int_clamped()
+  if ms > longest_ms { fail Refusal.too_long }
+  Recording { name: Files.name(file), samples, ms }
+}
+
+// This is 0 for a file that doesn't say.
+fn stated_seconds(file: File) -> F64 {
+  audio = document.create_element("audio")
+  address = URL.create_object_url(file)
+  audio.preload = "metadata"
+  audio.src = address
+  await race(
+    () => _ = await audio.next_loadedmetadata(),
+    () => _ = await audio.next_error(),
+    () => await sleep(2s),
+  )
+
+  URL.revoke_object_url(address)
+  if audio.duration.is_finite() { audio.duration } else { 0.0 }
+}
