@@ -4,6 +4,8 @@ import storage
 import widgets/toasts
 import ./editor
 import ./recording { Recording, Refusal }
+import ./rules/beat
+import ./rules/jet { Time }
 
 const storage_key = "music"
 
@@ -20,6 +22,9 @@ pub live name = editor.show.music
 
 // A file plays only in a show that names it.
 pub live playable: Recording? = if @decoded?.name == @name { @decoded } else { none }
+
+// When it's over, on the show's clock. This is 0 if there's none to play.
+pub live end: Time = if @playable is some(it) { beat.lead_in_ms + it.ms } else { 0 }
 
 live named_file: File? = if @name is some(wanted) { @files.get(wanted) } else { none }
 

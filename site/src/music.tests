@@ -1,6 +1,7 @@
-import test_tabs { BrowserTab, css, open_tab }
-import ./pages { choose_music, open_cues, open_show, saved, spring_wav, wav }
+import test_tabs { BrowserTab, css, open_tab, role, wait }
+import ./pages { choose_music, open_cues, open_show, saved, seek, spring_wav, wav }
 import ./rules/show { Show }
+import ./rules/sketches { pinned }
 
 with test_tabs
 
@@ -81,4 +82,79 @@ test "a kept file that no longer plays is asked for again" {
   tab.store_file("music", "Not music.".bytes)
   tab.reload()
   expect title(tab) == ["Missing music: music"]
+}
+
+// Where the waveform is as high as its row, in pixels along the tracks.
+fn clicks(tab: BrowserTab) -> List<Text> {
+  var found = List<Text>()
+  for piece in 1..=tab.count(css("#music path")) {
+    path = tab.attribute(css("#music path:nth-child({piece})"), "d") else ""
+    for line in path.split('M') {
+      if line.ends_with(" 0v30") { found.push(line.cut(' ').0) }
+    }
+  }
+
+  found
+}
+
+test "the waveform has the click on the line of bar 6, and only in a show that names its file" {
+  tab = open_cues([])
+  choose_music(tab, "spring.wav", spring_wav())
+  expect clicks(tab) == ["720.5"]
+  expect tab.bounding_box(css("#music svg")).x + 720.0
+    == tab.bounding_box(css(".ruler span", text: "6")).x
+  tab.reload()
+  expect clicks(tab) == ["720.5"]
+  tab.click("Show")
+  tab.click("Load the sample")
+  expect clicks(tab) == [] and title(tab) == []
+  tab.click("Undo")
+  expect clicks(tab) == ["720.5"]
+
+  choose_music(tab, "autumn.wav", wav(5000, [1000]))
+  expect clicks(tab) == ["180.5"]
+  tab.click("Undo")
+  expect clicks(tab) == ["720.5"]
+}
+
+test "a new file of the same name takes the old one's place, in every tab" {
+  tab = open_cues([])
+  choose_music(tab, "spring.wav", spring_wav())
+  other = open_tab("/")
+  expect clicks(other) == ["720.5"]
+  choose_music(tab, "spring.wav", wav(5000, [1000]))
+  expect clicks(tab) == ["180.5"] and clicks(other) == ["180.5"]
+}
+
+test "the tracks go on to the end of the longest music, but cues stop at bar 200" {
+  set_time_limit(120s)
+  tab = open_show(Show { tempo: 200 })
+  choose_music(tab, "longest.wav", wav(900_000, []))
+  expect tab.bounding_box(css("#lanes")).width >= 60.0 * 902.0
+  tab.scroll_by(css("#tracks"), 60_000.0, 0.0)
+  seek(tab, 902.0)
+  tab.press("1")
+  expect tab.texts(role(:timer)) == ["902.000 s"] and saved(tab).cues == []
+}
+
+test "a show's file takes its pins to another browser, which asks for the music by name" {
+  show = Show { tempo: 120, pins: pinned([(1, 2350), (5, 11_350), (7, 14_550)]) }
+  tab = open_show(show)
+  choose_music(tab, "spring.wav", spring_wav())
+  for target in ["Show", "New empty show", "Save as a file and go on"] { tab.click(target) }
+  file = tab.downloads()[0]
+  expect file.body.size < 400
+
+  other = open_tab("/", browser: "hers")
+  other.add_file("show.json", "application/json", file.body)
+  other.type(css("input[accept='.json']"), "show.json")
+  expect saved(other) == Show { ..show, music: "spring.wav" }
+  expect title(other) == ["Missing music: spring.wav"]
+    and other.is_visible("Choose spring.wav to hear it.")
+  other.set_frame_rate(4)
+  other.click("Play")
+  wait(20s)
+  expect other.texts(role(:timer)) == ["16.550 s"]
+  choose_music(other, "spring.wav", spring_wav())
+  expect title(other) == ["spring.wav"] and clicks(other) == ["720.5"]
 }

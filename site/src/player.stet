@@ -1,5 +1,6 @@
 // The playhead, which says what moment of the show the page is looking at.
 import ./editor
+import ./music
 import ./rules/beat
 import ./rules/jet { Time }
 import ./rules/spray
@@ -20,8 +21,11 @@ var last_frame: Int? = none
 
 pub live has_moved = @position is not none
 
+pub live bar_count = editor.show.bar_count(music.end)
+pub live tracks_end = editor.show.tracks_end(music.end)
+
 // An edit can shorten the tracks, and the playhead stays on them.
-pub live time = min(@position else fullest_early_moment(), editor.show.tracks_end())
+pub live time = min(@position else fullest_early_moment(), @tracks_end)
 
 // The page opens on a moment with plenty of water in the air.
 fn fullest_early_moment() -> Time {
@@ -36,7 +40,7 @@ pub fn time_at(time_stamp: F64) -> Time {
 }
 
 pub fn seek(time: Int) {
-  @position = time.clamp(0, editor.show.tracks_end())
+  @position = time.clamp(0, @tracks_end)
   @jump_count += 1
 }
 

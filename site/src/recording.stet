@@ -1,11 +1,12 @@
 // An audio file, decoded. Played from memory, it starts from just the sample that's asked for, which
 // an <audio> element can't do in every kind of file.
 import browser
+import ./rules/waveform
 import ./sound
 
 const longest_ms = 15 * 60_000
 
-pub data Recording { name: Text, samples: AudioBuffer, ms: Int }
+pub data Recording { name: Text, samples: AudioBuffer, ms: Int, levels: List<F64> }
 
 pub type Refusal = unplayable | too_long
 
@@ -21,7 +22,21 @@ pub fn read(file: File) -> Recording fails Refusal {
 
   ms = (1000.0 * samples.duration).round().to_int_clamped()
   if ms > longest_ms { fail Refusal.too_long }
-  Recording { name: Files.name(file), samples, ms }
+  Recording { name: Files.name(file), samples, ms, levels: levels_of(samples) }
+}
+
+fn levels_of(samples: AudioBuffer) -> List<F64> {
+  rate = samples.sample_rate.to_int_clamped()
+  var levels = List<F64>()
+  for second in 0..samples.length.ceil_div(rate) {
+    piece = Float32Array(min(rate, samples.length - second * rate))
+    for channel in 0..samples.number_of_channels {
+      samples.copy_from_channel(piece, channel, second * rate)
+      waveform.measure(edit levels, second, piece.list(), rate)
+    }
+  }
+
+  levels
 }
 
 // This is 0 for a file that doesn't say.

@@ -2,6 +2,7 @@
 import browser
 import icons { Icon }
 import ./editor
+import ./music
 import ./player
 import ./rules/score { Note }
 
@@ -13,7 +14,7 @@ var is_on = true
 // A browser allows sound only after a click or a key press, so this is made for the first note.
 var audio: AudioContext? = none
 
-live notes = score.notes(editor.show)
+live notes = score.notes(editor.show, music.end)
 
 task accompany {
   run while player.is_playing and @is_on

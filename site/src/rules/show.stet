@@ -92,11 +92,15 @@ fn Show.last_step(self) -> Int { @cues.map(cue => cue.last_step()).max() else 0 
 fn Show.last_pinned_bar(self) -> Int { @pins[@pins.size - 1].bar }
 
 // The tracks always have some empty bars after the last cue or pin, for the show to grow into.
-pub fn Show.bar_count(self) -> Int {
-  max(16, max(@last_step() / beat.steps_per_bar + 1, @last_pinned_bar()) + 4)
+// They also go on to the music's end.
+pub fn Show.bar_count(self, music_end: Time) -> Int {
+  last_used = max(@last_step() / beat.steps_per_bar + 1, @last_pinned_bar())
+  max(max(16, last_used + 4), @grid().nearest_bar(music_end))
 }
 
-pub fn Show.tracks_end(self) -> Time { @grid().time_of_bar(@bar_count() + 1) }
+pub fn Show.tracks_end(self, music_end: Time) -> Time {
+  @grid().time_of_bar(@bar_count(music_end) + 1)
+}
 
 // Playing stops here, when all the water has landed and the last pinned bar is over. Even an empty
 // show plays for four bars, so that cues can be played into it.
@@ -106,7 +110,8 @@ pub fn Show.end(self) -> Time {
 }
 
 test "the tracks go on past the end of any show" (show: Show) {
-  expect show.end() < show.tracks_end()
+  music_end = each(0, 62_000, 902_000)
+  expect max(show.end(), music_end) < show.tracks_end(music_end)
 }
 
 test "jets are in the order of their peaks, whatever order their cues were placed in" {

@@ -1,6 +1,7 @@
 // The nozzles' lanes. A cue is shown at its peak, and behind it are its rise and its valve's times.
 import ../editor
 import ../keys
+import ../player
 import ../rules/beat
 import ../rules/cue { Cue }
 import ../rules/jet { Opening }
@@ -37,7 +38,7 @@ pub view Lanes() {
 view Grid() {
   fn lines_every(steps: Int) -> Text {
     var path = ""
-    for step in 0..editor.show.bar_count() * beat.steps_per_bar by steps {
+    for step in 0..player.bar_count * beat.steps_per_bar by steps {
       path.add("M{scale.x_of_step(step, editor.grid)} 0V{scale.height}")
     }
 

@@ -1,4 +1,4 @@
-#pins { position: relative; height: 22px; margin-bottom: 4px; outline: none }
+#pins { position: relative; height: 22px; outline: none }
 
 .pin {
   position: absolute;

@@ -26,10 +26,11 @@
 .name { color: var(--foreground); font: inherit; min-height: 0; border-radius: 0 }
 
 .corner, .ruler { height: 24px }
+.pins { height: 22px; padding: 0 }
+.pins :global(#pin-form) { flex: 1; justify-content: start; height: 100%; min-height: 0; padding: 0 10px; color: var(--pin); font: inherit }
 
 /* The margin is for the badges and rings of the cues on the top track. */
-.pins { height: 22px; margin-bottom: 4px; padding: 0 }
-.pins :global(#pin-form) { flex: 1; justify-content: start; height: 100%; min-height: 0; padding: 0 10px; color: var(--pin); font: inherit }
+.waveform { height: 30px; margin-bottom: 4px }
 .pump { height: 56px }
 
 .roll { position: relative }

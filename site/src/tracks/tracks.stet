@@ -1,12 +1,14 @@
 // The timeline, which has a ruler, a lane for each nozzle, and the pump's load.
 import browser
 import ../editor
+import ../music
 import ../pins { PinPopover }
 import ../player
 import ../rules/beat
 import ../rules/nozzles { Nozzle }
 import ../selection
 import ./lanes { Lanes }
+import ./music_row { MusicRow }
 import ./pin_row { PinRow }
 import ./pump_graph { PumpGraph }
 import ./scale
@@ -16,7 +18,7 @@ const names_width = 100.0
 
 pub view Tracks() {
   // If the tracks shrank during a drag, they could scroll away under the pointer.
-  live end = max(editor.show.tracks_end(), editor.saved_show.tracks_end())
+  live end = max(player.tracks_end, editor.saved_show.tracks_end(music.end))
 
   task follow_playhead {
     restart on player.time
@@ -30,6 +32,7 @@ pub view Tracks() {
     <div class="names" style.width="{names_width}px">
       <span class="corner">"Bar"</span>
       <div class="pins"><PinPopover/></div>
+      <span class="waveform">"Music"</span>
       for nozzle in 0..nozzles.count {
         <Name nozzle={nozzle}/>
       }
@@ -38,6 +41,7 @@ pub view Tracks() {
     <div class="roll" style.width="{scale.x_of(@end)}px">
       <Ruler/>
       <PinRow/>
+      <MusicRow/>
       <Lanes/>
       <PumpGraph/>
       <Playhead/>
@@ -84,7 +88,7 @@ view Ruler() {
     role="slider"
     tabindex="0"
     aria-label="Playhead"
-    aria-valuemax={editor.show.tracks_end() / 1000}
+    aria-valuemax={player.tracks_end / 1000}
     aria-valuenow={player.time / 1000}
     on.pointerdown={
       @is_scrubbing = event.button == 0
@@ -102,7 +106,7 @@ view Ruler() {
 
 view BarNumbers() {
   <span>"Lead-in"</span>
-  for bar in 0..editor.show.bar_count() {
+  for bar in 0..player.bar_count {
     <span style.left="{scale.x_of_step(bar * beat.steps_per_bar, editor.grid)}px">"{bar + 1}"</span>
   }
 }
