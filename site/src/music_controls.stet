@@ -8,7 +8,9 @@ pub view MusicControls() {
     if music.name is some(name) {
       <span class="title" class.warning={music.is_missing} role="status" title={name}>
         <Icon name={if music.is_missing { icons.triangle_alert } else { icons.music }}/>
-        <span>if music.is_missing { "Missing music: {name}" } else { {name} }</span>
+        <span>
+          if music.is_missing { "Missing music: {name}" } else { {name} }
+        </span>
       </span>
     }
     <uploads.FileButton

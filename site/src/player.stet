@@ -1,11 +1,13 @@
 // The playhead, which says what moment of the show the page is looking at.
+import browser
 import ./editor
 import ./music
 import ./rules/beat
 import ./rules/jet { Time }
 import ./rules/spray
+import ./speaker
 
-// A hidden tab gets no frames, and the show waits for it.
+// A hidden tab gets no frames, and a show with no music waits for it.
 const longest_frame_ms = 250
 
 pub var is_playing = false
@@ -21,6 +23,7 @@ var last_frame: Int? = none
 
 pub live has_moved = @position is not none
 
+live end = max(editor.show.end(), music.end)
 pub live bar_count = editor.show.bar_count(music.end)
 pub live tracks_end = editor.show.tracks_end(music.end)
 
@@ -36,12 +39,15 @@ fn fullest_early_moment() -> Time {
 // Where the playhead was when an event happened, which may be well before or after the last frame.
 pub fn time_at(time_stamp: F64) -> Time {
   if not @is_playing { return @time }
-  max(0, @time + min(time_stamp.to_int_clamped() - (@last_frame else return @time), longest_frame_ms))
+  if speaker.time_heard(time_stamp) is some(heard) { return min(heard, @end) }
+  since = time_stamp.to_int_clamped() - (@last_frame else return @time)
+  max(0, @time + min(since, longest_frame_ms))
 }
 
 pub fn seek(time: Int) {
   @position = time.clamp(0, @tracks_end)
   @jump_count += 1
+  cue_music()
 }
 
 pub fn seek_step(step: Int) { seek(editor.grid.time_of(beat.within_show(step))) }
@@ -63,17 +69,33 @@ pub fn reset() {
 }
 
 pub fn toggle() {
-  if not @is_playing and (@position is none or @time >= editor.show.end()) { seek(0) }
+  if not @is_playing and (@position is none or @time >= @end) { seek(0) }
   @is_playing = not @is_playing
+}
+
+// The music starts from the playhead, and from then on the playhead follows the music.
+fn cue_music() {
+  speaker.stop_music()
+  if not @is_playing { return }
+  if music.playable is some(recording) { speaker.start_music(recording.samples, @time) }
+  speaker.wake()
+}
+
+task keep_music_cued {
+  restart on @is_playing, music.playable
+
+  cue_music()
 }
 
 task play {
   run while @is_playing
 
   @last_frame = none
-  while @time < editor.show.end() {
+  while @time < @end {
     now = await Window.next_frame()
-    @position = min(time_at(now), editor.show.end())
+
+    // After a slow edit, the frame's own time may be well behind the music.
+    @position = min(speaker.time_heard(window.performance.now()) else time_at(now), @end)
     @last_frame = now.to_int_clamped()
   }
 

@@ -1,8 +1,8 @@
-// An audio file, decoded. Played from memory, it starts from just the sample that's asked for, which
-// an <audio> element can't do in every kind of file.
+// An audio file, decoded. Played from memory, it starts from just the sample that's asked for,
+// which an <audio> element can't do in every kind of file.
 import browser
 import ./rules/waveform
-import ./sound
+import ./speaker
 
 const longest_ms = 15 * 60_000
 
@@ -15,7 +15,7 @@ pub fn read(file: File) -> Recording fails Refusal {
   // length may be only a guess, so it's believed only if it's far over.
   if await stated_seconds(file) > F64(2 * longest_ms / 1000) { fail Refusal.too_long }
 
-  context = sound.context() else fail Refusal.unplayable
+  context = speaker.context() else fail Refusal.unplayable
   samples = (await context.decode_audio_data(await file.array_buffer())) catch _ {
     fail Refusal.unplayable
   }

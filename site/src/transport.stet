@@ -2,7 +2,7 @@
 import icons { Icon }
 import ./player
 import ./rules/units
-import ./sound { SoundButton }
+import ./sound { SoundButtons }
 
 pub view Transport() {
   <div class="row transport">
@@ -21,7 +21,7 @@ pub view Transport() {
         <Icon name={icons.play}/> "Play"
       }
     </button>
-    <SoundButton/>
+    <SoundButtons/>
     <span class="clock" role="timer">"{units.seconds(player.time)} s"</span>
   </div>
 }

@@ -125,7 +125,7 @@ pub fn without_pin(pins: Pins, bar: Bar) -> Pins {
   claim never panics
   claim differ_only_at(bar, pins, result) and every pin in result { pin.bar != bar }
 
-  var all: List<Pin> = pins
+  var all: List<Pin> = copy pins
   if all.find_where(pin => pin.bar == bar) is some(at) { _ = all.remove(at) }
   all
 }
