@@ -14,7 +14,7 @@ import ./transport { Transport }
 
 const layout = [
   Pane { label: "Preview", least: 140 },
-  Pane { label: "Tracks", size: 482, least: 110 },
+  Pane { label: "Tracks", size: 486, least: 110 },
 ]
 
 // On a narrow screen, everything is in one column that scrolls.

@@ -1,7 +1,11 @@
-import test_tabs { css, open_tab, role, wait }
-import ./pages { click_cell, open_cues, open_show, press_cell, release_at_cell, saved, seek }
+import test_tabs { BoundingBox, css, open_tab, role, wait }
+import ./pages {
+  choose_music, click_cell, open_cues, open_show, press_cell, release_at_cell, saved, seek,
+  spring_wav,
+}
+import ./rules/cue { Cue }
 import ./rules/show { Show }
-import ./rules/sketches { burst, chord }
+import ./rules/sketches { burst, chord, pinned }
 
 with test_tabs
 
@@ -81,4 +85,33 @@ test "random use doesn't break the page" {
   tab = open_tab("/")
   tab.set_frame_rate(4)
   tab.run_random_steps(120)
+}
+
+// Whether all of the first box is inside the second, from top to bottom.
+fn fits(inner: BoundingBox, outer: BoundingBox) -> Bool {
+  outer.y <= inner.y and inner.y + inner.height <= outer.y + outer.height
+}
+
+test "with music and pins, all stays in sight at 1280 by 720, and the page fits a phone" {
+  set_time_limit(120s)
+  name = "The Arrival of the Queen of Sheba, from Solomon (final mix).wav"
+  sweep = Cue { shape: :sweep(8, 1), nozzle: 0, step: 4, height: 120 }
+  tab = open_show(Show { music: name, pins: pinned([(2, 3200)]), capacity: 2000, cues: [sweep] })
+  if each(false, true) { choose_music(tab, name, spring_wav()) }
+  tab.resize(1280, 720)
+  tab.click(css(".cue"))
+  (window, tracks) = (tab.bounding_box(css("html")), tab.bounding_box(css("#tracks")))
+  expect window.height == 720.0 and tab.bounding_box(css("#fountain")).height >= 180.0
+  for part in ["#fountain", "#tracks", ".verdict"] {
+    expect fits(tab.bounding_box(css(part)), window)
+  }
+
+  for row in ["#pins", "#music", "#lanes", ".pump"] {
+    expect fits(tab.bounding_box(css(row)), tracks)
+  }
+
+  tab.resize(360, 740)
+  expect not tab.overflows_horizontally(css("html"))
+  tab.tap("Remove the music")
+  expect saved(tab).music is none
 }
