@@ -1,7 +1,7 @@
 // A cue is what the designer places: a moment when water should peak, and how high.
 import json { Json }
 import ./beat { Step }
-import ./grid { Grid }
+import ./grid { Grid, later_steps_fall_later }
 import ./jet { Jet, Time, lag_ms }
 import ./nozzles { Nozzle }
 import ./water { Height }
@@ -70,6 +70,7 @@ pub fn Cue.name(self) -> Text {
 
 // The jets that play this cue, which is at `position` in its show.
 pub fn Cue.jets(self, position: Size, grid: Grid) -> List<Jet> {
+  claim never panics
   claim every jet in result { jet.cue == position and water.reach(jet.flow) >= @height }
   claim result.size == (@last_nozzle() - @nozzle).abs() + 1
   claim result[0].nozzle == @nozzle and result[0].peak == grid.time_of(@step)
@@ -104,6 +105,7 @@ pub fn Cue.jets(self, position: Size, grid: Grid) -> List<Jet> {
   // Even on the first beat, the valve needn't open before the clock starts.
   claim every jet in result { jet.launch() >= lag_ms }
 
+  proof later_steps_fall_later(grid, @step, u8(@length()))
   first_peak = grid.time_of(@step)
   span = grid.time_of(@last_step()) - first_peak
   duration = if @shape is :plume(_) { span } else { burst_ms }
@@ -120,6 +122,9 @@ pub fn Cue.jets(self, position: Size, grid: Grid) -> List<Jet> {
       first_peak + span * hop / max(hops, 1)
     }
 
+    prove 0 <= span * hop / max(hops, 1) <= span
+    prove (@step * hops + @length() * hop) / max(hops, 1) <= @last_step()
+    prove 2000 <= peak <= 3_600_000
     Jet { cue: position, nozzle, flow, peak, duration }
   })
 }

@@ -26,7 +26,7 @@ pub type Pins = List<Pin> where are_sound(it)
 pub const at_first: Pins = [Pin { bar: 1, time: lead_in_ms }]
 
 fn are_sound(pins: [Pin]) -> Bool {
-  1 <= pins.size <= max_bars
+  not pins.is_empty()
     and pins[0].bar == 1
     and lead_in_ms <= pins[0].time <= latest_start
     and every later in 0..pins.size {
@@ -105,6 +105,8 @@ pub fn with_pin(pins: Pins, bar: Bar, time: Int) -> Pins? {
   if time < earliest or time > latest { return none }
   var all: List<Pin> = pins
   at = all.partition_point(pin => pin.bar < bar)
+  prove every pin in pins { pin.bar >= bar or keep_pace(pin, Pin { bar, time }) }
+  prove every pin in pins { pin.bar <= bar or keep_pace(Pin { bar, time }, pin) }
   if all.get(at)?.bar == bar { all[at].time = time } else { all.insert(at, Pin { bar, time }) }
   all
 }
@@ -113,6 +115,11 @@ pub fn with_pin(pins: Pins, bar: Bar, time: Int) -> Pins? {
 pub fn with_pin_near(pins: Pins, bar: Bar, time: Int) -> Pins {
   claim never panics
   claim differ_only_at(bar, pins, result)
+  claim any pin in result {
+    pin.bar == bar and every other: Int {
+      not can_be_pinned(pins, bar, other) or (pin.time - time).abs() <= (other - time).abs()
+    }
+  }
 
   (earliest, latest) = allowed(pins, bar)
   with_pin(pins, bar, time.clamp(earliest, latest)) else panic("that time is allowed")
