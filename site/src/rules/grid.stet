@@ -26,7 +26,6 @@ fn Pace.time_of_part(self, part: Int, parts: Int) -> Int {
 
   gone = part - @pin.step() * parts
   proof parts_cancel(part / parts - @pin.step(), @ms, @steps, parts)
-  prove if part % parts == 0 { gone == (part / parts - @pin.step()) * parts }
   proof parts_keep_pace(gone, parts, part / parts - @pin.step() + 1, @ms, @steps)
   @pin.time + gone * @ms / (@steps * parts)
 }
@@ -155,7 +154,7 @@ pub proof fn no_beat_moves_beyond_a_pin(
     pinned_bars_fall_on_their_times(before)
     pinned_bars_fall_on_their_times(after)
   } else {
-    prove (was == 0) == (now == 0)
+    // The step has the same pin before it in both grids, and the same pin after it.
     prove before.pins[max(0, was - 1)] == after.pins[max(0, now - 1)]
     prove (was == before.pins.size) == (now == after.pins.size)
     prove was == before.pins.size or before.pins[was] == after.pins[now]
@@ -180,9 +179,6 @@ proof fn parts_cancel(gone: Int, ms: Int, steps: Int, parts: Int) {
 proof fn parts_keep_pace(gone: Int, parts: Int, whole: Int, ms: Int, steps: Int) {
   require 0 <= gone <= whole * parts and parts > 0 and 0 < ms <= 750 * steps
   claim 0 <= gone * ms / (steps * parts) <= 750 * whole
-
-  prove gone * ms <= whole * parts * ms
-  prove whole * parts * ms <= 750 * whole * (steps * parts)
 }
 
 proof fn pace_is_steady(pace: Pace, step: i32) {
