@@ -73,6 +73,19 @@ test "a saved show that can't be read is reported, and not silently replaced" {
   expect saved(tab).name == "Mine" and tab.stored(:local, "show.unread") == `{"tempo": 0}`
 }
 
+test "a save from before there were pins opens with just bar 1's, and can be edited" {
+  tab = open_show(Show {})
+  tab.store(
+    :local,
+    "show",
+    `{"name":"Old","tempo":97,"cues":[{"shape":"burst","nozzle":4,"step":5,"height":80}]}`,
+  )
+  tab.reload()
+  expect tab.count(css(".unreadable")) == 0 and tab.texts(css(".stretch")) == ["97 bpm"]
+  tab.type("Show name", "Mine")
+  expect saved(tab) == Show { name: "Mine", tempo: 97, cues: [burst(4, 5, 80)] }
+}
+
 test "a first visit's edits are saved" {
   tab = open_tab("/")
   tab.type("Show name", "Mine")

@@ -38,9 +38,12 @@ test "Undo brings back a show that was replaced" {
   expect saved(tab).cues == [burst(2, 4, 50)]
 }
 
+const too_fast =
+  show_file.encode(Show { pins: pinned([(2, 3200), (3, 6000)]) }).replace("3200", "3199")
+
 test "a file that isn't a show changes nothing" {
   tab = open_cues([burst(2, 4, 50)])
-  open_file(tab, each("time_s,valve", "\{}"))
+  open_file(tab, each("time_s,valve", "\{}", too_fast))
   expect tab.is_visible("That file isn't a fountain show, so nothing has changed.")
   expect saved(tab).cues == [burst(2, 4, 50)] and tab.count(css("dialog")) == 0
 }
