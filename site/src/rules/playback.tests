@@ -2,6 +2,7 @@
 // what happens with the show's cues. It works out its own times, flows and heights.
 import csv
 import ./cue { Cue }
+import ./excerpt { Bars, Excerpt }
 import ./nozzles
 import ./plan { Plan }
 import ./sheet
@@ -193,4 +194,45 @@ test "so does one that plays the ends of the longest show" {
   expect_faithful_export(Show { tempo: each(40, 200), capacity: each(2000, 13_814, 14_000), cues })
   slowest = pinned([(1, 62_000), (200, 1_256_000)])
   expect_faithful_export(Show { tempo: 40, pins: slowest, cues })
+}
+
+// An excerpt throws the water that the whole export does in its time, and no other.
+fn expect_faithful_excerpt(show: Show, from: Int, to: Int) {
+  plan = Plan(show)
+  whole = play(sheet.to_csv(sheet.rows(show, plan)))
+  part = Excerpt(show.grid(), Bars { from, to })
+  runs = play(sheet.to_csv(sheet.excerpt_rows(show, plan, part)))
+  start = modeled_time(show.tempo, show.pins, 8 * (from - 1), 1) - 2000
+  length = modeled_time(show.tempo, show.pins, 8 * to, 1) - start
+  expect (part.start, part.length()) == (start, length)
+
+  // The water is 80 ms behind the commands.
+  expect runs.all(run => 80 <= run.start and run.end() <= length + 80)
+  changes = runs.flat_map(run => [run.start, run.end()])
+    + whole.flat_map(run => [run.start - start, run.end() - start])
+  for time in changes.flat_map(time => [time - 1, time]) + [80] {
+    if not (80 <= time < length + 80) { continue }
+    expect flows_at(runs, show.capacity, time) == flows_at(whole, show.capacity, start + time)
+  }
+
+  for run in runs {
+    same = whole.first_where(
+      it => it.order.valve == run.order.valve and it.covers(start + run.start)
+    ) else panic("the whole show has no such jet")
+    expect run.order
+      == Order { ..same.order, due: same.order.due - start, duration: run.order.duration }
+    expect run.mark == same.mark
+  }
+}
+
+test "a controller that plays any excerpt never misuses a valve, and throws the show's own water" (
+  passage: Passage,
+) {
+  show = passage.pinned_show()
+  first_bar = (show.cues.map(cue => cue.step).min() else 0) / 8 + 1
+  for from in max(1, first_bar - 2)..=min(200, first_bar + 3) {
+    for to in from..=min(200, from + 1) { expect_faithful_excerpt(show, from, to) }
+  }
+
+  expect_faithful_excerpt(show, 1, 200)
 }

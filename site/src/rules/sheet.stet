@@ -1,6 +1,7 @@
 // The valve schedule as it's shown and exported.
 import csv
 import fields
+import ./excerpt { Excerpt }
 import ./nozzles
 import ./plan { Plan }
 import ./schedule { Action, Command }
@@ -23,20 +24,32 @@ pub data Row {
 
 pub Row is fields.Fields
 
-spec fn tells(row: Row, command: Command, plan: Plan) -> Bool {
+spec fn tells(row: Row, command: Command, plan: Plan, start: Int) -> Bool {
   (jet, is_opening) = (command.jet, command.action == :open)
   row.time.units == command.time
     and row.valve == jet.nozzle + 1
     and row.action == command.action
     and row.setting.units == (if is_opening { jet.flow } else { 0 })
-    and row.peak.units == jet.peak
+    and row.peak.units == jet.peak - start
     and (row.shortfall != "") == (is_opening and any named in plan.shortfalls { named.jet == jet })
 }
 
 pub fn rows(show: Show, plan: Plan) -> List<Row> {
   // There's a row for each command, which says what that does.
   claim result.size == schedule.commands(plan.fountain).size
-  claim every i, command in schedule.commands(plan.fountain) { tells(result[i], command, plan) }
+  claim every i, command in schedule.commands(plan.fountain) { tells(result[i], command, plan, 0) }
+
+  rows_for(show, plan, schedule.commands(plan.fountain), 0)
+}
+
+pub fn excerpt_rows(show: Show, plan: Plan, part: Excerpt) -> List<Row> {
+  rows_for(show, plan, part.commands(plan.fountain), part.start)
+}
+
+// The commands' clock starts at `start` on the show's.
+fn rows_for(show: Show, plan: Plan, commands: [Command], start: Int) -> List<Row> {
+  claim result.size == commands.size
+  claim every i, command in commands { tells(result[i], command, plan, start) }
 
   reasons = Map.of(plan.shortfalls, outcome => (outcome.jet, plan.explain(outcome)))
   prove every named in plan.shortfalls { reasons.has(named.jet) }
@@ -45,7 +58,7 @@ pub fn rows(show: Show, plan: Plan) -> List<Row> {
   }
 
   var rows = List<Row>()
-  for command in schedule.commands(plan.fountain) {
+  for command in commands {
     jet = command.jet
     is_opening = command.action == :open
     rows.push(Row {
@@ -55,7 +68,7 @@ pub fn rows(show: Show, plan: Plan) -> List<Row> {
       nozzle: nozzles.name(jet.nozzle),
       action: command.action,
       setting: units.liters_a_minute(if is_opening { jet.flow } else { 0 }),
-      peak: units.seconds(jet.peak),
+      peak: units.seconds(jet.peak - start),
       cue: show.cues[jet.cue].name(),
       shortfall: if is_opening { reasons.get(jet) else "" } else { "" },
     })
