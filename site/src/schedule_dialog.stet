@@ -5,12 +5,25 @@ import extra/data_table { DataTable, column }
 import widgets/dialog
 import ./editor
 import ./rules/beat
+import ./rules/excerpt { Excerpt }
 import ./rules/sheet
 import ./rules/units
 import ./rules/valve
 
+const music_start = units.seconds(beat.lead_in_ms)
+
 pub view ScheduleDialog(on.close) {
-  live rows = sheet.rows(editor.show, editor.plan)
+  // These are text, since a field that's tied to a number can't tell 9.5 from a blank.
+  var typed_from = ""
+  var typed_to = ""
+
+  live choice = excerpt.choose(@typed_from, @typed_to)
+  live rows: List<sheet.Row> = match @choice {
+    :whole_show => sheet.rows(editor.show, editor.plan)
+    :bars(bars) => sheet.excerpt_rows(editor.show, editor.plan, Excerpt(editor.grid, bars))
+    :refused(_) => []
+  }
+
   live columns = [
     column("time", "Time (s)"),
     column("nozzle", "Nozzle", filter: true),
@@ -23,7 +36,8 @@ pub view ScheduleDialog(on.close) {
   live table = data_table.table(@rows, row => "{row.number}", @columns)
 
   fn download() {
-    Files.download(File([sheet.to_csv(@rows)], "{editor.show.file_stem()}-valves.csv"))
+    range = if @choice is :bars(bars) { "-bars-{bars.from}-{bars.to}" } else { "" }
+    Files.download(File([sheet.to_csv(@rows)], "{editor.show.file_stem()}{range}-valves.csv"))
   }
 
   openings = @rows.count(row => row.action == :open)
@@ -37,21 +51,46 @@ pub view ScheduleDialog(on.close) {
       </button>
       <button on.click={on.close()}>"Close"</button>
     </header>
-    <p class="muted summary">
-      "{openings.with_noun("opening")}, each with one closing and then at least {valve.rest_ms} ms of rest. "
-      "Start the music at {units.seconds(beat.lead_in_ms)} s."
-    </p>
+    <div class="choice">
+      <label>
+        "From bar" <input inputmode="numeric" autocomplete="off" value={edit @typed_from}/>
+      </label>
+      <label>"To bar" <input inputmode="numeric" autocomplete="off" value={edit @typed_to}/></label>
+      <p class="summary" class.refused={@choice is :refused(_)} role="status">
+        match @choice {
+          :whole_show => "{describe_openings(openings)} Start the music at {music_start} s."
+          :bars(bars) if @rows.is_empty() => "There are no commands in {bars.name()}."
+          :bars(bars) => {
+            part = Excerpt(editor.grid, bars)
+            "{describe_openings(openings)} The excerpt lasts {units.seconds(part.length())} s. "
+            "Start the music at {music_start} s, from {units.seconds(part.music_from())} s into the recording."
+          }
+          :refused(reason) => "{reason}"
+        }
+      </p>
+    </div>
     if short > 0 {
+      counted = if @choice is :whole_show { "this schedule" } else { "the whole show" }
       <p class="alert warning">
-        "{short.with_noun("jet falls", "jets fall")} short in this schedule. The Pump tab names each one."
+        "{short.with_noun("jet falls", "jets fall")} short in {counted}. The Pump tab names each one."
       </p>
     }
     <DataTable
       table={@table}
       label="Valve commands"
-      empty="Place a cue, and its valve times will be here."
+      empty={
+        if @choice is :whole_show {
+          "Place a cue, and its valve times will be here."
+        } else {
+          "There's nothing to download."
+        }
+      }
       style.max-height="52vh"
       cards={false}
     />
   </dialog.Dialog>
+}
+
+fn describe_openings(count: Int) -> Text {
+  "{count.with_noun("opening")}, each with one closing and then at least {valve.rest_ms} ms of rest."
 }

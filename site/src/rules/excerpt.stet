@@ -1,11 +1,35 @@
 // A few bars of the valve schedule, on a clock of their own, to rehearse.
-import ./beat { lead_in_ms }
+import ./beat { lead_in_ms, max_bars }
 import ./fountain { Fountain }
 import ./grid { Grid }
 import ./pinning { Bar }
 import ./schedule { Command }
 
 pub data Bars { from: Bar, to: Bar } where from <= to
+
+pub fn Bars.name(self) -> Text {
+  if @from == @to { "bar {@from}" } else { "bars {@from} to {@to}" }
+}
+
+// What the two fields ask for.
+pub type Choice = whole_show | bars(Bars) | refused(reason: Text)
+
+pub fn choose(typed_from: Str, typed_to: Str) -> Choice {
+  if typed_from.is_blank() and typed_to.is_blank() { return :whole_show }
+  from = read_bar(typed_from) else return refuse("From bar", typed_from)
+  to = read_bar(typed_to) else return refuse("To bar", typed_to)
+  if to < from { :refused("To bar can't be before From bar.") } else { :bars(Bars { from, to }) }
+}
+
+fn read_bar(typed: Str) -> Bar? { Bar.of(try typed.trim().to_int()) }
+
+fn refuse(field: Str, typed: Str) -> Choice {
+  if typed.is_blank() {
+    return :refused("Fill in {field} too, or clear both for the whole show.")
+  }
+
+  :refused("{field} must be a whole number from 1 to {max_bars}.")
+}
 
 // These times are on the show's clock.
 pub data Excerpt { start: Int, end: Int } where 0 <= start < end
@@ -15,6 +39,10 @@ pub fn Excerpt.new(grid: Grid, bars: Bars) -> Excerpt {
 }
 
 pub fn Excerpt.length(self) -> Int { @end - @start }
+
+// How far into the recording the first bar's line is. That line is a lead-in after the excerpt's
+// start, and the recording began a lead-in after the show's, so the two cancel.
+pub fn Excerpt.music_from(self) -> Int { @start }
 
 // Whether the command's jet has its valve open for any of the excerpt. An opening and its closing
 // get the same answer, so neither is ever kept without the other.

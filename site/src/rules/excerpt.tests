@@ -92,3 +92,16 @@ test "a jet that only touches an end is left out" {
   expect timings(show, Excerpt { start: 10_000, end: 16_644 })
     == ["open 6.643, peak 8.000", "close 6.644, peak 8.000"]
 }
+
+test "blank fields are the whole show, and two bars in order are an excerpt" {
+  expect choose("", "") == :whole_show and choose(" ", "") == :whole_show
+  expect choose("1", "200") == :bars(Bars { from: 1, to: 200 })
+  expect choose(" 9 ", "09") == :bars(Bars { from: 9, to: 9 })
+}
+
+test "a bar is a whole number from 1 to 200" {
+  typed = each("0", "201", "-3", "9.5", "9,5", "1e1", "9 2", "nine", "99999999999999999999")
+  expect choose(typed, "200") == :refused("From bar must be a whole number from 1 to 200.")
+  expect choose("1", typed) == :refused("To bar must be a whole number from 1 to 200.")
+  expect choose(typed, typed) is :refused(_)
+}
