@@ -6,3 +6,4 @@ h2 { margin: 0 auto 0 0 }
 .choice input { width: 5rem }
 .summary { flex: 1 1 20rem; margin: 0; color: var(--muted-foreground) }
 .summary.refused { color: var(--skipped) }
+.cuts, .cuts ul, .pause { margin: 0 }

@@ -6,6 +6,7 @@ import widgets/dialog
 import ./editor
 import ./rules/beat
 import ./rules/excerpt { Excerpt }
+import ./rules/nozzles
 import ./rules/sheet
 import ./rules/units
 import ./rules/valve
@@ -69,6 +70,7 @@ pub view ScheduleDialog(on.close) {
         }
       </p>
     </div>
+    if @choice is :bars(bars) { <Ends part={Excerpt(editor.grid, bars)}/> }
     if short > 0 {
       counted = if @choice is :whole_show { "this schedule" } else { "the whole show" }
       <p class="alert warning">
@@ -89,6 +91,35 @@ pub view ScheduleDialog(on.close) {
       cards={false}
     />
   </dialog.Dialog>
+}
+
+// What happens at an excerpt's ends that doesn't in the whole show.
+view Ends(part: Excerpt) {
+  cuts = part.cuts(editor.plan.fountain)
+  jets = Set.of(cuts.map(cut => cut.jet)).size
+  pause_ms = part.pause_ms(editor.plan.fountain)
+
+  if jets > 0 {
+    <details class="cuts">
+      <summary>
+        "{jets.with_noun("jet is", "jets are")} cut short by the excerpt's start or end."
+      </summary>
+      <ul>
+        for i, cut in cuts key i {
+          verb = if cut.action == :open { "opens" } else { "closes" }
+          <li>
+            "{nozzles.name(cut.jet.nozzle)} {verb} at {units.seconds(cut.time)} s, "
+            "partway through {editor.show.cues[cut.jet.cue].name()}."
+          </li>
+        }
+      </ul>
+    </details>
+  }
+  if pause_ms > 0 {
+    <p class="pause">
+      "Wait at least {pause_ms} ms between runs, so that every valve has its rest."
+    </p>
+  }
 }
 
 fn describe_openings(count: Int) -> Text {

@@ -162,3 +162,21 @@ test "choosing bars changes nothing, and they're blank when the schedule is open
   expect summary(tab)
     == "4 openings, each with one closing and then at least 200 ms of rest. Start the music at 2.000 s."
 }
+
+test "the page names each cut, and says when a valve needs a wait between runs" {
+  held = Cue { shape: :plume(64), nozzle: 4, step: 48, height: 80 }
+  later = Cue { shape: :plume(16), nozzle: 0, step: 72, height: 80 }
+  tab = open_excerpt(Show { tempo: 120, cues: [held, later] }, "9", "9")
+  tab.click(css("summary", text: "2 jets are cut short by the excerpt's start or end."))
+  expect tab.texts(css(".cuts li")) == [
+    "Crown opens at 0.000 s, partway through Plume on Crown at bar 7, beat 1.",
+    "West arch closes at 4.000 s, partway through Plume on West arch at bar 10, beat 1.",
+    "Crown closes at 4.000 s, partway through Plume on Crown at bar 7, beat 1.",
+  ]
+  expect tab.texts(css(".pause"))
+    == ["Wait at least 200 ms between runs, so that every valve has its rest."]
+
+  choose_bars(tab, "7", "14")
+  expect summary(tab).starts_with("2 openings,")
+  expect tab.count(css(".cuts")) == 0 and tab.count(css(".pause")) == 0
+}

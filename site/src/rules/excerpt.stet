@@ -2,8 +2,10 @@
 import ./beat { lead_in_ms, max_bars }
 import ./fountain { Fountain }
 import ./grid { Grid }
+import ./nozzles
 import ./pinning { Bar }
 import ./schedule { Command }
+import ./valve { rest_ms }
 
 pub data Bars { from: Bar, to: Bar } where from <= to
 
@@ -59,4 +61,24 @@ fn Excerpt.retimed(self, command: Command) -> Command {
 // The excerpt's commands, in the order that they're sent.
 pub fn Excerpt.commands(self, fountain: Fountain) -> List<Command> {
   schedule.commands(fountain).filter(it => @includes(it)).map(it => @retimed(it))
+}
+
+// The commands that had to move to an end, which cuts their jets short.
+pub fn Excerpt.cuts(self, fountain: Fountain) -> List<Command> {
+  schedule.commands(fountain)
+    .filter(it => @includes(it) and not (@start <= it.time <= @end))
+    .map(it => @retimed(it))
+}
+
+// The least wait between one run and the next that leaves every valve its rest.
+pub fn Excerpt.pause_ms(self, fountain: Fountain) -> Int {
+  commands = @commands(fountain)
+  var pause = 0
+  for nozzle in 0..nozzles.count {
+    first = commands.first_where(it => it.jet.nozzle == nozzle) else continue
+    last = commands.last_where(it => it.jet.nozzle == nozzle) else continue
+    pause = max(pause, rest_ms - (@length() - last.time) - first.time)
+  }
+
+  pause
 }

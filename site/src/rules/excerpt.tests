@@ -93,6 +93,23 @@ test "a jet that only touches an end is left out" {
     == ["open 6.643, peak 8.000", "close 6.644, peak 8.000"]
 }
 
+test "a command that falls just on an end isn't a cut" {
+  fountain = Plan(Show { tempo: 120, cues: [crown_burst(9, 1)] }).fountain
+  expect Excerpt { start: 16_643, end: 16_943 }.cuts(fountain).is_empty()
+  expect Excerpt { start: 16_644, end: 16_942 }.cuts(fountain).map(it => (it.action, it.time))
+    == [(:open, 0), (:close, 298)]
+}
+
+test "the wait between runs is what one valve lacks of its rest" {
+  // Crown is open from 16.643 s to 16.943 s, and West arch 2 s later.
+  cues = [crown_burst(9, 1), burst(0, step_at(10, 1), 80)]
+  fountain = Plan(Show { tempo: 120, cues }).fountain
+  expect Excerpt { start: 16_600, end: 17_000 }.pause_ms(fountain) == 100
+  expect Excerpt { start: 16_700, end: 16_900 }.pause_ms(fountain) == 200
+  expect Excerpt { start: 16_543, end: 17_043 }.pause_ms(fountain) == 0
+  expect Excerpt { start: 16_700, end: 18_900 }.pause_ms(fountain) == 0
+}
+
 test "blank fields are the whole show, and two bars in order are an excerpt" {
   expect choose("", "") == :whole_show and choose(" ", "") == :whole_show
   expect choose("1", "200") == :bars(Bars { from: 1, to: 200 })

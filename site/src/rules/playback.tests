@@ -215,6 +215,7 @@ fn expect_faithful_excerpt(show: Show, from: Int, to: Int) {
     expect flows_at(runs, show.capacity, time) == flows_at(whole, show.capacity, start + time)
   }
 
+  cuts = part.cuts(plan.fountain).map(it => (it.jet.nozzle + 1, Int(it.jet.peak), Int(it.jet.flow)))
   for run in runs {
     same = whole.first_where(
       it => it.order.valve == run.order.valve and it.covers(start + run.start)
@@ -222,7 +223,19 @@ fn expect_faithful_excerpt(show: Show, from: Int, to: Int) {
     expect run.order
       == Order { ..same.order, due: same.order.due - start, duration: run.order.duration }
     expect run.mark == same.mark
+
+    // One valve can play a tall jet and a low one that are due together.
+    is_cut = cuts.has((same.order.valve, same.order.due, same.order.setting))
+    expect is_cut == (run.order.duration < same.order.duration)
   }
+
+  // It can be played again after its pause, and no sooner.
+  again = length + part.pause_ms(plan.fountain)
+  rests = runs.flat_map(run => {
+    runs.filter(it => it.order.valve == run.order.valve).map(next => again + next.start - run.end())
+  })
+
+  expect rests.all(rest => rest >= 200) and (again == length or rests.has(200))
 }
 
 test "a controller that plays any excerpt never misuses a valve, and throws the show's own water" (
