@@ -87,7 +87,7 @@ pub view ScheduleDialog(on.close) {
           "There's nothing to download."
         }
       }
-      style.max-height="52vh"
+      style.max-height={if @choice is :bars(_) { "42vh" } else { "52vh" }}
       cards={false}
     />
   </dialog.Dialog>

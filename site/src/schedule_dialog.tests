@@ -180,3 +180,39 @@ test "the page names each cut, and says when a valve needs a wait between runs" 
   expect summary(tab).starts_with("2 openings,")
   expect tab.count(css(".cuts")) == 0 and tab.count(css(".pause")) == 0
 }
+
+// Every valve is cut at both ends of bars 9 to 10, and some fall short.
+fn crowded() -> Show {
+  plumes = List.filled_by(18, i => {
+    Cue { shape: :plume(8), nozzle: i % 9, step: if i < 9 { 56 } else { 78 }, height: 80 }
+  })
+
+  Show { tempo: 120, cues: plumes }
+}
+
+test "the fields stay put as they're filled in, and nothing is out of reach" {
+  (width, height) = each((1280, 720), (390, 800))
+  tab = open_show(crowded())
+  tab.resize(width, height)
+  tab.click("Valve schedule")
+  field = tab.bounding_box("To bar")
+  tab.type("From bar", "9")
+  expect tab.bounding_box("To bar") == field
+  tab.type("To bar", "10")
+  expect tab.bounding_box("To bar") == field
+  expect tab.count(css(".cuts li")) == 18 and tab.count(css(".pause")) == 1
+  expect not tab.overflows_horizontally(css("dialog"))
+
+  // A phone's dialog scrolls down to the table's pages.
+  dialog = tab.bounding_box(css("dialog"))
+  last = tab.bounding_box(if width == 1280 { "Next page" } else { css("tbody tr:first-child") })
+  expect last.y + last.height <= dialog.y + dialog.height <= F64(height)
+}
+
+test "an excerpt is listed from its first row, whichever page of the whole show was open" {
+  tab = open_tab("/")
+  tab.click("Valve schedule")
+  tab.click("Page 4")
+  choose_bars(tab, "9", "12")
+  expect tab.texts(css("tbody tr"))[0].starts_with("0.000 Crown Open 153.5 -0.400 Plume on Crown")
+}
