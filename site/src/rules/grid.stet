@@ -171,6 +171,17 @@ pub proof fn later_steps_fall_later(grid: Grid, step: Step, steps: u8) {
   }
 }
 
+pub proof fn later_bars_fall_later(grid: Grid, bar: Int, later: Int) {
+  require 1 <= bar <= later <= max_bars + 1
+  claim grid.time_of_bar(bar) <= grid.time_of_bar(later)
+  decreases later - bar
+
+  if bar < later {
+    later_steps_fall_later(grid, (bar - 1) * steps_per_bar, steps_per_bar)
+    later_bars_fall_later(grid, bar + 1, later)
+  }
+}
+
 proof fn parts_cancel(gone: Int, ms: Int, steps: Int, parts: Int) {
   require gone >= 0 and ms > 0 and steps > 0 and parts > 0
   claim gone * parts * ms / (steps * parts) == gone * ms / steps

@@ -11,7 +11,7 @@ pub type Action = open | close
 pub data Command { time: Int, action: Action, jet: Jet }
 
 // Each opening is followed by its one closing, and then by a rest before the next opening.
-spec fn takes_turns(commands: [Command]) -> Bool {
+pub spec fn takes_turns(commands: [Command]) -> Bool {
   commands.size % 2 == 0 and every pair in 0..commands.size / 2 {
     (opening, closing) = (commands[2 * pair], commands[2 * pair + 1])
     is_paired = opening.action == :open and closing.action == :close and opening.jet == closing.jet
@@ -77,7 +77,7 @@ pub proof fn each_valve_gets_its_own_openings(show: Show, nozzle: Nozzle) {
 }
 
 // What a controller sends to one valve, going by the number in each command.
-spec fn sent_to(commands: [Command], nozzle: Int) -> [Command] {
+pub spec fn sent_to(commands: [Command], nozzle: Int) -> [Command] {
   commands.filter(command => command.jet.nozzle == nozzle)
 }
 

@@ -43,6 +43,12 @@ pub fn rows(show: Show, plan: Plan) -> List<Row> {
 }
 
 pub fn excerpt_rows(show: Show, plan: Plan, part: Excerpt) -> List<Row> {
+  claim every row in result { 0 <= row.time.units <= part.end - part.start }
+  claim result.size == part.commands(plan.fountain).size
+  claim every i, command in part.commands(plan.fountain) {
+    tells(result[i], command, plan, part.start)
+  }
+
   rows_for(show, plan, part.commands(plan.fountain), part.start)
 }
 
