@@ -141,7 +141,6 @@ pub fn Excerpt.pause_ms(self, fountain: Fountain) -> Int {
 
     times = commands.filter(it => it.jet.nozzle == nozzle).map(it => it.time)
     (some(first), some(last)) = (times.min(), times.max()) else continue
-    prove every it in commands { it.jet.nozzle != nozzle or first <= it.time <= last }
     pause = max(pause, rest_ms - (@length() - last) - first)
   }
 

@@ -147,6 +147,7 @@ pub fn Plan.new(show: Show) -> Plan {
 
   var outcomes = List<Outcome>(), shortfalls = List<Outcome>()
   for at, jet in jets {
+    // Each jet so far has its one outcome.
     invariant outcomes.map(outcome => outcome.jet) == jets[..at]
     invariant every named in shortfalls { jets[..at].has(named.jet) }
 

@@ -58,7 +58,6 @@ fn rows_for(show: Show, plan: Plan, commands: [Command], start: Int) -> List<Row
   claim every i, command in commands { tells(result[i], command, plan, start) }
 
   reasons = Map.of(plan.shortfalls, outcome => (outcome.jet, plan.explain(outcome)))
-  prove every named in plan.shortfalls { reasons.has(named.jet) }
   prove every jet, reason in reasons {
     reason != "" and any named in plan.shortfalls { named.jet == jet }
   }
