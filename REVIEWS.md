@@ -65,3 +65,90 @@ README.md names these gaps, and each could hurt. The shows are at 120 bpm on 700
    a file. Give show B a different, 50 s mix.wav. Open A again, and it takes B's recording as its own.
 6. **A save that can't be read is out of a designer's reach.** The page shows the sample, and its
    warning goes at the first edit. The old text is then only in the browser's storage.
+
+## 2027-01-08, a second review, of 87e75c8
+
+Five more bugs, all in the page. The code hasn't changed since the review above, so its two bugs and
+six gaps still stand.
+
+### What I tried
+
+I looked where the first review didn't, on the built page in headless Chromium. Phones and languages
+were emulated.
+
+- **The breeze.** 60 random shows, of which 29 wet a path, against a separate model that plays their
+  CSVs: the wet paths, their liters, the cues to blame and the dry limit. All agreed. Twenty of the
+  shows were also put on the pump that they're said to need, and none sagged.
+- **Editing.** 80 runs of 50 random clicks, drags, keys and choices of music, with keys in the middle
+  of drags. Nothing panicked, and a reload, or Undo to the start and Redo, always gave the right cues
+  and pins. Also drags during play and off the tracks, tapped and typed tempos, and sorting the schedule.
+- **Music.** MP3, WebM, MP4, a WAV whose header has no true length, and a file that's deleted or
+  rewritten after it's chosen. The MP3s were silent frames, put together by hand.
+- **The browser.** Storage that fills up and is then freed, phones on their side, a tablet, and number
+  formats for Germany, France and Brazil.
+- **Planning time.** Over 500 loads of random shows, with up to about 3,000 cues on pumps of 200 to
+  700 L/min. The slowest took 5 s.
+
+I didn't try a real controller, phone or speaker, or any other browser.
+
+### Bugs
+
+**1. During play, a click or a small drag can move a cue by five bars, or a pin by ten seconds.**
+
+- Input: at 1280 by 720 and 120 bpm, have bursts on Crown at beat 1 of bars 6 and 26. Play, and press
+  on the first just before the playhead reaches the right edge, at about 14.1 s. When the tracks have
+  scrolled on, move the mouse 1 px to the right and let go.
+- Right answer: the cue is selected and stays at bar 6, beat 1, as it does if the mouse doesn't move.
+  A half beat is 15 px wide.
+- What it did: it moved to bar 11, beat 2½, and that was saved with no message. A drag of one half
+  beat put it at bar 11, beat 3.
+- The same click on an empty track at bar 6 placed the new burst at bar 11, beat 2½. On bar 6's pin,
+  it moved the pin from 12.000 s to 22.767 s, and so every cue after bar 1's line. The tracks scroll
+  about every 11 s, and Undo helps only if she notices.
+
+**2. On a large phone that's on its side, there are no tracks.**
+
+- Input: open the page on a touch screen of 915 by 412. It's the same at 932 by 430, 896 by 414 and
+  874 by 402.
+- Right answer: the tracks can be seen or scrolled to, as they can at 844 by 390. The page is to work
+  on a phone, and it says "Click a track where a burst should peak."
+- What it did: the tracks are 0 px high, and so are the ruler, the pins and the waveform. Neither a
+  swipe nor dragging the divider shows them, so no cue can be placed or moved.
+
+**3. A four-minute MP3 is refused as being over 15 minutes long.**
+
+- Input: choose a 7.6 MB MP3 of variable bit rate that has no length header (Xing), with 2 s at
+  32 kbit/s and then 238 s at 256 kbit/s. That's the shape of a song that starts with silence. Five
+  minutes with the rest at 224 kbit/s does the same.
+- Right answer: the show gets the music. Chromium decodes the file to 240.013 s, and README.md's limit
+  is 15 minutes. README.md also refuses a file that *says* it's over 30 minutes, but this one gives
+  no length.
+- What it did: "“v.mp3” is over 15 minutes long, so nothing has changed." She can't use the file, and
+  the reason is false. Six minutes with 0.5 s at 32 kbit/s, and the rest at 192, was taken.
+
+**4. A sweep can end on a different track from the one where it's let go.**
+
+- Input: choose **Sweep**. Press 27 px down West arch's 30 px track, and let go a bar later, 11 px
+  down West lily's, which is where its peaks are drawn.
+- Right answer: a sweep from West arch to West lily. The page says to drag "from a sweep's first peak
+  to its last".
+- What it did: a sweep from West arch to West fan, which is one jet too few. From 3 px down West arch
+  to 22 px down West lily, it went on to Crown. A new burst that's dragged from 5 px to 22 px down
+  Crown's track, and never leaves it, lands on East lily.
+
+**5. With German or Brazilian number formats, a pin's time can't be typed as the page writes it.**
+
+- Input: with the browser's locale at de-DE or pt-BR, click bar 1's pin, type 11.352 and press Enter.
+  Then try 11,353.
+- Right answer: at least the first is taken, as it is in English and French. Just below the field, the
+  page says "Bar 1 can be pinned from 2.000 s to 62.000 s."
+- What it did: it refused both, and 2.350 and 3.000 too, with "That could be two numbers. Write 11352
+  or 11.3520." Every time that I tried with three decimals was refused. A fourth digit gets round it.
+
+### For the owner to decide
+
+1. **"Save as a file and go on" goes on even if there's no file.** README.md says that the page can't
+   tell. A show named with 90 Japanese characters, or 260 letters, gave no file at all. A browser with
+   a window may ask for a shorter name instead. Should the file's name have a limit?
+2. **A refused tempo doesn't give the range.** Typing 300 gets "Beats a minute: This isn't valid.",
+   with no word of 40 to 200.
