@@ -1,3 +1,5 @@
+import json
+import random
 import test_tabs { BrowserTab, css, role, wait }
 import ../pages { open_show, saved, seek }
 import ../rules/cue { Cue }
@@ -73,4 +75,131 @@ test "a click during Play on an empty track, a pin or a grip isn't a drag" {
   aim(tab, x + 1.0, y)
   tab.pointer_up()
   expect saved(tab) == Show { ..show, cues: show.cues + placed }
+}
+
+// Each kind of thing that can be pressed, and where it is on the lanes.
+table Target | x: F64 | y: F64 {
+  cue        | 720.0  | 132.0
+  peak       | 630.0  | 42.0
+  grip       | 733.0  | 192.0
+  pin        | 720.0  | -45.0
+  track      | 750.0  | 252.0
+  lead_in    | 60.0   | 252.0
+}
+
+type Ending = let_go | escape | delete | other_tab | interrupted | turned
+
+data Press { target: Target, is_finger: Bool, right: F64, down: F64, ending: Ending }
+
+fn one_of_each() -> Show {
+  sweep = Cue { shape: :sweep(2, 4), nozzle: 0, step: 32, height: 50 }
+  Show { ..with_pin_and_plume(), cues: with_pin_and_plume().cues + [sweep] }
+}
+
+// Holds a press from 14 s on, and gives the show that's saved after it.
+fn show_after(tab: BrowserTab, press: Press, is_playing: Bool) -> Show {
+  tab.store(:local, "show", json.encode(one_of_each()))
+  tab.resize(1280, 720)
+  tab.scroll_by(css("#tracks"), -5000.0, 0.0)
+  seek(tab, 14.0)
+  if is_playing { tab.click("Play") }
+
+  (x, y) = (100.0 + press.target.x, 81.0 + press.target.y)
+  if press.is_finger {
+    tab.finger_down(css("#tracks"), x, y)
+  } else {
+    tab.point_at(css("#tracks"), x, y)
+    tab.pointer_down()
+  }
+
+  wait(500ms)
+  expect (press, tab.bounding_box(css("#lanes")).x) == (press, 100.0)
+  if press.is_finger {
+    tab.finger_move(css("#tracks"), x + press.right, y + press.down)
+  } else {
+    tab.point_at(css("#tracks"), x + press.right, y + press.down)
+  }
+
+  match press.ending {
+    :let_go => {}
+    :escape => tab.press("escape")
+    :delete => tab.press("delete")
+    :other_tab => tab.store(:local, "show", json.encode(crown()))
+    :interrupted => tab.cancel_touch()
+    :turned => tab.resize(720, 1280)
+  }
+
+  if not press.is_finger {
+    tab.pointer_up()
+  } else if press.ending != :interrupted {
+    tab.finger_up()
+  }
+
+  wait(200ms)
+  if is_playing {
+    expect (press, shows_playhead(tab)) == (press, true)
+    tab.click("Pause")
+  }
+
+  // Nothing of the drag is left showing, unless it was saved.
+  show = saved(tab)
+  expect tab.count(css(".cue")) == show.cues.size
+  for position, cue in show.cues { expect tab.name_of(css("#cue-{position}")) == cue.name() }
+  expect tab.name_of(css(".pin:last-of-type")) == show.pins[show.pins.size - 1].describe()
+  show
+}
+
+test "whatever is pressed and however that ends, Play changes nothing, and the tracks catch up" {
+  set_time_limit(120s)
+  (target, is_finger) = (each(Target.all), each(false, true))
+  tab = open_show(one_of_each())
+  var dice = random.new(2 * Int(target) + Int(is_finger))
+  for ending in Ending.all {
+    if ending == :interrupted and not is_finger { continue }
+
+    // A finger that goes far on an empty track scrolls it, and the press is then over.
+    reach = if is_finger and target is :track | :lead_in { 4 } else { 60 }
+    (right, down) = (F64(dice.between(-reach, reach)), F64(dice.between(-reach, reach)))
+    press = Press { target, is_finger, right, down, ending }
+    expect (press, show_after(tab, press, true)) == (press, show_after(tab, press, false))
+  }
+}
+
+test "the wheel scrolls the tracks during a drag, and takes the cue or the pin with it" {
+  (is_pin, is_playing) = (each(false, true), each(false, true))
+  show = with_pin_and_plume()
+  tab = open_playing(show)
+  if not is_playing { tab.click("Pause") }
+  press_for_a_second(tab, 720.0, if is_pin { -45.0 } else { 132.0 })
+  tab.scroll_by(css("#tracks"), 60.0, 0.0)
+  wait(500ms)
+  aim(tab, 720.0, if is_pin { -45.0 } else { 132.0 })
+  tab.pointer_up()
+  expect (saved(tab).pins[1].time, saved(tab).cues[0].step)
+    == if is_pin { (13_000, 40) } else { (12_000, 44) }
+}
+
+test "a press doesn't send the tracks back to a playhead that hasn't moved" {
+  tab = open_show(with_pin_and_plume())
+  seek(tab, 1.0)
+  tab.scroll_by(css("#tracks"), 300.0, 0.0)
+  press_for_a_second(tab, 420.0, -45.0)
+  aim(tab, 480.0, -45.0)
+  tab.pointer_up()
+  expect saved(tab).pins[1].time == 13_000 and tab.bounding_box(css("#lanes")).x == -200.0
+}
+
+test "a click or a tap on a pin opens its form, though the tracks then catch up" {
+  tab = open_playing(with_pin_and_plume())
+  if each(false, true) {
+    tab.finger_down(css("#pins"), 720.0, 10.0)
+    wait(500ms)
+    tab.finger_up()
+  } else {
+    press_for_a_second(tab, 720.0, -45.0)
+    tab.pointer_up()
+  }
+
+  wait(200ms)
+  expect tab.value("Time (s)") == "12.000" and shows_playhead(tab)
 }
