@@ -9,7 +9,7 @@ import ./rules/cue { Kind }
 import ./rules/nozzles { Nozzle }
 import ./selection
 import ./tempo
-import ./tracks/gestures
+import ./tracks/hold
 
 type Action =
   | play
@@ -84,10 +84,7 @@ pub fn press_on_lanes(event: KeyEvent) { run(@listener.press(event, arrows) else
 fn run(action: Action, event: KeyEvent) {
   // Otherwise a key's change would also save a drag that's only half done, or would remove the
   // slider that was to save it.
-  if action is not :play {
-    gestures.cancel()
-    editor.cancel()
-  }
+  if action is not :play { hold.cancel() }
 
   match action {
     :play => player.toggle()

@@ -99,7 +99,6 @@ fn one_of_each() -> Show {
 // Holds a press from 14 s on, and gives the show that's saved after it.
 fn show_after(tab: BrowserTab, press: Press, is_playing: Bool) -> Show {
   tab.store(:local, "show", json.encode(one_of_each()))
-  tab.resize(1280, 720)
   tab.scroll_by(css("#tracks"), -5000.0, 0.0)
   seek(tab, 14.0)
   if is_playing { tab.click("Play") }
@@ -146,6 +145,7 @@ fn show_after(tab: BrowserTab, press: Press, is_playing: Bool) -> Show {
   expect tab.count(css(".cue")) == show.cues.size
   for position, cue in show.cues { expect tab.name_of(css("#cue-{position}")) == cue.name() }
   expect tab.name_of(css(".pin:last-of-type")) == show.pins[show.pins.size - 1].describe()
+  if press.ending == :turned { tab.resize(1280, 720) }
   show
 }
 
@@ -153,6 +153,7 @@ test "whatever is pressed and however that ends, Play changes nothing, and the t
   set_time_limit(120s)
   (target, is_finger) = (each(Target.all), each(false, true))
   tab = open_show(one_of_each())
+  tab.resize(1280, 720)
   var dice = random.new(2 * Int(target) + Int(is_finger))
   for ending in Ending.all {
     if ending == :interrupted and not is_finger { continue }

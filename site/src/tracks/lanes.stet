@@ -8,6 +8,7 @@ import ../rules/jet { Opening }
 import ../rules/plan { Outcome }
 import ../selection
 import ./gestures
+import ./hold
 import ./scale
 
 pub view Lanes() {
@@ -17,7 +18,10 @@ pub view Lanes() {
     id="lanes"
     tabindex="-1"
     style.height="{scale.height}px"
-    on.pointerdown={if event.target_is_self { gestures.press_lane(event) }}
+    on.pointerdown={
+      hold.begin(event)
+      if event.target_is_self { gestures.press_lane(event) }
+    }
     on.pointermove={gestures.drag(event)}
     on.pointerup={gestures.release(event)}
     on.pointercancel={gestures.cancel()}

@@ -4,6 +4,7 @@ import ../editor
 import ../pins
 import ../rules/pinning { Pin }
 import ../rules/units { Hundredths }
+import ./hold
 import ./scale
 
 // A press that strays by fewer pixels than this is a click.
@@ -28,8 +29,16 @@ view Mark(pin: Pin, tempo: Hundredths) {
   var grip: Grip? = none
   var was_dragged = false
 
+  // A press that's canceled is neither a drag nor a click, even if the button is still down.
+  task follow_hold {
+    run while @grip is some(held) and not hold.is_by(held.pointer)
+
+    (@grip, @was_dragged) = (none, true)
+  }
+
   fn grab(event: PointerEvent) {
     if event.button != 0 { return }
+    hold.begin(event)
     (@grip, @was_dragged) = (Grip { pointer: event.id, x: x_in_row(event), time: pin.time }, false)
   }
 
@@ -37,7 +46,7 @@ view Mark(pin: Pin, tempo: Hundredths) {
     held = @grip else return
     distance = x_in_row(event) - held.x
 
-    // A key, or a change in another tab, may have dropped the draft since the last move.
+    // A change in another tab may have dropped the draft since the last move.
     is_dragging = if @was_dragged { editor.has_draft } else { distance.abs() >= slack }
     if held.pointer != event.id or not is_dragging { return }
     @was_dragged = true
@@ -55,7 +64,7 @@ view Mark(pin: Pin, tempo: Hundredths) {
   fn press(event: KeyEvent) {
     if event.key is not "Delete" | "Backspace" { return }
     event.stop_propagation()
-    editor.cancel()
+    hold.cancel()
     pins.remove(pin.bar)
   }
 

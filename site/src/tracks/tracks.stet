@@ -7,6 +7,7 @@ import ../player
 import ../rules/beat
 import ../rules/nozzles { Nozzle }
 import ../selection
+import ./hold
 import ./lanes { Lanes }
 import ./music_row { MusicRow }
 import ./pin_row { PinRow }
@@ -25,7 +26,14 @@ pub view Tracks() {
     run while player.has_moved
 
     await next_draw()
+    await until not hold.is_on
     bring_into_view(document.element("div#tracks"), scale.x_of(player.time))
+  }
+
+  // The tracks are drawn afresh when the layout changes, and a drag can't go on across that.
+  task drop_drag_on_leaving {
+    on_exit(() => if hold.is_on { hold.cancel() })
+    await until false
   }
 
   <div id="tracks">
