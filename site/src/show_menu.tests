@@ -164,3 +164,51 @@ test "replacing a show doesn't erase another tab's work that this one has missed
   tab.click("Replace it")
   expect saved(tab) == autumn() and tab.value("Show name") == "Autumn"
 }
+
+const caught_up = "Another tab had changed the show, so this one has caught up. Try that again."
+
+test "a tab that refuses to replace a show says only that it has caught up" {
+  tab = open_show(spring())
+  theirs = Show { ..autumn(), name: "Theirs" }
+  tab.store(:local, "show", json.encode(theirs), is_heard: false)
+  choose(tab, "New empty show")
+  tab.click("Replace it")
+  expect saved(tab) == theirs and tab.is_visible(caught_up)
+  expect not tab.has_text(css("body"), "Opened")
+
+  choose(tab, "New empty show")
+  tab.click("Replace it")
+  expect tab.is_visible("Opened “Untitled show”. Undo brings back the show you had.")
+}
+
+test "the question names both of the things that would lose the show" {
+  tab = open_show(spring())
+  choose(tab, "Load the sample")
+  expect tab.texts(css("dialog p")) == [
+    "This browser keeps only one show. After a reload or another tab's edit, Undo can't bring this one back.",
+  ]
+}
+
+test "Undo reaches a replaced show after 250 edits, and Redo comes all the way back" {
+  set_time_limit(5m)
+  mine = Show { ..spring(), name: "Mine" }
+  tab = open_show(mine)
+  choose(tab, "Load the sample")
+  tab.click("Replace it")
+  tab.click(css("#cue-0"))
+  var versions = List<Show>()
+  for _ in 0..250 {
+    tab.press("l")
+    versions.push(saved(tab))
+  }
+
+  for undos in 1..=200 {
+    tab.press("ctrl+z")
+    expect saved(tab) == versions[249 - undos]
+  }
+
+  while tab.is_enabled("Undo") { tab.press("ctrl+z") }
+  expect saved(tab) == mine
+  while tab.is_enabled("Redo") { tab.press("ctrl+shift+z") }
+  expect saved(tab) == versions[249]
+}
