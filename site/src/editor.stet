@@ -1,9 +1,9 @@
 // The show that's being edited, and all that follows from it.
 import router
 import storage
-import extra/undo { History }
 import widgets/toasts
 import ./rules/cue { Cue }
+import ./rules/history { History }
 import ./rules/load
 import ./rules/plan { Plan }
 import ./rules/sample
@@ -61,7 +61,7 @@ pub fn preview(make_change: fn(edit Show)) {
 pub fn commit(run: Text? = none) {
   next = @draft.take() else return
   if next == @store.value { return }
-  if run is none or run != @latest_run { @history.record(@store.value) }
+  if run is none or run != @latest_run { @history.record(@store.value, false) }
   @latest_run = run
   save(next)
 }

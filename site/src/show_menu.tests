@@ -181,6 +181,46 @@ test "a tab that refuses to replace a show says only that it has caught up" {
   expect tab.is_visible("Opened “Untitled show”. Undo brings back the show you had.")
 }
 
+test "however a show is replaced, the page says that it's opened only if it is" {
+  set_time_limit(120s)
+  (way, next) = each(ways)
+  theirs = Show { ..autumn(), name: "Theirs" }
+  tab = open_show(spring())
+  for answer in ["Replace it", "Save as a file and go on", "unasked"] {
+    for has_missed in [false, true] {
+      mine = if answer == "unasked" { Show { name: "Notes" } } else { spring() }
+      tab.store(:local, "show", json.encode(mine))
+      tab.reload()
+      if has_missed {
+        tab.store(:local, "show", json.encode(theirs), is_heard: false)
+      }
+
+      replace_by(tab, way)
+      if answer != "unasked" { tab.click(answer) }
+      expect saved(tab) == if has_missed { theirs } else { next }
+      expect tab.has_text(css("body"), "Opened") == not has_missed
+      expect tab.is_visible(caught_up) == has_missed
+    }
+  }
+}
+
+test "Undo reaches a replaced show even after an edit that leaves nothing to redo" {
+  tab = open_show(spring())
+  for way in ["Open", "New empty show"] {
+    replace_by(tab, way)
+    tab.click("Replace it")
+  }
+
+  for _ in 0..2 { tab.click("Undo") }
+  click_cell(tab, 0, 0)
+  for show in [spring(), autumn()] {
+    tab.click("Undo")
+    expect saved(tab) == show
+  }
+
+  expect tab.is_disabled("Undo")
+}
+
 test "the question names both of the things that would lose the show" {
   tab = open_show(spring())
   choose(tab, "Load the sample")
