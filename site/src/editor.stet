@@ -58,16 +58,23 @@ pub fn preview(make_change: fn(edit Show)) {
 }
 
 // Changes in a row that name the same `run`, such as taps, are undone together.
-pub fn commit(run: Text? = none) {
-  next = @draft.take() else return
-  if next == @store.value { return }
-  if run is none or run != @latest_run { @history.record(@store.value, false) }
+pub fn commit(run: Text? = none) { _ = take_step(@draft.take() else return, run, false) }
+
+// Puts another show in this one's place, and returns whether that changed it.
+pub fn replace_show(next: Show) -> Bool {
+  (@draft, @selection) = (none, none)
+  take_step(next, none, true)
+}
+
+fn take_step(next: Show, run: Text?, is_replacement: Bool) -> Bool {
+  if next == @store.value { return false }
+  if run is none or run != @latest_run { @history.record(@store.value, is_replacement) }
   @latest_run = run
   save(next)
 }
 
 // A tab that was asleep may not have heard of another's work, and mustn't save over it.
-fn save(next: Show) {
+fn save(next: Show) -> Bool {
   known = copy @store.value
   is_saved = @store.change(stored => {
     if stored != known { return false }
@@ -79,6 +86,8 @@ fn save(next: Show) {
     forget_edits()
     toasts.show("Another tab had changed the show, so this one has caught up. Try that again.")
   }
+
+  is_saved
 }
 
 pub fn cancel() {
@@ -125,5 +134,5 @@ fn restore(version: Show) {
   // If a cue has come or gone, the selected position may now be another's.
   if version.cues.size != @store.value.cues.size or @draft is not none { @selection = none }
   (@draft, @latest_run) = (none, none)
-  save(version)
+  _ = save(version)
 }

@@ -47,7 +47,10 @@ view Question() {
 
   <dialog.AlertDialog aria-label="Replace {name}?" on.close={@waiting = none}>
     <h2>"Replace {name}?"</h2>
-    <p>"This browser keeps only one show. After a reload, Undo can't bring this one back."</p>
+    <p>
+      "This browser keeps only one show. "
+      "After a reload or another tab's edit, Undo can't bring this one back."
+    </p>
     <footer>
       <button autofocus on.click={@waiting = none}>"Cancel"</button>
       <button class="danger" on.click={go_on()}>"Replace it"</button>
@@ -72,13 +75,11 @@ fn offer(show: Show) {
 }
 
 fn switch_to(show: Show) {
-  if show != editor.show {
+  music.choose.stop()
+  if editor.replace_show(show) {
     toasts.show("Opened “{show.name}”. Undo brings back the show you had.")
   }
 
-  music.choose.stop()
-  editor.select(none)
-  editor.change(it => it = show)
   player.reset()
 }
 

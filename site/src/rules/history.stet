@@ -33,10 +33,15 @@ pub fn History.record<T: Copy + Equal>(edit self, take before: T, is_replaced: B
 
   claim @later.is_empty() and not @was_present_replaced
 
-  @later.clear()
+  // Those that could only be redone go furthest back, so that the latest steps stay in a row.
+  for version in replace(edit @later, []) {
+    if version.was_replaced { @earlier.insert(0, version) }
+  }
+
   @earlier.push(Version { value: before, was_replaced: is_replaced or @was_present_replaced })
   @was_present_replaced = false
-  if @earlier.size > @max_steps { _ = @earlier.remove(0) }
+  aged = @earlier.size - 1 - @max_steps
+  if aged >= 0 and not @earlier[aged].was_replaced { _ = @earlier.remove(aged) }
 }
 
 // These two return false, and do nothing, if there's no step to take.
