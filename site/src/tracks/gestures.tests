@@ -265,3 +265,44 @@ test "the grid, a click, a drag and the playhead's steps all follow the pins" {
     expect tab.texts(role(:timer)) == [time]
   }
 }
+
+// Presses the first of these points of the lanes, goes through the rest, and lets go.
+fn trace_path(tab: BrowserTab, path: [(Int, Int)]) {
+  for i, point in path {
+    tab.point_at(css("#lanes"), F64(point.0), F64(point.1))
+    if i == 0 { tab.pointer_down() }
+  }
+
+  tab.pointer_up()
+}
+
+// In the next four tests, bar 2's line is at 240 pixels, and bar 3's at 360.
+test "a new sweep ends on the track where it's let go" {
+  (from, to) = each((27, 90 + 11), (3, 90 + 22))
+  tab = open_cues([])
+  tab.click("Sweep")
+  trace_path(tab, [(240, from), (360, to)])
+  expect saved(tab).cues == [Cue { shape: :sweep(3, 8), nozzle: 0, step: 8, height: 70 }]
+}
+
+test "a burst that's drawn or moved within Crown's track stays on it" {
+  tab = open_cues([])
+  trace_path(tab, [(240, 120 + 5), (360, 120 + 22)])
+  expect saved(tab).cues == [burst(4, 16, 70)]
+  trace_path(tab, [(360, 120 + 6), (360, 120 + 24)])
+  expect saved(tab).cues == [burst(4, 16, 70)]
+}
+
+test "a plume that's drawn from just after one bar line to just before the next fills the bar" {
+  tab = open_cues([])
+  tab.click("Plume")
+  trace_path(tab, [(246, 12), (354, 12)])
+  expect saved(tab).cues == [Cue { shape: :plume(8), nozzle: 0, step: 8, height: 70 }]
+}
+
+test "a click that strays over a track's edge places the usual sweep" {
+  tab = open_cues([])
+  tab.click("Sweep")
+  trace_path(tab, [(246, 28), (249, 31)])
+  expect saved(tab).cues == [Cue { shape: :sweep(8, 8), nozzle: 0, step: 8, height: 70 }]
+}
