@@ -34,9 +34,16 @@ test "a dragged pin follows the pointer, stops at its limits, and is one step to
 
 test "a click that wobbles opens the pin's form, and doesn't move it" {
   tab = open_show(two_pins())
-  pull(tab, 360.0, [362.0])
+  pull(tab, 360.0, [each(362.0, 364.0, 356.0)])
   tab.pointer_up()
   expect tab.value("Time (s)") == "6.000" and saved(tab) == two_pins()
+}
+
+test "a press on a pin is a drag once it has strayed 5 pixels, even if it comes back" {
+  tab = open_show(two_pins())
+  pull(tab, 360.0, [365.0, 363.0])
+  tab.pointer_up()
+  expect saved(tab).pins == pinned([(3, 6050)]) and tab.count(css("form")) == 0
 }
 
 test "Escape, or another tab's change, ends a pin's drag" {
