@@ -99,7 +99,8 @@ pub fn Grid.steps_at(self, time: F64) -> F64 {
   F64(pace.pin.step()) + (time - F64(pace.pin.time)) * F64(pace.steps) / F64(pace.ms)
 }
 
-fn Grid.nearest(self, time: Int) -> Int { @pace_at_time(time).nearest(time) }
+// The step that's closest to this time, even if that's outside the show.
+pub fn Grid.nearest(self, time: Int) -> Int { @pace_at_time(time).nearest(time) }
 
 // The step that's closest to this time, unless the last bar is over.
 pub fn Grid.nearest_step(self, time: Int) -> Step? {

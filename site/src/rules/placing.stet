@@ -41,6 +41,20 @@ pub fn stretched(cue: Cue, steps: Int, lanes: Int) -> Cue {
   }
 }
 
+// Stretches a cue so that it ends here, or as near as it can.
+pub fn ending_at(cue: Cue, step: Int, nozzle: Nozzle) -> Cue {
+  claim result.kind() == cue.kind()
+  claim result.last_nozzle() == if cue.kind() == :plume { cue.nozzle } else { nozzle }
+  claim if cue.kind() == :burst {
+    result.step == beat.within_show(step)
+  } else {
+    result.nozzle == cue.nozzle and result.step == cue.step
+      and result.last_step() == step.clamp(cue.step + 1, cue.step + max_length)
+  }
+
+  stretched(cue, step - cue.last_step(), nozzle - cue.last_nozzle())
+}
+
 // The same cue on the same beat of the first bar that's clear of it, unless the tracks end first.
 pub fn repeated(cue: Cue) -> Cue? {
   bars = cue.length() / beat.steps_per_bar + 1

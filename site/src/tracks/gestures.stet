@@ -6,13 +6,22 @@ import ../player
 import ../rules/cue { Cue }
 import ../rules/placing
 import ../selection
+import ./hold
 import ./scale
 
 // A finger on an empty lane may be about to scroll, so it's only `tapping` until it's lifted.
 pub type Purpose = tapping | drawing | moving | stretching
 
 // `x`, `y` and `cue` are as they were at the press, and `position` is the cue's in the show.
-data Gesture { purpose: Purpose, pointer: Int, x: F64, y: F64, cue: Cue, position: Size? }
+data Gesture {
+  purpose: Purpose,
+  pointer: Int,
+  x: F64,
+  y: F64,
+  cue: Cue,
+  position: Size?,
+  is_click: Bool = true,
+}
 
 var gesture: Gesture? = none
 
@@ -61,21 +70,19 @@ pub fn drag(event: PointerEvent) {
   if held.pointer != event.id or held.position != editor.selection { return }
 
   (x, y) = point_of(event)
+  if held.is_click and max((x - held.x).abs(), (y - held.y).abs()) < hold.slack { return }
+  @gesture = Gesture { ..held, is_click: false }
+
   distance = scale.steps_at(x, editor.grid) - scale.steps_at(held.x, editor.grid)
   steps = distance.round().to_int_clamped()
-  lanes = ((y - held.y) / scale.lane_height).round().to_int_clamped()
+  lanes = scale.lane_at(y) - scale.nozzle_at(held.y)
   editor.preview_selected(match held.purpose {
     :tapping => return
-    :drawing => drawn(held.cue, steps, lanes)
+    :drawing =>
+      placing.ending_at(held.cue, editor.grid.nearest(scale.time_at(x)), scale.nozzle_at(y))
     :moving => placing.moved(held.cue, steps, lanes)
     :stretching => placing.stretched(held.cue, steps, lanes)
   })
-}
-
-// A new cue has its usual shape until the pointer moves, and then it ends under the pointer.
-fn drawn(cue: Cue, steps: Int, lanes: Int) -> Cue {
-  if steps == 0 and lanes == 0 { return cue }
-  placing.stretched(cue, steps - cue.length(), lanes - (cue.last_nozzle() - cue.nozzle))
 }
 
 pub fn release(event: PointerEvent) {

@@ -4,6 +4,9 @@ import browser
 import ../editor
 import ./gestures
 
+// A press that strays by fewer pixels than this is a click.
+pub const slack = 5.0
+
 var pointers = Set<Int>()
 
 pub live is_on = not @pointers.is_empty() or wait_for_click.running

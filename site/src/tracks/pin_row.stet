@@ -7,9 +7,6 @@ import ../rules/units { Hundredths }
 import ./hold
 import ./scale
 
-// A press that strays by fewer pixels than this is a click.
-const slack = 3.0
-
 // `x` and `time` are the pointer's and the pin's at the press.
 data Grip { pointer: Int, x: F64, time: Int }
 
@@ -47,7 +44,7 @@ view Mark(pin: Pin, tempo: Hundredths) {
     distance = x_in_row(event) - held.x
 
     // A change in another tab may have dropped the draft since the last move.
-    is_dragging = if @was_dragged { editor.has_draft } else { distance.abs() >= slack }
+    is_dragging = if @was_dragged { editor.has_draft } else { distance.abs() >= hold.slack }
     if held.pointer != event.id or not is_dragging { return }
     @was_dragged = true
     time = held.time + scale.time_at(distance)

@@ -13,7 +13,9 @@ pub fn time_at(x: F64) -> Int { (x * 1000.0 / pixels_a_second).round().to_int_cl
 
 pub fn steps_at(x: F64, grid: Grid) -> F64 { grid.steps_at(x * 1000.0 / pixels_a_second) }
 
-pub fn nozzle_at(y: F64) -> Nozzle { (y / lane_height).to_int_clamped(0, nozzles.count - 1) }
+// Lanes are counted on past the first and the last.
+pub fn lane_at(y: F64) -> Int { (y / lane_height).floor().to_int_clamped() }
+pub fn nozzle_at(y: F64) -> Nozzle { lane_at(y).clamp(0, nozzles.count - 1) }
 
 // In each lane, water rises from its floor to its peak.
 pub fn peak_y(nozzle: Nozzle) -> F64 { lane_height * F64(nozzle) + 12.0 }
