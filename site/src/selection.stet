@@ -47,11 +47,16 @@ pub fn delete() {
   Window.focus("lanes")
 }
 
-// A height or a light is also kept for the cues that are placed next.
 pub fn preview_height(wanted: Int) {
   height = wanted.clamp(water.min_height, water.max_height)
-  brush.choose_height(height)
-  if editor.selected is some(cue) { editor.preview_selected(Cue { ..cue, height }) }
+  cue = editor.selected else return brush.choose_height(height)
+  editor.preview_selected(Cue { ..cue, height })
+}
+
+// A new height or light is also kept for the cues that are placed next.
+pub fn keep_new_height() {
+  cue = editor.selected else return
+  if editor.show != editor.saved_show { brush.choose_height(cue.height) }
 }
 
 pub fn set_light(light: Light) {
@@ -67,6 +72,7 @@ pub fn next_light() {
 
 pub fn raise(notches: Int) {
   preview_height((editor.selected?.height else brush.height) + notches * height_step)
+  if editor.selected is some(cue) { brush.choose_height(cue.height) }
   editor.commit()
 }
 

@@ -59,6 +59,7 @@ view Look(height: Int, light: Light) {
     max={water.max_height}
     step={selection.height_step}
     on.slide={selection.preview_height(value)}
+    on.settle={selection.keep_new_height()}
   />
   <div class="lights" role="group" aria-label="Light">
     <span class="muted">"Light"</span>

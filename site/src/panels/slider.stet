@@ -1,7 +1,23 @@
 import ../editor
 
-// A slider for a part of the show. `on.slide` previews each value, and the last one is saved.
-pub view Slider(label: Str, shown: Str, amount: Int, on.slide: Int, ...input) {
+// A slider for a part of the show. `on.slide` previews each value, and the last one is saved, just
+// after `on.settle`.
+pub view Slider(label: Str, shown: Str, amount: Int, on.slide: Int, on.settle, ...input) {
+  var is_sliding = false
+
+  // The browser sends no change if a slider ends where it began, so each way to let go comes here.
+  fn let_go() {
+    if not @is_sliding { return }
+    @is_sliding = false
+    on.settle()
+    editor.commit()
+  }
+
+  task drop_drag_on_leaving {
+    on_exit(() => if @is_sliding { editor.cancel() })
+    await until false
+  }
+
   <label>
     <span>{label}<strong>{shown}</strong></span>
     <input
@@ -10,9 +26,14 @@ pub view Slider(label: Str, shown: Str, amount: Int, on.slide: Int, ...input) {
       aria-valuetext={shown}
       ...
       value={amount}
-      on.input={on.slide(value)}
-      on.change={editor.commit()}
-      on.pointercancel={editor.commit()}
+      on.input={
+        @is_sliding = true
+        on.slide(value)
+      }
+      on.change={let_go()}
+      on.pointerup={let_go()}
+      on.pointercancel={let_go()}
+      on.blur={let_go()}
     />
   </label>
 }
