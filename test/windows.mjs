@@ -15,7 +15,9 @@ async function outOfReach() {
 
   function canSee(selector, from, to) {
     const part = document.querySelector(selector)
-    const middle = () => part.getBoundingClientRect().top + (from + to) / 2
+
+    // It's brought a little below the middle, to be clear of the divider's unseen margin for a finger.
+    const middle = () => part.getBoundingClientRect().top + (from + to) / 2 - 4
     for (let box = part; box = box.parentElement;) {
       const { top, height } = box.getBoundingClientRect()
       if (box === document.documentElement) scrollBy(0, middle() - innerHeight / 2)

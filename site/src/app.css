@@ -19,3 +19,6 @@ aside { width: 20rem; overflow-y: auto; background: var(--panel); border-inline-
 .one-column { display: block; height: auto }
 .one-column aside { width: auto; border: none }
 .preview { height: calc(36vw + 2.5rem) }
+
+/* A window that's this wide has one column only because it's short. */
+@media (width >= 860px) { .preview { height: 50dvh } }

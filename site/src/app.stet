@@ -17,23 +17,24 @@ const layout = [
   Pane { label: "Tracks", size: 486, least: 110 },
 ]
 
-// On a narrow screen, everything is in one column that scrolls.
-const narrow_width = 860
+// In a narrow or a short window, everything is in one column that scrolls. It's a media query, whose
+// answer doesn't change as a phone's address bar slides away.
+const small_window = "(width < 860px), (height < 520px)"
 
-var is_narrow = Window.size().0 < narrow_width
+var is_small = Window.matches_media(small_window)
 
-task follow_width {
+task follow_size {
   loop {
     await Window.wait_for(["resize"])
-    @is_narrow = Window.size().0 < narrow_width
+    @is_small = Window.matches_media(small_window)
   }
 }
 
 view Page() {
-  <div class="app dark" class.one-column={@is_narrow} on.keydown={keys.press_on_page(event)}>
+  <div class="app dark" class.one-column={@is_small} on.keydown={keys.press_on_page(event)}>
     <Header/>
     <main>
-      if @is_narrow {
+      if @is_small {
         <div class="preview"><Stage/></div>
         <Desk/>
       } else {

@@ -2,7 +2,7 @@
   flex: 1;
   display: grid;
   grid-template-columns: max-content max-content;
-  min-height: 0;
+  min-height: 156px; /* The ruler, four lanes and a scroll bar, so that three lanes show in full. */
   overflow: auto;
   isolation: isolate;
   border-block: 1px solid var(--border);
