@@ -1,6 +1,6 @@
 import json
 import random
-import test_tabs { BrowserTab, css, role, wait }
+import test_tabs { BrowserTab, css, open_blank_tab, role, wait }
 import ../pages { open_show, saved, seek }
 import ../rules/cue { Cue }
 import ../rules/show { Show }
@@ -203,4 +203,15 @@ test "a click or a tap on a pin opens its form, though the tracks then catch up"
 
   wait(200ms)
   expect tab.value("Time (s)") == "12.000" and shows_playhead(tab)
+}
+
+test "the clock keeps its size, so Play can't rewrap the toolbar and move the tracks" {
+  tab = open_blank_tab()
+  if each(false, true) { tab.add_touch_screen() }
+  tab.store(:local, "show", json.encode(Show { tempo: 120, cues: [burst(4, 1599, 70)] }))
+  tab.visit("/")
+  tab.click("Back to the start")
+  at_first = tab.bounding_box(role(:timer))
+  tab.press_in(css("#cue-0"), "enter")
+  expect tab.texts(role(:timer)) == ["401.750 s"] and tab.bounding_box(role(:timer)) == at_first
 }
