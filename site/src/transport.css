@@ -1,3 +1,5 @@
 .transport { --gap: 0.35rem }
 .play { width: 5.6rem }
-.clock { min-width: 4.2rem; text-align: end; font-variant-numeric: tabular-nums }
+
+/* If it grew as the show played, the toolbar could rewrap and move the tracks during a drag. */
+.clock { width: 4.2rem; white-space: nowrap; text-align: end; font-variant-numeric: tabular-nums }
