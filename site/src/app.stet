@@ -17,8 +17,8 @@ const layout = [
   Pane { label: "Tracks", size: 486, least: 110 },
 ]
 
-// In a narrow or a short window, everything is in one column that scrolls. It's a media query, whose
-// answer doesn't change as a phone's address bar slides away.
+// In a narrow or a short window, everything is in one column that scrolls. It's a media query,
+// whose answer doesn't change as a phone's address bar slides away.
 const small_window = "(width < 860px), (height < 520px)"
 
 var is_small = Window.matches_media(small_window)

@@ -48,7 +48,8 @@ pub fn ending_at(cue: Cue, step: Int, nozzle: Nozzle) -> Cue {
   claim if cue.kind() == :burst {
     result.step == beat.within_show(step)
   } else {
-    result.nozzle == cue.nozzle and result.step == cue.step
+    result.nozzle == cue.nozzle
+      and result.step == cue.step
       and result.last_step() == step.clamp(cue.step + 1, cue.step + max_length)
   }
 
