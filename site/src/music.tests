@@ -1,7 +1,10 @@
 import test_tabs { BrowserTab, css, open_tab, role, wait }
-import ./pages { choose_music, open_cues, open_show, saved, seek, spring_wav, wav }
+import ./hands { over_lanes }
+import ./pages {
+  burst_and_pin, choose_music, open_cues, open_on_laptop, open_show, saved, seek, spring_wav, wav,
+}
 import ./rules/show { Show }
-import ./rules/sketches { pinned }
+import ./rules/sketches { burst, pinned }
 
 with test_tabs
 
@@ -22,6 +25,24 @@ test "music is chosen, changed and removed, and each is one step to undo" {
 
   tab.click("Undo")
   expect title(tab) == [] and tab.is_disabled("Undo")
+}
+
+test "music that's chosen during a drag waits for it to end, and is a step of its own to undo" {
+  is_escaped = each(false, true)
+  show = burst_and_pin()
+  tab = open_on_laptop(show)
+  hand = over_lanes(tab)
+  hand.pull([(240.0, 132.0), (300.0, 132.0)])
+  choose_music(tab, "spring.wav", wav(20_000, []))
+  wait(1s)
+  expect saved(tab) == show
+
+  if is_escaped { tab.press("escape") }
+  hand.let_go()
+  dragged = if is_escaped { show } else { Show { ..show, cues: [burst(4, 12, 80)] } }
+  expect saved(tab) == Show { ..dragged, music: "spring.wav" }
+  tab.click("Undo")
+  expect saved(tab) == dragged and tab.is_disabled("Undo") == is_escaped
 }
 
 test "the browser keeps the last file chosen through a reload, and no other" {

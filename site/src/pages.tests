@@ -3,6 +3,7 @@ import json
 import test_tabs { BrowserTab, css, open_blank_tab }
 import ./rules/cue { Cue }
 import ./rules/show { Show }
+import ./rules/sketches { burst, pinned }
 
 pub fn open_show(show: Show) -> BrowserTab {
   tab = open_blank_tab()
@@ -14,6 +15,17 @@ pub fn open_show(show: Show) -> BrowserTab {
 
 // At this tempo, step 0 is at 2 s and 120 pixels, and each step is 250 ms and 15 pixels.
 pub fn open_cues(take cues: List<Cue>) -> BrowserTab { open_show(Show { tempo: 120, cues }) }
+
+// On the lanes, its burst is at (240, 132). Its second pin is at 360 pixels.
+pub fn burst_and_pin() -> Show {
+  Show { name: "Mine", tempo: 120, pins: pinned([(3, 6000)]), cues: [burst(4, 8, 80)] }
+}
+
+pub fn open_on_laptop(show: Show) -> BrowserTab {
+  tab = open_show(show)
+  tab.resize(1280, 720)
+  tab
+}
 
 pub fn seek(tab: BrowserTab, seconds: F64) {
   tab.point_at("Playhead", 60.0 * seconds, 12.0)

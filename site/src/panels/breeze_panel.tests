@@ -1,5 +1,5 @@
 import test_tabs { BrowserTab, css, role }
-import ../pages { open_cues, open_show, saved }
+import ../pages { burst_and_pin, open_cues, open_on_laptop, open_show, saved }
 import ../rules/breeze { Breeze, Compass }
 import ../rules/cue { Cue, Shape }
 import ../rules/park { Side }
@@ -27,6 +27,15 @@ test "a breeze wets the downwind path, and names the cue that's to blame" {
   tab.click("From the west")
   expect tab.texts(css(".verdict")) == ["The paths stay dry up to 10.0 m/s."]
   expect saved(tab).breeze == Breeze { speed: 100, from: :west }
+}
+
+test "a little water in a corner wets both of the paths that meet there" {
+  breeze = Breeze { speed: 57, from: :southwest }
+  tab = open_on_laptop(Show { ..burst_and_pin(), breeze, cues: [burst(6, 8, 90)] })
+  tab.click("Breeze 2 wet")
+  expect tab.texts(css(".verdict")) == ["North path and East path get wet. Dry up to 4.7 m/s."]
+  expect tab.texts(css("h3"))
+    == ["North path gets under 0.1 L, from:", "East path gets under 0.1 L, from:"]
 }
 
 // The verdict, which has to be in sight at 1280 by 720 without scrolling.

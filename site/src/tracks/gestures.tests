@@ -1,7 +1,9 @@
 import json
 import test_tabs { BrowserTab, css, open_tab, role }
+import ../hands { over_lanes }
 import ../pages {
-  click_cell, open_cues, open_show, point_at_cell, press_cell, release_at_cell, saved, seek,
+  burst_and_pin, click_cell, open_cues, open_on_laptop, open_show, point_at_cell, press_cell,
+  release_at_cell, saved, seek,
 }
 import ../rules/cue { Shape }
 import ../rules/show { Show }
@@ -305,4 +307,31 @@ test "a click that strays over a track's edge places the usual sweep" {
   tab.click("Sweep")
   trace_path(tab, [(246, 28), (249, 31)])
   expect saved(tab).cues == [Cue { shape: :sweep(8, 8), nozzle: 0, step: 8, height: 70 }]
+}
+
+test "a press that strays 6 pixels and comes back draws a plume of half a beat" {
+  tab = open_on_laptop(Show { tempo: 120 })
+  tab.click("Plume")
+  over_lanes(tab).drag([(240.0, 132.0), (240.0, 138.0), (240.0, 132.0)])
+  expect saved(tab).cues == [Cue { shape: :plume(1), nozzle: 4, step: 8, height: 70 }]
+}
+
+test "a second finger places nothing while the first is dragging a cue" {
+  tab = open_on_laptop(burst_and_pin())
+  first = over_lanes(tab, pointer: :finger)
+  first.pull([(240.0, 132.0), (300.0, 132.0)])
+  over_lanes(tab, pointer: :second_finger).click(480.0, 12.0)
+  first.move_to(360.0, 132.0)
+  first.let_go()
+  expect saved(tab).cues == [burst(4, 16, 80)]
+}
+
+test "a dragged cue goes no further once the Tab key has selected another" {
+  tab = open_cues([burst(4, 8, 80), burst(0, 0, 50)])
+  hand = over_lanes(tab)
+  hand.pull([(240.0, 132.0), (270.0, 132.0)])
+  tab.press("tab")
+  hand.move_to(360.0, 132.0)
+  hand.let_go()
+  expect saved(tab).cues == [burst(4, 10, 80), burst(0, 0, 50)]
 }

@@ -1,7 +1,8 @@
 import json
 import random
 import test_tabs { BrowserTab, css, open_blank_tab, role, wait }
-import ../pages { open_show, saved, seek }
+import ../hands { over_lanes, over_pins }
+import ../pages { burst_and_pin, open_on_laptop, open_show, saved, seek }
 import ../rules/cue { Cue }
 import ../rules/show { Show }
 import ../rules/sketches { burst, pinned }
@@ -64,6 +65,26 @@ test "Escape ends a press during Play, and the tracks follow the playhead again"
   expect shows_playhead(tab)
   tab.pointer_up()
   expect saved(tab) == crown() and shows_playhead(tab)
+}
+
+test "Space starts Play in the middle of a drag, which goes on and is one step to undo" {
+  is_pin = each(false, true)
+  show = burst_and_pin()
+  tab = open_on_laptop(show)
+  (hand, x, y) = if is_pin { (over_pins(tab), 360.0, 0.0) } else { (over_lanes(tab), 240.0, 132.0) }
+  hand.pull([(x, y), (x + 30.0, y)])
+  tab.press("space")
+  hand.move_to(x + 60.0, y)
+  hand.let_go()
+  expect tab.is_visible("Pause")
+  expect saved(tab) == if is_pin {
+    Show { ..show, pins: pinned([(3, 7000)]) }
+  } else {
+    Show { ..show, cues: [burst(4, 12, 80)] }
+  }
+
+  tab.click("Undo")
+  expect saved(tab) == show and tab.is_disabled("Undo")
 }
 
 test "a click during Play on an empty track, a pin or a grip isn't a drag" {

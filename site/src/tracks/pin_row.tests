@@ -1,6 +1,7 @@
 import json
 import test_tabs { BrowserTab, css }
-import ../pages { open_show, saved }
+import ../hands { over_pins }
+import ../pages { burst_and_pin, open_on_laptop, open_show, saved }
 import ../rules/show { Show }
 import ../rules/sketches { pinned }
 
@@ -39,6 +40,24 @@ test "a click that wobbles opens the pin's form, and doesn't move it" {
   expect tab.value("Time (s)") == "6.000" and saved(tab) == two_pins()
 }
 
+test "a press on a pin that strays far down, but not sideways, is a click" {
+  tab = open_on_laptop(burst_and_pin())
+  over_pins(tab).drag([(360.0, 0.0), (364.0, 40.0)])
+  expect tab.value("Time (s)") == "6.000"
+  expect saved(tab) == burst_and_pin() and tab.is_disabled("Undo")
+}
+
+test "a press on a pin that Escape has ended doesn't open its form" {
+  tab = open_show(two_pins())
+  hand = over_pins(tab)
+  hand.press(360.0, 0.0)
+  tab.press("escape")
+  hand.let_go()
+  expect tab.count(css("form")) == 0
+  hand.click(360.0, 0.0)
+  expect tab.count(css("form")) == 1
+}
+
 test "a press on a pin is a drag once it has strayed 5 pixels, even if it comes back" {
   tab = open_show(two_pins())
   pull(tab, 360.0, [365.0, 363.0])
@@ -60,6 +79,30 @@ test "Escape, or another tab's change, ends a pin's drag" {
   tab.point_at(css("#pins"), 480.0, 10.0)
   tab.pointer_up()
   expect saved(tab) == kept and tab.texts(css(".stretch"))[0] == "120 bpm"
+}
+
+test "a pin can still be dragged after another tab's change, if it hadn't moved and is still there" {
+  theirs = each(Show { ..two_pins(), name: "Theirs" }, Show { tempo: 120 })
+  tab = open_show(two_pins())
+  hand = over_pins(tab)
+  hand.press(360.0, 0.0)
+  tab.store(:local, "show", json.encode(theirs))
+  hand.move_to(420.0, 100.0)
+  hand.let_go()
+  expect saved(tab)
+    == if theirs.pins.size == 1 { theirs } else { Show { ..theirs, pins: pinned([(3, 7000)]) } }
+}
+
+test "two fingers drag two pins at once, and a second finger on the same pin takes it over" {
+  (x, pins) = each((120.0, pinned([(3, 8000), (1, 2500)])), (360.0, pinned([(3, 6500)])))
+  tab = open_show(two_pins())
+  (first, second) = (over_pins(tab, pointer: :finger), over_pins(tab, pointer: :second_finger))
+  first.pull([(360.0, 0.0)])
+  second.pull([(x, 0.0), (x + 30.0, 0.0)])
+  first.move_to(480.0, 0.0)
+  first.let_go()
+  second.let_go()
+  expect saved(tab).pins == pins
 }
 
 test "a finger drags a pin, and a tap then opens its form" {
