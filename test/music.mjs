@@ -2,7 +2,7 @@
 // Listens to the built page in Chromium. A page test can't, since its clock is simulated and the
 // speaker's isn't.
 import assert from "node:assert/strict"
-import { sleep, withBrowser } from "./support/browser.mjs"
+import { saveOf, sleep, withBrowser } from "./support/browser.mjs"
 
 // A minute whose samples rise steadily from 0 to 1, so each one says where in the file it is.
 function ramp() {
@@ -34,7 +34,6 @@ function eavesdrop() {
     startNote.call(this, when)
   }
 
-  window.playhead = () => parseFloat(document.querySelector("[role=timer]").textContent)
   window.output = () => {
     const samples = new Float32Array(ear.fftSize)
     ear.getFloatTimeDomainData(samples)
@@ -55,18 +54,9 @@ function eavesdrop() {
 }
 
 await withBrowser(async page => {
-  const playhead = () => page.run(() => playhead())
-  const playFor = async seconds => page.until(time => playhead() >= time, await playhead() + seconds)
+  const playFor = async seconds => page.until(time => playhead() >= time, await page.playhead() + seconds)
   const isSilent = () => output().every(sample => sample === 0)
   const hasMusic = () => !!document.querySelector("#music svg")
-
-  async function seek(seconds) {
-    await page.clickAt(...await page.run(x => {
-      document.querySelector("#tracks").scrollLeft = x - 300
-      const box = document.querySelector(".ruler").getBoundingClientRect()
-      return [box.x + x, box.y + 12]
-    }, 60 * seconds))
-  }
 
   // A busy machine can stop this script between its readings of the two, so it goes by the median.
   async function expectTogether(when) {
@@ -75,11 +65,9 @@ await withBrowser(async page => {
     assert.ok(gaps[7] <= 50, when)
   }
 
-  await page.send("Page.addScriptToEvaluateOnNewDocument", { source: `(${eavesdrop})()` })
-  await page.load()
+  await page.prepare(eavesdrop)
   const pins = [{ bar: 1, time: 2350 }, { bar: 5, time: 11_350 }, { bar: 7, time: 14_550 }]
-  await page.run(show => localStorage.setItem("show", show), JSON.stringify({ stet_version: 2, tempo: 120, pins }))
-  await page.load()
+  await page.open(saveOf({ tempo: 120, pins }))
   await page.chooseFile(".music input", "ramp.wav", ramp())
   await page.until(hasMusic)
 
@@ -94,15 +82,15 @@ await withBrowser(async page => {
   await page.until(() => playhead() > 2.2)
   await expectTogether("from the start")
 
-  await seek(30)
+  await page.seek(30)
   await page.until(() => playhead() > 30.2)
   await expectTogether("after a jump")
 
   await page.click("Pause")
   await page.until(isSilent)
-  const paused = await playhead()
+  const paused = await page.playhead()
   await sleep(300)
-  assert.equal(await playhead(), paused)
+  assert.equal(await page.playhead(), paused)
   await page.click("Play")
   await playFor(0.2)
   await expectTogether("after a pause")
@@ -116,7 +104,7 @@ await withBrowser(async page => {
   // The ticks are on the pinned beats of the music, and those that a stall missed aren't made up.
   await page.click("Pause")
   await page.click("Ticks and chimes")
-  await seek(11.5)
+  await page.seek(11.5)
   await page.click("Play")
   await page.until(() => playhead() > 13)
   await page.run(() => { for (const end = performance.now() + 1200; performance.now() < end;); })
@@ -133,22 +121,22 @@ await withBrowser(async page => {
   await playFor(0.3)
   await expectTogether("after Sound was off")
 
-  await seek(3)
+  await page.seek(3)
   await page.click("Remove the music")
   await page.until(isSilent)
   await page.click("Undo")
   await playFor(0.3)
   await expectTogether("after its removal was undone")
 
-  await seek(61)
+  await page.seek(61)
   await page.until(() => document.querySelector(".play").textContent.includes("Play"))
-  assert.equal(await playhead(), 62)
+  assert.equal(await page.playhead(), 62)
 
   // The sample doesn't name this file, so only its own notes could sound.
   await page.click("Show")
   await page.click("Load the sample")
   await page.click("Replace it")
-  await seek(10)
+  await page.seek(10)
   await page.click("Play")
   await playFor(0.5)
   assert.ok(await page.run(isSilent), "the sample has no music")

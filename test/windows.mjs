@@ -1,13 +1,13 @@
 #!/usr/bin/env node
 // Looks for the tracks in hundreds of windows, which would take a page test too long.
 import assert from "node:assert/strict"
-import { withBrowser } from "./support/browser.mjs"
+import { saveOf, withBrowser } from "./support/browser.mjs"
 
 const widths = [320, 390, 600, 844, 859, 860, 915, 1024, 1100, 1280, 2560]
 const heights = [320, 360, 412, 480, 519, 520, 560, 600, 640, 720, 1000]
 
 // A long name for the music, or the warning about a save, makes the header taller.
-const saves = ["{}", JSON.stringify({ stet_version: 2, music: `${"Overture ".repeat(9)}.wav` }), "unreadable"]
+const saves = ["{}", saveOf({ music: `${"Overture ".repeat(9)}.wav` }), "unreadable"]
 
 // This runs in the page. It gives the parts that no scrolling brings into view.
 async function outOfReach() {
@@ -33,32 +33,28 @@ async function outOfReach() {
 }
 
 await withBrowser(async page => {
-  const resize = (width, height) =>
-    page.send("Emulation.setDeviceMetricsOverride", { width, height, deviceScaleFactor: 1, mobile: false })
   const failures = []
   async function look(window) {
     const missing = await page.run(outOfReach)
     if (missing.length > 0) failures.push(`${window}: ${missing.join(", ")}`)
   }
 
-  await page.load()
   for (const isTouch of [false, true]) {
     await page.send("Emulation.setTouchEmulationEnabled", { enabled: isTouch })
     for (const save of saves) {
-      await page.run(save => localStorage.setItem("show", save), save)
-      await page.load()
+      await page.open(save)
       assert.equal(await page.run(() => matchMedia("(pointer: coarse)").matches), isTouch)
       for (const width of widths) {
         for (const height of heights) {
-          await resize(width, height)
+          await page.resize(width, height)
           await look(`${width} by ${height}, touch ${isTouch}, save ${saves.indexOf(save)}`)
         }
       }
     }
 
-    await resize(900, 700)
+    await page.resize(900, 700)
     await page.run(() => document.querySelector("main [role=separator]").focus())
-    await page.send("Input.dispatchKeyEvent", { type: "keyDown", key: "End", code: "End" })
+    await page.keyDown("End")
     await look(`the divider at its lowest, touch ${isTouch}`)
   }
 

@@ -9,6 +9,9 @@ const types = { ".html": "text/html", ".js": "text/javascript", ".css": "text/cs
 
 export const sleep = ms => new Promise(resolve => setTimeout(resolve, ms))
 
+// The text that the page would save for this show.
+export const saveOf = show => JSON.stringify({ stet_version: 2, ...show })
+
 export async function withBrowser(work) {
   const folder = mkdtempSync(join(tmpdir(), "fountain-"))
   const server = createServer((request, response) => {
@@ -46,8 +49,10 @@ export async function withBrowser(work) {
     const { targetId } = await call("Target.createTarget", { url: "about:blank" })
     const { sessionId } = await call("Target.attachToTarget", { targetId, flatten: true })
     const send = (method, params) => call(method, params, sessionId)
-    await send("Page.enable")
-    await send("Emulation.setDeviceMetricsOverride", { width: 1280, height: 720, deviceScaleFactor: 1, mobile: false })
+    const mouse = (type, x, y, button, clickCount) => {
+      const buttons = type === "mouseReleased" ? 0 : { none: 0, left: 1, right: 2 }[button]
+      return send("Input.dispatchMouseEvent", { type, x, y, button, buttons, clickCount })
+    }
 
     const page = {
       send,
@@ -68,19 +73,42 @@ export async function withBrowser(work) {
         await send("Page.navigate", { url: `http://127.0.0.1:${server.address().port}/` })
         await page.until(() => !window.isOld && !!document.querySelector("#lanes"))
       },
-      async clickAt(x, y) {
-        for (const type of ["mousePressed", "mouseReleased"]) {
-          await send("Input.dispatchMouseEvent", { type, x, y, button: "left", clickCount: 1 })
-        }
+      // Loads the page with this text as the browser's saved show.
+      async open(save) {
+        await page.run(save => localStorage.setItem("show", save), save)
+        await page.load()
       },
-      async click(name) {
-        await page.clickAt(...await page.run(name => {
-          const box = [...document.querySelectorAll("button")]
-            .find(button => (button.ariaLabel ?? button.textContent).trim() === name)
-            .getBoundingClientRect()
-          return [box.x + box.width / 2, box.y + box.height / 2]
-        }, name))
+      saved: () => page.run(() => localStorage.getItem("show")),
+      resize: (width, height) =>
+        send("Emulation.setDeviceMetricsOverride", { width, height, deviceScaleFactor: 1, mobile: false }),
+      // A target is a button's name, or else a CSS selector.
+      middleOf: target => page.run(target => {
+        const named = [...document.querySelectorAll("button")]
+          .find(button => (button.ariaLabel ?? button.textContent).trim() === target)
+        const box = (named ?? document.querySelector(target)).getBoundingClientRect()
+        return [box.x + box.width / 2, box.y + box.height / 2]
+      }, target),
+      press: (x, y, button = "left") => mouse("mousePressed", x, y, button, 1),
+      moveTo: (x, y, button = "left") => mouse("mouseMoved", x, y, button, 0),
+      letGo: (x, y, button = "left") => mouse("mouseReleased", x, y, button, 1),
+      async clickAt(x, y, button) {
+        await page.press(x, y, button)
+        await page.letGo(x, y, button)
       },
+      click: async (target, button) => page.clickAt(...await page.middleOf(target), button),
+      keyDown: (key, code = key) => send("Input.dispatchKeyEvent", { type: "keyDown", key, code }),
+      playhead: () => page.run(() => playhead()),
+      // Clicks the ruler at this time, scrolling to it if it's out of sight.
+      async seek(seconds) {
+        await page.clickAt(...await page.run(x => {
+          const tracks = document.querySelector("#tracks")
+          if (x < tracks.scrollLeft || x > tracks.scrollLeft + tracks.clientWidth - 100) tracks.scrollLeft = x - 300
+          const box = document.querySelector(".ruler").getBoundingClientRect()
+          return [box.x + x, box.y + 12]
+        }, 60 * seconds))
+      },
+      // Runs a function in each page that's loaded from now on, before the page's own code.
+      prepare: code => send("Page.addScriptToEvaluateOnNewDocument", { source: `(${code})()` }),
       async chooseFile(selector, name, bytes) {
         writeFileSync(join(folder, name), bytes)
         const { result } = await send("Runtime.evaluate", { expression: `document.querySelector("${selector}")` })
@@ -95,6 +123,11 @@ export async function withBrowser(work) {
         await page.until(() => !document.hidden)
       },
     }
+
+    await send("Page.enable")
+    await page.prepare(() => { window.playhead = () => parseFloat(document.querySelector("[role=timer]").textContent) })
+    await page.resize(1280, 720)
+    await page.load()
     await work(page)
   } finally {
     clearTimeout(watchdog)
