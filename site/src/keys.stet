@@ -9,7 +9,7 @@ import ./rules/cue { Kind }
 import ./rules/nozzles { Nozzle }
 import ./selection
 import ./tempo
-import ./tracks/hold
+import ./tracks/presses
 
 type Action =
   | play
@@ -81,10 +81,15 @@ pub fn press_on_page(event: KeyEvent) {
 
 pub fn press_on_lanes(event: KeyEvent) { run(@listener.press(event, arrows) else return, event) }
 
+// Drops any drag, on the tracks or of a slider. Otherwise a key's change would also save one that's
+// only half done, or would remove the slider that was to save it.
+pub fn drop_drags() {
+  presses.end_all()
+  editor.cancel()
+}
+
 fn run(action: Action, event: KeyEvent) {
-  // Otherwise a key's change would also save a drag that's only half done, or would remove the
-  // slider that was to save it.
-  if action is not :play { hold.cancel() }
+  if action is not :play { drop_drags() }
 
   match action {
     :play => player.toggle()

@@ -8,7 +8,6 @@ import ../rules/jet { Opening }
 import ../rules/plan { Outcome }
 import ../selection
 import ./gestures
-import ./hold
 import ./scale
 
 pub view Lanes() {
@@ -18,13 +17,10 @@ pub view Lanes() {
     id="lanes"
     tabindex="-1"
     style.height="{scale.height}px"
-    on.pointerdown={
-      hold.begin(event)
-      if event.target_is_self { gestures.press_lane(event) }
-    }
+    on.pointerdown={if event.target_is_self { gestures.press_lane(event) }}
     on.pointermove={gestures.drag(event)}
-    on.pointerup={gestures.release(event)}
-    on.pointercancel={gestures.cancel()}
+    on.pointerup={gestures.let_go(event)}
+    on.pointercancel={gestures.interrupt()}
     on.keydown={keys.press_on_lanes(event)}
   >
     <svg aria-hidden="true">

@@ -1,18 +1,11 @@
 // The row that marks each pin, and gives the tempo of the stretch that starts there.
-import page
 import ../editor
+import ../keys
 import ../pins
 import ../rules/pinning { Pin }
 import ../rules/units { Hundredths }
-import ./hold
+import ./presses { Press, Target }
 import ./scale
-
-// `x` and `time` are the pointer's and the pin's at the press.
-data Grip { pointer: Int, x: F64, time: Int }
-
-fn x_in_row(event: PointerEvent) -> F64 {
-  event.client_x - (page.rect("#pins") else panic("a pin is in the row")).x
-}
 
 pub view PinRow() {
   <div id="pins" tabindex="-1">
@@ -23,45 +16,42 @@ pub view PinRow() {
 }
 
 view Mark(pin: Pin, tempo: Hundredths) {
-  var grip: Grip? = none
-  var was_dragged = false
+  // The browser sends a click after a drag too, and after a press that a key has ended.
+  var was_click = true
 
-  // A press that's canceled is neither a drag nor a click, even if the button is still down.
-  task follow_hold {
-    run while @grip is some(held) and not hold.is_by(held.pointer)
+  fn is_this_pin(target: Target) -> Bool { target is :pin(held) and held.bar == pin.bar }
 
-    (@grip, @was_dragged) = (none, true)
+  fn own_press(event: PointerEvent) -> Press? {
+    press = try presses.of(event)
+    if is_this_pin(press.target) { press } else { none }
   }
 
+  // A second finger takes the pin from the first.
   fn grab(event: PointerEvent) {
-    if event.button != 0 { return }
-    hold.begin(event)
-    (@grip, @was_dragged) = (Grip { pointer: event.id, x: x_in_row(event), time: pin.time }, false)
+    if not presses.begin(event) { return }
+    presses.loosen(target => is_this_pin(target))
+    presses.take_hold(event, :pin(pin))
   }
 
   fn drag(event: PointerEvent) {
-    held = @grip else return
-    distance = x_in_row(event) - held.x
-
-    // A change in another tab may have dropped the draft since the last move.
-    is_dragging = if @was_dragged { editor.has_draft } else { distance.abs() >= hold.slack }
-    if held.pointer != event.id or not is_dragging { return }
-    @was_dragged = true
-    time = held.time + scale.time_at(distance)
+    press = own_press(event) else return
+    :pin(held) = press.target else return
+    to = presses.follow(event) else return
+    time = held.time + scale.time_at(to.x - press.from.x)
     editor.preview(show => show.pins = pinning.with_pin_near(show.pins, pin.bar, time))
   }
 
-  fn let_go(event: PointerEvent, is_kept: Bool) {
-    if @grip?.pointer != event.id { return }
-    @grip = none
-    if is_kept { editor.commit() } else { editor.cancel() }
+  fn let_go(event: PointerEvent) {
+    press = own_press(event)
+    @was_click = press?.is_drag == false
+    if press is not none { editor.commit() }
   }
 
   // The page's own Delete is for the selected cue.
-  fn press(event: KeyEvent) {
+  fn press_key(event: KeyEvent) {
     if event.key is not "Delete" | "Backspace" { return }
     event.stop_propagation()
-    hold.cancel()
+    keys.drop_drags()
     pins.remove(pin.bar)
   }
 
@@ -72,10 +62,10 @@ view Mark(pin: Pin, tempo: Hundredths) {
     style.left="{scale.x_of(pin.time)}px"
     on.pointerdown={grab(event)}
     on.pointermove={drag(event)}
-    on.pointerup={let_go(event, true)}
-    on.pointercancel={let_go(event, false)}
-    on.click={if event.click_count == 0 or not @was_dragged { pins.open_form(pin) }}
-    on.keydown={press(event)}
+    on.pointerup={let_go(event)}
+    on.pointercancel={if own_press(event) is not none { editor.cancel() }}
+    on.click={if event.click_count == 0 or @was_click { pins.open_form(pin) }}
+    on.keydown={press_key(event)}
   ></button>
   <span class="stretch" style.left="{scale.x_of(pin.time)}px">"{F64(tempo)} bpm"</span>
 }

@@ -7,10 +7,10 @@ import ../player
 import ../rules/beat
 import ../rules/nozzles { Nozzle }
 import ../selection
-import ./hold
 import ./lanes { Lanes }
 import ./music_row { MusicRow }
 import ./pin_row { PinRow }
+import ./presses
 import ./pump_graph { PumpGraph }
 import ./scale
 
@@ -26,13 +26,13 @@ pub view Tracks() {
     run while player.has_moved
 
     await next_draw()
-    await until not hold.is_on
+    await until not presses.are_held
     bring_into_view(document.element("div#tracks"), scale.x_of(player.time))
   }
 
   // The tracks are drawn afresh when the layout changes, and a drag can't go on across that.
   task drop_drag_on_leaving {
-    on_exit(() => if hold.is_on { hold.cancel() })
+    on_exit(() => presses.abandon())
     await until false
   }
 

@@ -77,11 +77,12 @@ test "Space starts Play in the middle of a drag, which goes on and is one step t
   hand.move_to(x + 60.0, y)
   hand.let_go()
   expect tab.is_visible("Pause")
-  expect saved(tab) == if is_pin {
-    Show { ..show, pins: pinned([(3, 7000)]) }
-  } else {
-    Show { ..show, cues: [burst(4, 12, 80)] }
-  }
+  expect saved(tab)
+    == if is_pin {
+      Show { ..show, pins: pinned([(3, 7000)]) }
+    } else {
+      Show { ..show, cues: [burst(4, 12, 80)] }
+    }
 
   tab.click("Undo")
   expect saved(tab) == show and tab.is_disabled("Undo")
@@ -99,18 +100,18 @@ test "a click during Play on an empty track, a pin or a grip isn't a drag" {
 }
 
 // Each kind of thing that can be pressed, and where it is on the lanes.
-table Target | x: F64 | y: F64 {
-  cue        | 720.0  | 132.0
-  peak       | 630.0  | 42.0
-  grip       | 733.0  | 192.0
-  pin        | 720.0  | -45.0
-  track      | 750.0  | 252.0
-  lead_in    | 60.0   | 252.0
+table Spot | x: F64 | y: F64 {
+  cue      | 720.0  | 132.0
+  peak     | 630.0  | 42.0
+  grip     | 733.0  | 192.0
+  pin      | 720.0  | -45.0
+  track    | 750.0  | 252.0
+  lead_in  | 60.0   | 252.0
 }
 
 type Ending = let_go | escape | delete | other_tab | interrupted | turned
 
-data Press { target: Target, is_finger: Bool, right: F64, down: F64, ending: Ending }
+data Trial { spot: Spot, is_finger: Bool, right: F64, down: F64, ending: Ending }
 
 fn one_of_each() -> Show {
   sweep = Cue { shape: :sweep(2, 4), nozzle: 0, step: 32, height: 50 }
@@ -118,14 +119,14 @@ fn one_of_each() -> Show {
 }
 
 // Holds a press from 14 s on, and gives the show that's saved after it.
-fn show_after(tab: BrowserTab, press: Press, is_playing: Bool) -> Show {
+fn show_after(tab: BrowserTab, trial: Trial, is_playing: Bool) -> Show {
   tab.store(:local, "show", json.encode(one_of_each()))
   tab.scroll_by(css("#tracks"), -5000.0, 0.0)
   seek(tab, 14.0)
   if is_playing { tab.click("Play") }
 
-  (x, y) = (100.0 + press.target.x, 81.0 + press.target.y)
-  if press.is_finger {
+  (x, y) = (100.0 + trial.spot.x, 81.0 + trial.spot.y)
+  if trial.is_finger {
     tab.finger_down(css("#tracks"), x, y)
   } else {
     tab.point_at(css("#tracks"), x, y)
@@ -133,14 +134,14 @@ fn show_after(tab: BrowserTab, press: Press, is_playing: Bool) -> Show {
   }
 
   wait(500ms)
-  expect (press, tab.bounding_box(css("#lanes")).x) == (press, 100.0)
-  if press.is_finger {
-    tab.finger_move(css("#tracks"), x + press.right, y + press.down)
+  expect (trial, tab.bounding_box(css("#lanes")).x) == (trial, 100.0)
+  if trial.is_finger {
+    tab.finger_move(css("#tracks"), x + trial.right, y + trial.down)
   } else {
-    tab.point_at(css("#tracks"), x + press.right, y + press.down)
+    tab.point_at(css("#tracks"), x + trial.right, y + trial.down)
   }
 
-  match press.ending {
+  match trial.ending {
     :let_go => {}
     :escape => tab.press("escape")
     :delete => tab.press("delete")
@@ -149,15 +150,15 @@ fn show_after(tab: BrowserTab, press: Press, is_playing: Bool) -> Show {
     :turned => tab.resize(720, 1280)
   }
 
-  if not press.is_finger {
+  if not trial.is_finger {
     tab.pointer_up()
-  } else if press.ending != :interrupted {
+  } else if trial.ending != :interrupted {
     tab.finger_up()
   }
 
   wait(200ms)
   if is_playing {
-    expect (press, shows_playhead(tab)) == (press, true)
+    expect (trial, shows_playhead(tab)) == (trial, true)
     tab.click("Pause")
   }
 
@@ -166,24 +167,24 @@ fn show_after(tab: BrowserTab, press: Press, is_playing: Bool) -> Show {
   expect tab.count(css(".cue")) == show.cues.size
   for position, cue in show.cues { expect tab.name_of(css("#cue-{position}")) == cue.name() }
   expect tab.name_of(css(".pin:last-of-type")) == show.pins[show.pins.size - 1].describe()
-  if press.ending == :turned { tab.resize(1280, 720) }
+  if trial.ending == :turned { tab.resize(1280, 720) }
   show
 }
 
 test "whatever is pressed and however that ends, Play changes nothing, and the tracks catch up" {
   set_time_limit(120s)
-  (target, is_finger) = (each(Target.all), each(false, true))
+  (spot, is_finger) = (each(Spot.all), each(false, true))
   tab = open_show(one_of_each())
   tab.resize(1280, 720)
-  var dice = random.new(2 * Int(target) + Int(is_finger))
+  var dice = random.new(2 * Int(spot) + Int(is_finger))
   for ending in Ending.all {
     if ending == :interrupted and not is_finger { continue }
 
     // A finger that goes far on an empty track scrolls it, and the press is then over.
-    reach = if is_finger and target is :track | :lead_in { 4 } else { 60 }
+    reach = if is_finger and spot is :track | :lead_in { 4 } else { 60 }
     (right, down) = (F64(dice.between(-reach, reach)), F64(dice.between(-reach, reach)))
-    press = Press { target, is_finger, right, down, ending }
-    expect (press, show_after(tab, press, true)) == (press, show_after(tab, press, false))
+    trial = Trial { spot, is_finger, right, down, ending }
+    expect (trial, show_after(tab, trial, true)) == (trial, show_after(tab, trial, false))
   }
 }
 
