@@ -1,8 +1,6 @@
 import test_tabs { BoundingBox, css, open_tab, role, wait }
-import ./pages {
-  choose_music, click_cell, open_cues, open_show, press_cell, release_at_cell, saved, seek,
-  spring_wav,
-}
+import ./hands { click_cell, drag_cells, seek }
+import ./pages { choose_music, open_cues, open_show, saved, spring_wav }
 import ./rules/cue { Cue }
 import ./rules/show { Show }
 import ./rules/sketches { burst, chord, pinned }
@@ -55,8 +53,7 @@ test "a show that fills all 200 bars can be edited and played" {
   set_time_limit(120s)
   cues = List.filled_by(1600, step => burst(step * 4 % 9, step, 20 + step * 35 % 100))
   tab = open_show(Show { tempo: 120, capacity: 2500, cues })
-  press_cell(tab, 0, 0)
-  release_at_cell(tab, 1, 2)
+  drag_cells(tab, [(0, 0), (1, 2)])
   tab.click("Play")
   wait(1s)
   expect tab.count(css(".cue")) == 1600 and saved(tab).cues[0] == burst(1, 2, 20)

@@ -1,5 +1,6 @@
 import test_tabs { BrowserTab }
-import ./pages { burst_and_pin, click_cell, open_on_laptop, saved }
+import ./hands { click_cell }
+import ./pages { burst_and_pin, open_on_laptop, saved }
 
 with test_tabs
 

@@ -1,6 +1,7 @@
 import json
 import test_tabs { BrowserTab, css, open_tab, role, wait }
-import ./pages { click_cell, open_cues, point_at_cell, press_cell, release_at_cell, saved, seek }
+import ./hands { click_cell, pull_cells, pull_slider_to_end, seek }
+import ./pages { open_cues, saved }
 import ./rules/cue { Cue, Light }
 import ./rules/sketches { burst }
 
@@ -60,20 +61,18 @@ test "keys alone change every part of a cue that's between two others, to any li
 
 test "Escape drops a cue that's being drawn, and puts back one that's being moved" {
   tab = open_cues([burst(2, 4, 50)])
-  press_cell(tab, 2, each(4, 12))
-  point_at_cell(tab, 3, 8)
+  hand = pull_cells(tab, [(2, each(4, 12)), (3, 8)])
   tab.press("escape")
-  release_at_cell(tab, 4, 9)
+  hand.let_go_at_cell(4, 9)
   expect tab.name_of(css(".cue")) == "Burst on West fan at bar 1, beat 3"
   expect tab.is_disabled("Undo")
 }
 
 test "deleting a cue in the middle of its drag leaves the others alone" {
   tab = open_cues([burst(2, 4, 50), burst(6, 4, 90)])
-  press_cell(tab, 2, 4)
-  point_at_cell(tab, 3, 8)
+  hand = pull_cells(tab, [(2, 4), (3, 8)])
   tab.press("delete")
-  release_at_cell(tab, 4, 9)
+  hand.let_go_at_cell(4, 9)
   expect saved(tab).cues == [burst(6, 4, 90)]
 }
 
@@ -111,21 +110,13 @@ test "undoing a deletion doesn't pass the selection to another cue" {
   expect saved(tab).cues == [burst(2, 4, 50), burst(6, 4, 90)]
 }
 
-// Takes hold of a slider and pulls it to its far end.
-fn pull(tab: BrowserTab, slider: Str) {
-  box = tab.bounding_box(slider)
-  tab.point_at(slider, box.width / 3.0, box.height / 2.0)
-  tab.pointer_down()
-  tab.point_at(slider, box.width - 2.0, box.height / 2.0)
-}
-
 test "Escape puts back a height that's being dragged" {
   tab = open_cues([burst(2, 4, 50)])
   click_cell(tab, 2, 4)
-  pull(tab, "Height")
+  hand = pull_slider_to_end(tab, "Height")
   expect tab.texts(css(".cue")) == ["12"]
   tab.press("escape")
-  tab.pointer_up()
+  hand.let_go()
   expect tab.texts(css(".cue")) == ["5"] and saved(tab).cues == [burst(2, 4, 50)]
 }
 
@@ -150,9 +141,9 @@ test "whatever key is pressed while a slider is held, what then shows has been s
   for key in general.map(it => it.keys.replace("mod", "ctrl").replace("plus", "=")) + ["1", "2"] {
     tab.store(:local, "show", json.encode(show))
     tab.press_in(css("#cue-0"), "enter")
-    pull(tab, slider)
+    hand = pull_slider_to_end(tab, slider)
     tab.press(key)
-    tab.pointer_up()
+    hand.let_go()
     expect (key, figures(tab)) == (key, figures(witness))
     if key is "space" | "?" {
       tab.press(if key == "?" { "escape" } else { key })

@@ -1,5 +1,6 @@
 import json
 import test_tabs { BrowserTab, css, open_blank_tab }
+import ./hands { over, over_lanes }
 import ./pages { saved }
 import ./rules/show { Show }
 import ./rules/sketches { burst }
@@ -38,13 +39,10 @@ test "on a phone that's on its side, swipes reach every track, and a tap places 
 
     // The finger starts near the foot of the window, on the tracks' names once they're there.
     y = F64(height) - 50.0 - tab.bounding_box(css("body")).y
-    tab.finger_down(css("body"), 6.0, y)
-    tab.finger_move(css("body"), 6.0, y - 100.0)
-    tab.finger_up()
+    over(tab, css("body"), pointer: :finger).drag([(6.0, y), (6.0, y - 100.0)])
   }
 
   expect seen.size == 9 and most >= 3
-  tab.finger_down(css("#lanes"), 240.0, 252.0)
-  tab.finger_up()
+  over_lanes(tab, pointer: :finger).click(240.0, 252.0)
   expect saved(tab).cues == [burst(8, 8, 70)]
 }

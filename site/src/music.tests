@@ -1,7 +1,7 @@
 import test_tabs { BrowserTab, css, open_tab, role, wait }
-import ./hands { over_lanes }
+import ./hands { over_lanes, seek }
 import ./pages {
-  burst_and_pin, choose_music, open_cues, open_on_laptop, open_show, saved, seek, spring_wav, wav,
+  burst_and_pin, choose_music, open_cues, open_on_laptop, open_show, saved, spring_wav, wav,
 }
 import ./rules/show { Show }
 import ./rules/sketches { burst, pinned }

@@ -1,4 +1,5 @@
-// What the page tests share.
+// How the page tests open a show, read back what's saved, and choose music. hands.tests has their
+// presses and drags.
 import json
 import test_tabs { BrowserTab, css, open_blank_tab }
 import ./rules/cue { Cue }
@@ -25,31 +26,6 @@ pub fn open_on_laptop(show: Show) -> BrowserTab {
   tab = open_show(show)
   tab.resize(1280, 720)
   tab
-}
-
-pub fn seek(tab: BrowserTab, seconds: F64) {
-  tab.point_at("Playhead", 60.0 * seconds, 12.0)
-  tab.pointer_down()
-  tab.pointer_up()
-}
-
-pub fn point_at_cell(tab: BrowserTab, nozzle: Int, step: Int) {
-  tab.point_at(css("#lanes"), F64(120 + 15 * step), F64(12 + 30 * nozzle))
-}
-
-pub fn press_cell(tab: BrowserTab, nozzle: Int, step: Int) {
-  point_at_cell(tab, nozzle, step)
-  tab.pointer_down()
-}
-
-pub fn release_at_cell(tab: BrowserTab, nozzle: Int, step: Int) {
-  point_at_cell(tab, nozzle, step)
-  tab.pointer_up()
-}
-
-pub fn click_cell(tab: BrowserTab, nozzle: Int, step: Int) {
-  press_cell(tab, nozzle, step)
-  tab.pointer_up()
 }
 
 pub fn saved(tab: BrowserTab) -> Show {

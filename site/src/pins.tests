@@ -1,6 +1,7 @@
 import csv
 import test_tabs { BrowserTab, css, open_tab, role, wait }
-import ./pages { open_cues, open_show, saved, seek }
+import ./hands { over_lanes, seek }
+import ./pages { open_cues, open_show, saved }
 import ./rules/show { Show }
 import ./rules/sketches { burst, pinned }
 
@@ -34,9 +35,7 @@ test "Pin the bar takes the nearest bar, or the earlier of two, and each is one 
   }
 
   expect saved(tab).pins == pinned([(2, 4100), (3, 6350), (4, 9300)])
-  tab.point_at(css("#lanes"), 60.0 * 7.825, 132.0)
-  tab.pointer_down()
-  tab.pointer_up()
+  over_lanes(tab).click(60.0 * 7.825, 132.0)
   expect saved(tab).cues == [burst(4, 20, 70)] and tab.texts(css(".times dd")).last() == "7.825 s"
   for _ in 0..2 { tab.click("Undo") }
   expect saved(tab).pins == pinned([(2, 4100), (3, 6350), (4, 9350)])

@@ -1,5 +1,6 @@
 import test_tabs { css }
-import ./pages { burst_and_pin, click_cell, open_on_laptop, saved }
+import ./hands { click_cell }
+import ./pages { burst_and_pin, open_on_laptop, saved }
 import ./rules/show { Show }
 import ./rules/sketches { burst }
 

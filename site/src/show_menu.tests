@@ -1,6 +1,7 @@
 import json
 import test_tabs { BrowserTab, css, open_tab }
-import ./pages { click_cell, open_cues, open_show, saved }
+import ./hands { click_cell }
+import ./pages { open_cues, open_show, saved }
 import ./rules/sketches { burst, pinned }
 
 with test_tabs

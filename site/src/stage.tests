@@ -1,5 +1,6 @@
 import test_tabs { BrowserTab, TestColor, css, wait }
-import ./pages { open_cues, open_show, seek }
+import ./hands { seek }
+import ./pages { open_cues, open_show }
 import ./rules/breeze { Breeze }
 import ./rules/park { Spot }
 import ./rules/show { Show }

@@ -1,5 +1,6 @@
 import test_tabs { css }
-import ../pages { click_cell, open_cues, open_show, saved }
+import ../hands { click_cell }
+import ../pages { open_cues, open_show, saved }
 import ../rules/show { Show }
 import ../rules/sketches { burst }
 

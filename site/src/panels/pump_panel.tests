@@ -1,6 +1,7 @@
 import csv
 import test_tabs { css, open_tab, role }
-import ../pages { click_cell, open_cues, open_show, saved }
+import ../hands { click_cell }
+import ../pages { open_cues, open_show, saved }
 import ../rules/cue { Cue }
 import ../rules/nozzles
 import ../rules/show { Show }

@@ -2,6 +2,7 @@
 import json
 import random
 import test_tabs { css }
+import ../hands { over_lanes }
 import ../pages { open_show, saved }
 import ../rules/cue { Cue, Kind, Shape }
 import ../rules/show { Show }
@@ -95,10 +96,7 @@ test "wherever a press starts and ends, its cue ends up as the model says" {
 
     tab.store(:local, "show", json.encode(before))
     tab.scroll_by(css("#tracks"), -5000.0, 0.0)
-    tab.point_at(css("#lanes"), press.x, press.y)
-    tab.pointer_down()
-    for point in path { tab.point_at(css("#lanes"), point.x, point.y) }
-    tab.pointer_up()
+    over_lanes(tab).drag(([press] + path).map(point => (point.x, point.y)))
     expect (job, press, path, saved(tab).cues) == (job, press, path, [expected(job, press, path)])
   }
 }

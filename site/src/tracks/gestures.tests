@@ -1,10 +1,7 @@
 import json
 import test_tabs { BrowserTab, css, open_tab, role }
-import ../hands { over_lanes }
-import ../pages {
-  burst_and_pin, click_cell, open_cues, open_on_laptop, open_show, point_at_cell, press_cell,
-  release_at_cell, saved, seek,
-}
+import ../hands { click_cell, drag_cells, mouse_or_finger, over_lanes, pull_cells, seek }
+import ../pages { burst_and_pin, open_cues, open_on_laptop, open_show, saved }
 import ../rules/cue { Shape }
 import ../rules/show { Show }
 import ../rules/sketches { burst, pinned }
@@ -25,16 +22,12 @@ test "a click places a burst, shows its peak, and is kept after a reload" {
 test "plumes and sweeps end where they're dragged to, and can be stretched later" {
   tab = open_cues([])
   tab.click("Plume")
-  press_cell(tab, 0, 2)
-  release_at_cell(tab, 1, 9)
+  drag_cells(tab, [(0, 2), (1, 9)])
   tab.click("Sweep")
-  press_cell(tab, 7, 10)
-  release_at_cell(tab, 3, 16)
+  drag_cells(tab, [(7, 10), (3, 16)])
   expect saved(tab).cues.map(it => (it.nozzle, it.shape)) == [(0, :plume(7)), (7, :sweep(3, 6))]
-  press_cell(tab, 0, 10)
-  release_at_cell(tab, 0, 13)
-  press_cell(tab, 3, 16)
-  release_at_cell(tab, 8, 12)
+  drag_cells(tab, [(0, 10), (0, 13)])
+  drag_cells(tab, [(3, 16), (8, 12)])
   expect saved(tab).cues.map(it => (it.step, it.shape)) == [(2, :plume(10)), (10, :sweep(8, 2))]
 }
 
@@ -42,9 +35,7 @@ test "a whole drag is one step to undo, and a click on a cue is none" {
   tab = open_cues([burst(2, 4, 50)])
   click_cell(tab, 2, 4)
   expect tab.is_disabled("Undo")
-  press_cell(tab, 2, 4)
-  point_at_cell(tab, 3, 6)
-  release_at_cell(tab, 10, 9)
+  drag_cells(tab, [(2, 4), (3, 6), (10, 9)])
   expect saved(tab).cues == [burst(8, 9, 50)]
   tab.click("Undo")
   expect saved(tab).cues == [burst(2, 4, 50)] and tab.is_disabled("Undo")
@@ -54,16 +45,13 @@ test "a whole drag is one step to undo, and a click on a cue is none" {
 
 test "a finger places a cue by a tap, but not by a scroll, and an interrupted drag is dropped" {
   tab = open_cues([])
-  tab.finger_down(css("#lanes"), 180.0, 12.0)
-  tab.finger_up()
-  tab.finger_down(css("#lanes"), 180.0, 12.0)
-  tab.finger_move(css("#lanes"), 240.0, 42.0)
+  finger = over_lanes(tab, pointer: :finger)
+  finger.click(180.0, 12.0)
+  finger.pull([(180.0, 12.0), (240.0, 42.0)])
   expect tab.name_of(css(".cue")) == "Burst on West spire at bar 2, beat 1"
   tab.cancel_touch()
   expect tab.name_of(css(".cue")) == "Burst on West arch at bar 1, beat 3"
-  tab.finger_down(css("#lanes"), 500.0, 100.0)
-  tab.finger_move(css("#lanes"), 400.0, 100.0)
-  tab.finger_up()
+  finger.drag([(500.0, 100.0), (400.0, 100.0)])
   expect saved(tab).cues == [burst(0, 4, 70)]
 }
 
@@ -71,9 +59,9 @@ test "two tabs edit one show, and neither a drag nor Undo erases the other's wor
   tab = open_cues([])
   other = open_tab("/")
   click_cell(tab, 0, 0)
-  press_cell(tab, 1, 4)
+  hand = pull_cells(tab, [(1, 4)])
   click_cell(other, 2, 8)
-  release_at_cell(tab, 1, 6)
+  hand.let_go_at_cell(1, 6)
   expect saved(tab).cues == [burst(0, 0, 70), burst(2, 8, 70)]
   expect tab.count(css(".cue")) == 2 and tab.is_disabled("Undo")
 }
@@ -144,8 +132,7 @@ test "the browser asks before a show that it couldn't save is left, and only the
 
 test "a sweep can be picked up by any of its peaks" {
   tab = open_cues([Cue { shape: :sweep(4, 8), nozzle: 0, step: 0, height: 50 }])
-  press_cell(tab, 2, 4)
-  release_at_cell(tab, 3, 7)
+  drag_cells(tab, [(2, 4), (3, 7)])
   expect saved(tab).cues.map(it => it.name())
     == ["Sweep from West spire to East lily at bar 1, beat 2½"]
 }
@@ -153,26 +140,13 @@ test "a sweep can be picked up by any of its peaks" {
 test "a burst can be pulled out from under a plume, even one that's selected" {
   tab = open_cues([burst(0, 4, 50), Cue { shape: :plume(8), nozzle: 0, step: 0, height: 50 }])
   click_cell(tab, 0, 0)
-  press_cell(tab, 0, 4)
-  release_at_cell(tab, 1, 4)
+  drag_cells(tab, [(0, 4), (1, 4)])
   expect saved(tab).cues.map(it => it.nozzle) == [1, 0]
-}
-
-// Clicks or taps this point of the lanes.
-fn touch(tab: BrowserTab, x: F64, y: F64, is_finger: Bool) {
-  if is_finger {
-    tab.finger_down(css("#lanes"), x, y)
-    tab.finger_up()
-  } else {
-    tab.point_at(css("#lanes"), x, y)
-    tab.pointer_down()
-    tab.pointer_up()
-  }
 }
 
 test "a click or a tap just below a burst selects it, and places nothing" {
   tab = open_cues([burst(4, 8, 80)])
-  touch(tab, 240.0, 132.0 + 13.0, each(false, true))
+  over_lanes(tab, pointer: each(mouse_or_finger)).click(240.0, 132.0 + 13.0)
   expect saved(tab).cues == [burst(4, 8, 80)] and tab.is_disabled("Undo")
   expect tab.count(css(".cue")) == 1 and tab.attribute(css(".cue"), "aria-pressed") == "true"
 }
@@ -180,21 +154,16 @@ test "a click or a tap just below a burst selects it, and places nothing" {
 test "a click or a tap in bar 203 places nothing" {
   tab = open_cues([burst(4, 1599, 80)])
   tab.press_in(css("#cue-0"), "enter")
-  touch(tab, 120.0 + 15.0 * 1618.0, 12.0, each(false, true))
+  over_lanes(tab, pointer: each(mouse_or_finger)).click(120.0 + 15.0 * 1618.0, 12.0)
   expect saved(tab).cues == [burst(4, 1599, 80)] and tab.is_disabled("Undo")
 }
 
 test "a drag from just beside a cue moves it, but a finger that scrolls from there does nothing" {
   // The cue is at 480 pixels. Chromium would take a finger that's any nearer as being on it.
   tab = open_show(Show { tempo: 40, cues: [burst(4, 8, 80)] })
-  tab.finger_down(css("#lanes"), 501.0, 149.0)
-  tab.finger_move(css("#lanes"), 401.0, 149.0)
-  tab.finger_up()
+  over_lanes(tab, pointer: :finger).drag([(501.0, 149.0), (401.0, 149.0)])
   expect saved(tab).cues == [burst(4, 8, 80)] and tab.is_visible("Your next burst")
-  tab.point_at(css("#lanes"), 501.0, 149.0)
-  tab.pointer_down()
-  tab.point_at(css("#lanes"), 591.0, 149.0)
-  tab.pointer_up()
+  over_lanes(tab).drag([(501.0, 149.0), (591.0, 149.0)])
   expect saved(tab).cues == [burst(4, 10, 80)]
 }
 
@@ -202,7 +171,7 @@ fn starts(tab: BrowserTab) -> List<(Int, Int)> { saved(tab).cues.map(it => (it.n
 
 test "around any cue, a click or a tap selects what starts in its cell, or else places a cue there" {
   set_time_limit(120s)
-  is_finger = each(false, true)
+  pointer = each(mouse_or_finger)
   shapes: List<Shape> = [:burst, :plume(2), :sweep(8, 4)]
   cues = List.filled_by(3, i => Cue { shape: shapes[i], nozzle: 3 * i, step: 4, height: 50 })
 
@@ -212,10 +181,10 @@ test "around any cue, a click or a tap selects what starts in its cell, or else 
   for cue in cues {
     for (x, y) in [(279, 12), (276, 12), (300, 0), (321, 29), (324, 29), (300, 31)] {
       // That's just under the plume's body, and Chromium moves a finger onto it.
-      if is_finger and cue.kind() == :plume and x == 324 { continue }
+      if pointer == :finger and cue.kind() == :plume and x == 324 { continue }
       kind += 1
       tab.press(["b", "s", "p"][kind % 3])
-      touch(tab, F64(x), F64(30 * cue.nozzle + y) + 0.5, is_finger)
+      over_lanes(tab, pointer: pointer).click(F64(x), F64(30 * cue.nozzle + y) + 0.5)
       cell = (cue.nozzle + y / 30, (x - 120 + 22) / 45)
       is_taken = cell == (cue.nozzle, cue.step)
       expect starts(tab)[3..] == if is_taken { [] } else { [cell] }
@@ -241,7 +210,8 @@ test "however a cue is placed, it can go in bar 200 up to its very end, and nowh
     match way {
       "name" => tab.click("Place on West arch")
       "key" => tab.press("1")
-      else => touch(tab, x, 12.0, way == "tap")
+      "tap" => over_lanes(tab, pointer: :finger).click(x, 12.0)
+      else => over_lanes(tab).click(x, 12.0)
     }
 
     expect starts(tab)[1..] == if x < 24_120.0 { [(0, 1599)] } else { [] }
@@ -252,13 +222,10 @@ test "the grid, a click, a drag and the playhead's steps all follow the pins" {
   // Bar 1 starts at 180 pixels, and a step is 30 of them. From bar 2, at 420, it's 15.
   tab = open_show(Show { tempo: 120, pins: pinned([(1, 3000), (2, 7000)]) })
   expect tab.attribute(css(".bars"), "d")?.starts_with("M180 0V270M420 0V270M540 0V270") == true
-  for x in [140.0, 355.0] { touch(tab, x, 12.0, false) }
+  for x in [140.0, 355.0] { over_lanes(tab).click(x, 12.0) }
   expect saved(tab).cues == [burst(0, 6, 70)] and tab.texts(role(:timer)) == ["6.000 s"]
 
-  tab.point_at(css("#lanes"), 360.0, 12.0)
-  tab.pointer_down()
-  tab.point_at(css("#lanes"), 480.0, 12.0)
-  tab.pointer_up()
+  over_lanes(tab).drag([(360.0, 12.0), (480.0, 12.0)])
   expect saved(tab).cues == [burst(0, 12, 70)]
 
   seek(tab, 6.0)
@@ -268,44 +235,34 @@ test "the grid, a click, a drag and the playhead's steps all follow the pins" {
   }
 }
 
-// Presses the first of these points of the lanes, goes through the rest, and lets go.
-fn trace_path(tab: BrowserTab, path: [(Int, Int)]) {
-  for i, point in path {
-    tab.point_at(css("#lanes"), F64(point.0), F64(point.1))
-    if i == 0 { tab.pointer_down() }
-  }
-
-  tab.pointer_up()
-}
-
 // In the next four tests, bar 2's line is at 240 pixels, and bar 3's at 360.
 test "a new sweep ends on the track where it's let go" {
-  (from, to) = each((27, 90 + 11), (3, 90 + 22))
+  (from, to) = each((27.0, 90.0 + 11.0), (3.0, 90.0 + 22.0))
   tab = open_cues([])
   tab.click("Sweep")
-  trace_path(tab, [(240, from), (360, to)])
+  over_lanes(tab).drag([(240.0, from), (360.0, to)])
   expect saved(tab).cues == [Cue { shape: :sweep(3, 8), nozzle: 0, step: 8, height: 70 }]
 }
 
 test "a burst that's drawn or moved within Crown's track stays on it" {
   tab = open_cues([])
-  trace_path(tab, [(240, 120 + 5), (360, 120 + 22)])
+  over_lanes(tab).drag([(240.0, 120.0 + 5.0), (360.0, 120.0 + 22.0)])
   expect saved(tab).cues == [burst(4, 16, 70)]
-  trace_path(tab, [(360, 120 + 6), (360, 120 + 24)])
+  over_lanes(tab).drag([(360.0, 120.0 + 6.0), (360.0, 120.0 + 24.0)])
   expect saved(tab).cues == [burst(4, 16, 70)]
 }
 
 test "a plume that's drawn from just after one bar line to just before the next fills the bar" {
   tab = open_cues([])
   tab.click("Plume")
-  trace_path(tab, [(246, 12), (354, 12)])
+  over_lanes(tab).drag([(246.0, 12.0), (354.0, 12.0)])
   expect saved(tab).cues == [Cue { shape: :plume(8), nozzle: 0, step: 8, height: 70 }]
 }
 
 test "a click that strays over a track's edge places the usual sweep" {
   tab = open_cues([])
   tab.click("Sweep")
-  trace_path(tab, [(246, 28), (249, 31)])
+  over_lanes(tab).drag([(246.0, 28.0), (249.0, 31.0)])
   expect saved(tab).cues == [Cue { shape: :sweep(8, 8), nozzle: 0, step: 8, height: 70 }]
 }
 

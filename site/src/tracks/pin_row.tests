@@ -1,5 +1,5 @@
 import json
-import test_tabs { BrowserTab, css }
+import test_tabs { css }
 import ../hands { over_pins }
 import ../pages { burst_and_pin, open_on_laptop, open_show, saved }
 import ../rules/show { Show }
@@ -10,23 +10,18 @@ with test_tabs
 // Bar 1's pin is at 120 pixels, and bar 3's at 360.
 fn two_pins() -> Show { Show { tempo: 120, pins: pinned([(3, 6000)]) } }
 
-fn pull(tab: BrowserTab, from: F64, through: [F64]) {
-  tab.point_at(css("#pins"), from, 10.0)
-  tab.pointer_down()
-  for x in through { tab.point_at(css("#pins"), x, 10.0) }
-}
-
 test "a dragged pin follows the pointer, stops at its limits, and is one step to undo" {
   tab = open_show(two_pins())
+  hand = over_pins(tab)
   for (from, to, bar, time) in [
     (120.0, 800.0, 1, 3600),
     (365.0, 425.0, 3, 7000),
     (360.0, 10.0, 3, 4400),
     (360.0, 850.0, 3, 14_000),
   ] {
-    pull(tab, from, [300.0, to])
+    hand.pull([(from, 0.0), (300.0, 0.0), (to, 0.0)])
     expect saved(tab) == two_pins()
-    tab.pointer_up()
+    hand.let_go()
     expect saved(tab).pins == pinned([(3, 6000), (bar, time)]) and tab.count(css("form")) == 0
     tab.click("Undo")
     expect saved(tab) == two_pins() and tab.is_disabled("Undo")
@@ -35,8 +30,7 @@ test "a dragged pin follows the pointer, stops at its limits, and is one step to
 
 test "a click that wobbles opens the pin's form, and doesn't move it" {
   tab = open_show(two_pins())
-  pull(tab, 360.0, [each(362.0, 364.0, 356.0)])
-  tab.pointer_up()
+  over_pins(tab).drag([(360.0, 0.0), (each(362.0, 364.0, 356.0), 0.0)])
   expect tab.value("Time (s)") == "6.000" and saved(tab) == two_pins()
 }
 
@@ -60,15 +54,15 @@ test "a press on a pin that Escape has ended doesn't open its form" {
 
 test "a press on a pin is a drag once it has strayed 5 pixels, even if it comes back" {
   tab = open_show(two_pins())
-  pull(tab, 360.0, [365.0, 363.0])
-  tab.pointer_up()
+  over_pins(tab).drag([(360.0, 0.0), (365.0, 0.0), (363.0, 0.0)])
   expect saved(tab).pins == pinned([(3, 6050)]) and tab.count(css("form")) == 0
 }
 
 test "Escape, or another tab's change, ends a pin's drag" {
   tab = open_show(two_pins())
   kept = each(two_pins(), Show { tempo: 120 }, Show { ..two_pins(), name: "Theirs" })
-  pull(tab, 360.0, [420.0])
+  hand = over_pins(tab)
+  hand.pull([(360.0, 0.0), (420.0, 0.0)])
   expect tab.texts(css(".stretch"))[0] == "96 bpm"
   if kept == two_pins() {
     tab.press("escape")
@@ -76,8 +70,8 @@ test "Escape, or another tab's change, ends a pin's drag" {
     tab.store(:local, "show", json.encode(kept))
   }
 
-  tab.point_at(css("#pins"), 480.0, 10.0)
-  tab.pointer_up()
+  hand.move_to(480.0, 0.0)
+  hand.let_go()
   expect saved(tab) == kept and tab.texts(css(".stretch"))[0] == "120 bpm"
 }
 
@@ -97,7 +91,7 @@ test "two fingers drag two pins at once, and a second finger on the same pin tak
   (x, pins) = each((120.0, pinned([(3, 8000), (1, 2500)])), (360.0, pinned([(3, 6500)])))
   tab = open_show(two_pins())
   (first, second) = (over_pins(tab, pointer: :finger), over_pins(tab, pointer: :second_finger))
-  first.pull([(360.0, 0.0)])
+  first.press(360.0, 0.0)
   second.pull([(x, 0.0), (x + 30.0, 0.0)])
   first.move_to(480.0, 0.0)
   first.let_go()
@@ -108,13 +102,11 @@ test "two fingers drag two pins at once, and a second finger on the same pin tak
 test "a finger drags a pin, and a tap then opens its form" {
   tab = open_show(two_pins())
   tab.resize(390, 800)
-  tab.finger_down(css("#pins"), 120.0, 10.0)
-  tab.finger_move(css("#pins"), 200.0, 10.0)
+  finger = over_pins(tab, pointer: :finger)
+  finger.pull([(120.0, 0.0), (200.0, 0.0)])
   tab.cancel_touch()
   expect tab.texts(css(".stretch"))[0] == "120 bpm"
-  tab.finger_down(css("#pins"), 120.0, 10.0)
-  tab.finger_move(css("#pins"), 180.0, 10.0)
-  tab.finger_up()
+  finger.drag([(120.0, 0.0), (180.0, 0.0)])
   expect saved(tab).pins == pinned([(3, 6000), (1, 3000)])
   tab.tap("Bar 1 is pinned at 3.000 s")
   form = tab.bounding_box(css("form"))
@@ -125,8 +117,9 @@ test "the tracks stay put while the last pin is dragged back from their end" {
   tab = open_show(Show { tempo: 120, pins: pinned([(20, 40_000)]) })
   tab.scroll_by(css("#tracks"), 5000.0, 0.0)
   left = tab.bounding_box(css("#pins")).x
-  pull(tab, 2400.0, [2370.0, 2340.0])
+  hand = over_pins(tab)
+  hand.pull([(2400.0, 0.0), (2370.0, 0.0), (2340.0, 0.0)])
   expect tab.bounding_box(css("#pins")).x == left
-  tab.pointer_up()
+  hand.let_go()
   expect saved(tab).pins == pinned([(20, 39_000)])
 }

@@ -1,8 +1,8 @@
 import json
 import random
 import test_tabs { BrowserTab, css, open_blank_tab, role, wait }
-import ../hands { over_lanes, over_pins }
-import ../pages { burst_and_pin, open_on_laptop, open_show, saved, seek }
+import ../hands { Hand, Pointer, mouse_or_finger, over_lanes, over_pins, over_tracks, seek }
+import ../pages { burst_and_pin, open_on_laptop, open_show, saved }
 import ../rules/cue { Cue }
 import ../rules/show { Show }
 import ../rules/sketches { burst, pinned }
@@ -21,21 +21,18 @@ fn with_pin_and_plume() -> Show {
 
 // The playhead is left at 14 s, a third of a second before it reaches the edge.
 fn open_playing(show: Show) -> BrowserTab {
-  tab = open_show(show)
-  tab.resize(1280, 720)
+  tab = open_on_laptop(show)
   seek(tab, 13.0)
   tab.click("Play")
   wait(1s)
   tab
 }
 
-// Points to where this point of the lanes is before they've scrolled, as a hand would.
-fn aim(tab: BrowserTab, x: F64, y: F64) { tab.point_at(css("#tracks"), 100.0 + x, 81.0 + y) }
-
-fn press_for_a_second(tab: BrowserTab, x: F64, y: F64) {
-  aim(tab, x, y)
-  tab.pointer_down()
+fn press_for_a_second(tab: BrowserTab, x: F64, y: F64) -> Hand {
+  hand = over_tracks(tab)
+  hand.press(x, y)
   wait(1s)
+  hand
 }
 
 fn shows_playhead(tab: BrowserTab) -> Bool {
@@ -45,9 +42,9 @@ fn shows_playhead(tab: BrowserTab) -> Bool {
 test "a press that's held during Play moves a cue only as far as the pointer goes" {
   (slip, step) = each((1.0, 40), (15.0, 41))
   tab = open_playing(crown())
-  press_for_a_second(tab, 720.0, 132.0)
-  aim(tab, 720.0 + slip, 132.0)
-  tab.pointer_up()
+  hand = press_for_a_second(tab, 720.0, 132.0)
+  hand.move_to(720.0 + slip, 132.0)
+  hand.let_go()
   expect saved(tab).cues == [burst(4, step, 70), burst(4, 200, 70)]
   expect tab.attribute(css("#cue-0"), "aria-pressed") == "true"
   expect tab.is_disabled("Undo") == (step == 40)
@@ -58,12 +55,12 @@ test "a press that's held during Play moves a cue only as far as the pointer goe
 
 test "Escape ends a press during Play, and the tracks follow the playhead again" {
   tab = open_playing(crown())
-  press_for_a_second(tab, 720.0, 132.0)
-  aim(tab, 735.0, 132.0)
+  hand = press_for_a_second(tab, 720.0, 132.0)
+  hand.move_to(735.0, 132.0)
   expect not shows_playhead(tab)
   tab.press("escape")
   expect shows_playhead(tab)
-  tab.pointer_up()
+  hand.let_go()
   expect saved(tab) == crown() and shows_playhead(tab)
 }
 
@@ -93,9 +90,9 @@ test "a click during Play on an empty track, a pin or a grip isn't a drag" {
   (x, y, placed) =
     each((720.0, 42.0, [burst(1, 40, 70)].list()), (720.0, -45.0, []), (733.0, 192.0, []))
   tab = open_playing(show)
-  press_for_a_second(tab, x, y)
-  aim(tab, x + 1.0, y)
-  tab.pointer_up()
+  hand = press_for_a_second(tab, x, y)
+  hand.move_to(x + 1.0, y)
+  hand.let_go()
   expect saved(tab) == Show { ..show, cues: show.cues + placed }
 }
 
@@ -111,7 +108,7 @@ table Spot | x: F64 | y: F64 {
 
 type Ending = let_go | escape | delete | other_tab | interrupted | turned
 
-data Trial { spot: Spot, is_finger: Bool, right: F64, down: F64, ending: Ending }
+data Trial { spot: Spot, pointer: Pointer, right: F64, down: F64, ending: Ending }
 
 fn one_of_each() -> Show {
   sweep = Cue { shape: :sweep(2, 4), nozzle: 0, step: 32, height: 50 }
@@ -125,22 +122,11 @@ fn show_after(tab: BrowserTab, trial: Trial, is_playing: Bool) -> Show {
   seek(tab, 14.0)
   if is_playing { tab.click("Play") }
 
-  (x, y) = (100.0 + trial.spot.x, 81.0 + trial.spot.y)
-  if trial.is_finger {
-    tab.finger_down(css("#tracks"), x, y)
-  } else {
-    tab.point_at(css("#tracks"), x, y)
-    tab.pointer_down()
-  }
-
+  hand = over_tracks(tab, pointer: trial.pointer)
+  hand.press(trial.spot.x, trial.spot.y)
   wait(500ms)
   expect (trial, tab.bounding_box(css("#lanes")).x) == (trial, 100.0)
-  if trial.is_finger {
-    tab.finger_move(css("#tracks"), x + trial.right, y + trial.down)
-  } else {
-    tab.point_at(css("#tracks"), x + trial.right, y + trial.down)
-  }
-
+  hand.move_to(trial.spot.x + trial.right, trial.spot.y + trial.down)
   match trial.ending {
     :let_go => {}
     :escape => tab.press("escape")
@@ -150,12 +136,7 @@ fn show_after(tab: BrowserTab, trial: Trial, is_playing: Bool) -> Show {
     :turned => tab.resize(720, 1280)
   }
 
-  if not trial.is_finger {
-    tab.pointer_up()
-  } else if trial.ending != :interrupted {
-    tab.finger_up()
-  }
-
+  if trial.ending != :interrupted { hand.let_go() }
   wait(200ms)
   if is_playing {
     expect (trial, shows_playhead(tab)) == (trial, true)
@@ -173,17 +154,16 @@ fn show_after(tab: BrowserTab, trial: Trial, is_playing: Bool) -> Show {
 
 test "whatever is pressed and however that ends, Play changes nothing, and the tracks catch up" {
   set_time_limit(120s)
-  (spot, is_finger) = (each(Spot.all), each(false, true))
-  tab = open_show(one_of_each())
-  tab.resize(1280, 720)
-  var dice = random.new(2 * Int(spot) + Int(is_finger))
+  (spot, pointer) = (each(Spot.all), each(mouse_or_finger))
+  tab = open_on_laptop(one_of_each())
+  var dice = random.new(2 * Int(spot) + Int(pointer))
   for ending in Ending.all {
-    if ending == :interrupted and not is_finger { continue }
+    if ending == :interrupted and pointer == :mouse { continue }
 
     // A finger that goes far on an empty track scrolls it, and the press is then over.
-    reach = if is_finger and spot is :track | :lead_in { 4 } else { 60 }
+    reach = if pointer == :finger and spot is :track | :lead_in { 4 } else { 60 }
     (right, down) = (F64(dice.between(-reach, reach)), F64(dice.between(-reach, reach)))
-    trial = Trial { spot, is_finger, right, down, ending }
+    trial = Trial { spot, pointer, right, down, ending }
     expect (trial, show_after(tab, trial, true)) == (trial, show_after(tab, trial, false))
   }
 }
@@ -193,11 +173,11 @@ test "the wheel scrolls the tracks during a drag, and takes the cue or the pin w
   show = with_pin_and_plume()
   tab = open_playing(show)
   if not is_playing { tab.click("Pause") }
-  press_for_a_second(tab, 720.0, if is_pin { -45.0 } else { 132.0 })
+  hand = press_for_a_second(tab, 720.0, if is_pin { -45.0 } else { 132.0 })
   tab.scroll_by(css("#tracks"), 60.0, 0.0)
   wait(500ms)
-  aim(tab, 720.0, if is_pin { -45.0 } else { 132.0 })
-  tab.pointer_up()
+  hand.move_to(720.0, if is_pin { -45.0 } else { 132.0 })
+  hand.let_go()
   expect (saved(tab).pins[1].time, saved(tab).cues[0].step)
     == if is_pin { (13_000, 40) } else { (12_000, 44) }
 }
@@ -206,21 +186,21 @@ test "a press doesn't send the tracks back to a playhead that hasn't moved" {
   tab = open_show(with_pin_and_plume())
   seek(tab, 1.0)
   tab.scroll_by(css("#tracks"), 300.0, 0.0)
-  press_for_a_second(tab, 420.0, -45.0)
-  aim(tab, 480.0, -45.0)
-  tab.pointer_up()
+  hand = press_for_a_second(tab, 420.0, -45.0)
+  hand.move_to(480.0, -45.0)
+  hand.let_go()
   expect saved(tab).pins[1].time == 13_000 and tab.bounding_box(css("#lanes")).x == -200.0
 }
 
 test "a click or a tap on a pin opens its form, though the tracks then catch up" {
   tab = open_playing(with_pin_and_plume())
   if each(false, true) {
-    tab.finger_down(css("#pins"), 720.0, 10.0)
+    finger = over_pins(tab, pointer: :finger)
+    finger.press(720.0, 0.0)
     wait(500ms)
-    tab.finger_up()
+    finger.let_go()
   } else {
-    press_for_a_second(tab, 720.0, -45.0)
-    tab.pointer_up()
+    press_for_a_second(tab, 720.0, -45.0).let_go()
   }
 
   wait(200ms)

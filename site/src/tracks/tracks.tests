@@ -1,8 +1,9 @@
 import test_tabs { css, role, wait }
-import ../pages { open_cues, open_show, seek }
+import ../hands { seek }
+import ../pages { open_cues, open_show }
+import ../rules/cue { Cue, Shape }
 import ../rules/show { Show }
 import ../rules/sketches { burst, chord }
-import ../rules/cue { Cue, Shape }
 
 with test_tabs
 
