@@ -1,7 +1,6 @@
-import json
 import test_tabs { BrowserTab, css, open_tab, role, wait }
 import ./hands { click_cell, pull_cells, pull_slider_to_end, seek }
-import ./pages { open_cues, saved }
+import ./pages { open_cues, saved, store_show }
 import ./rules/cue { Cue, Light }
 import ./rules/sketches { burst }
 
@@ -139,7 +138,7 @@ test "whatever key is pressed while a slider is held, what then shows has been s
   (show, witness) = (saved(tab), open_tab("/"))
   for it in [tab, witness] { it.click(check) }
   for key in general.map(it => it.keys.replace("mod", "ctrl").replace("plus", "=")) + ["1", "2"] {
-    tab.store(:local, "show", json.encode(show))
+    store_show(tab, show)
     tab.press_in(css("#cue-0"), "enter")
     hand = pull_slider_to_end(tab, slider)
     tab.press(key)

@@ -1,7 +1,6 @@
-import json
 import test_tabs { BrowserTab, css, open_blank_tab }
 import ./hands { over, over_lanes }
-import ./pages { saved }
+import ./pages { saved, store_show }
 import ./rules/show { Show }
 import ./rules/sketches { burst }
 
@@ -27,7 +26,7 @@ test "on a phone that's on its side, swipes reach every track, and a tap places 
   (width, height) = each((915, 412), (932, 430), (874, 402), (1024, 500), (844, 390))
   tab = open_blank_tab()
   tab.add_touch_screen()
-  tab.store(:local, "show", json.encode(Show { tempo: 120 }))
+  store_show(tab, Show { tempo: 120 })
   tab.resize(width, height)
   tab.visit("/")
   var seen = Set<Int>(), most = 0

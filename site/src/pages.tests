@@ -6,9 +6,14 @@ import ./rules/cue { Cue }
 import ./rules/show { Show }
 import ./rules/sketches { burst, pinned }
 
+// Saves a show as another tab would. A page that's asleep doesn't hear of it.
+pub fn store_show(tab: BrowserTab, show: Show, is_heard: Bool = true) {
+  tab.store(:local, "show", json.encode(show), is_heard: is_heard)
+}
+
 pub fn open_show(show: Show) -> BrowserTab {
   tab = open_blank_tab()
-  tab.store(:local, "show", json.encode(show))
+  store_show(tab, show)
   tab.visit("/")
   tab.set_frame_rate(10)
   tab

@@ -1,7 +1,6 @@
-import json
 import test_tabs { BrowserTab, css, open_tab }
 import ./hands { click_cell }
-import ./pages { open_cues, open_show, saved }
+import ./pages { open_cues, open_show, saved, store_show }
 import ./rules/sketches { burst, pinned }
 
 with test_tabs
@@ -90,7 +89,7 @@ test "however a show is replaced, it outlasts a reload unless its designer chose
   (way, next) = each(ways)
   tab = open_show(spring())
   for answer in ["Cancel", "escape", "reload", "Replace it", "Save as a file and go on"] {
-    tab.store(:local, "show", json.encode(spring()))
+    store_show(tab, spring())
     replace_by(tab, way)
     expect saved(tab) == spring()
     expect tab.texts(css("dialog h2")) == ["Replace “Spring”?"]
@@ -126,7 +125,7 @@ test "it asks about any show that has work in it, and about no other" {
 
   tab = open_cues([])
   for show in spared + worked_on {
-    tab.store(:local, "show", json.encode(show))
+    store_show(tab, show)
     replace_by(tab, way)
     asks = worked_on.has(show)
     expect saved(tab) == if asks { show } else { next }
@@ -161,7 +160,7 @@ test "the question names and saves the show as it is now, if another tab changes
 test "replacing a show doesn't erase another tab's work that this one has missed" {
   tab = open_show(spring())
   choose(tab, "New empty show")
-  tab.store(:local, "show", json.encode(autumn()), is_heard: false)
+  store_show(tab, autumn(), is_heard: false)
   tab.click("Replace it")
   expect saved(tab) == autumn() and tab.value("Show name") == "Autumn"
 }
@@ -171,7 +170,7 @@ const caught_up = "Another tab had changed the show, so this one has caught up. 
 test "a tab that refuses to replace a show says only that it has caught up" {
   tab = open_show(spring())
   theirs = Show { ..autumn(), name: "Theirs" }
-  tab.store(:local, "show", json.encode(theirs), is_heard: false)
+  store_show(tab, theirs, is_heard: false)
   choose(tab, "New empty show")
   tab.click("Replace it")
   expect saved(tab) == theirs and tab.is_visible(caught_up)
@@ -190,11 +189,9 @@ test "however a show is replaced, the page says that it's opened only if it is" 
   for answer in ["Replace it", "Save as a file and go on", "unasked"] {
     for has_missed in [false, true] {
       mine = if answer == "unasked" { Show { name: "Notes" } } else { spring() }
-      tab.store(:local, "show", json.encode(mine))
+      store_show(tab, mine)
       tab.reload()
-      if has_missed {
-        tab.store(:local, "show", json.encode(theirs), is_heard: false)
-      }
+      if has_missed { store_show(tab, theirs, is_heard: false) }
 
       replace_by(tab, way)
       if answer != "unasked" { tab.click(answer) }

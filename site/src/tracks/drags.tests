@@ -1,9 +1,8 @@
 // Random drags on the page, against a model of where each should end.
-import json
 import random
 import test_tabs { css }
 import ../hands { over_lanes }
-import ../pages { open_show, saved }
+import ../pages { open_show, saved, store_show }
 import ../rules/cue { Cue, Kind, Shape }
 import ../rules/show { Show }
 import ../rules/sketches { pinned }
@@ -94,7 +93,7 @@ test "wherever a press starts and ends, its cue ends up as the model says" {
       Point { x: F64(x + right) + 0.3, y: F64(min(y + below, 330)) + 0.6 }
     })
 
-    tab.store(:local, "show", json.encode(before))
+    store_show(tab, before)
     tab.scroll_by(css("#tracks"), -5000.0, 0.0)
     over_lanes(tab).drag(([press] + path).map(point => (point.x, point.y)))
     expect (job, press, path, saved(tab).cues) == (job, press, path, [expected(job, press, path)])

@@ -1,7 +1,6 @@
-import json
 import test_tabs { BrowserTab, css, open_tab, role }
 import ../hands { click_cell, drag_cells, mouse_or_finger, over_lanes, pull_cells, seek }
-import ../pages { burst_and_pin, open_cues, open_on_laptop, open_show, saved }
+import ../pages { burst_and_pin, open_cues, open_on_laptop, open_show, saved, store_show }
 import ../rules/cue { Shape }
 import ../rules/show { Show }
 import ../rules/sketches { burst, pinned }
@@ -69,7 +68,7 @@ test "two tabs edit one show, and neither a drag nor Undo erases the other's wor
 test "a tab that slept through another's work doesn't erase it" {
   tab = open_cues([])
   theirs = Show { tempo: 120, cues: [burst(2, 8, 70), burst(4, 8, 70)] }
-  tab.store(:local, "show", json.encode(theirs), is_heard: false)
+  store_show(tab, theirs, is_heard: false)
   click_cell(tab, 0, 0)
   expect theirs.cues.all(cue => saved(tab).cues.has(cue))
 }
@@ -81,7 +80,7 @@ test "nor does any other edit from such a tab, and the tab catches up" {
   tab.click("Undo")
   click_cell(tab, 0, 0)
   theirs = Show { tempo: 120, cues: [burst(2, 8, 70)] }
-  tab.store(:local, "show", json.encode(theirs), is_heard: false)
+  store_show(tab, theirs, is_heard: false)
   match each("Undo", "Redo", "Delete", "Gold", "Pump capacity", "Show name") {
     "Pump capacity" => tab.type("Pump capacity", "3000")
     "Show name" => tab.type("Show name", "A")

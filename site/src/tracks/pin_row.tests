@@ -1,7 +1,6 @@
-import json
 import test_tabs { css }
 import ../hands { over_pins }
-import ../pages { burst_and_pin, open_on_laptop, open_show, saved }
+import ../pages { burst_and_pin, open_on_laptop, open_show, saved, store_show }
 import ../rules/show { Show }
 import ../rules/sketches { pinned }
 
@@ -64,11 +63,7 @@ test "Escape, or another tab's change, ends a pin's drag" {
   hand = over_pins(tab)
   hand.pull([(360.0, 0.0), (420.0, 0.0)])
   expect tab.texts(css(".stretch"))[0] == "96 bpm"
-  if kept == two_pins() {
-    tab.press("escape")
-  } else {
-    tab.store(:local, "show", json.encode(kept))
-  }
+  if kept == two_pins() { tab.press("escape") } else { store_show(tab, kept) }
 
   hand.move_to(480.0, 0.0)
   hand.let_go()
@@ -80,7 +75,7 @@ test "a pin can still be dragged after another tab's change, if it hadn't moved 
   tab = open_show(two_pins())
   hand = over_pins(tab)
   hand.press(360.0, 0.0)
-  tab.store(:local, "show", json.encode(theirs))
+  store_show(tab, theirs)
   hand.move_to(420.0, 100.0)
   hand.let_go()
   expect saved(tab)

@@ -1,8 +1,7 @@
-import json
 import random
 import test_tabs { BrowserTab, css, open_blank_tab, role, wait }
 import ../hands { Hand, Pointer, mouse_or_finger, over_lanes, over_pins, over_tracks, seek }
-import ../pages { burst_and_pin, open_on_laptop, open_show, saved }
+import ../pages { burst_and_pin, open_on_laptop, open_show, saved, store_show }
 import ../rules/cue { Cue }
 import ../rules/show { Show }
 import ../rules/sketches { burst, pinned }
@@ -117,7 +116,7 @@ fn one_of_each() -> Show {
 
 // Holds a press from 14 s on, and gives the show that's saved after it.
 fn show_after(tab: BrowserTab, trial: Trial, is_playing: Bool) -> Show {
-  tab.store(:local, "show", json.encode(one_of_each()))
+  store_show(tab, one_of_each())
   tab.scroll_by(css("#tracks"), -5000.0, 0.0)
   seek(tab, 14.0)
   if is_playing { tab.click("Play") }
@@ -131,7 +130,7 @@ fn show_after(tab: BrowserTab, trial: Trial, is_playing: Bool) -> Show {
     :let_go => {}
     :escape => tab.press("escape")
     :delete => tab.press("delete")
-    :other_tab => tab.store(:local, "show", json.encode(crown()))
+    :other_tab => store_show(tab, crown())
     :interrupted => tab.cancel_touch()
     :turned => tab.resize(720, 1280)
   }
@@ -210,7 +209,7 @@ test "a click or a tap on a pin opens its form, though the tracks then catch up"
 test "the clock keeps its size, so Play can't rewrap the toolbar and move the tracks" {
   tab = open_blank_tab()
   if each(false, true) { tab.add_touch_screen() }
-  tab.store(:local, "show", json.encode(Show { tempo: 120, cues: [burst(4, 1599, 70)] }))
+  store_show(tab, Show { tempo: 120, cues: [burst(4, 1599, 70)] })
   tab.visit("/")
   tab.click("Back to the start")
   at_first = tab.bounding_box(role(:timer))
