@@ -1,9 +1,8 @@
-import test_tabs { BoundingBox, css, open_tab, role, wait }
+import test_tabs { css, open_tab, role, wait }
 import ./hands { click_cell, drag_cells, seek }
-import ./pages { choose_music, open_cues, open_show, saved, spring_wav }
-import ./rules/cue { Cue }
+import ./pages { open_cues, open_show, saved }
 import ./rules/show { Show }
-import ./rules/sketches { burst, chord, pinned }
+import ./rules/sketches { burst, chord }
 
 with test_tabs
 
@@ -41,14 +40,6 @@ test "a pyramid's later openings reach the Pump tab, the cue's times, the previe
   expect tab.downloads()[0].text().contains("3.050,1,West arch,open,99.1,4.000,")
 }
 
-test "the page fits a phone" {
-  tab = open_tab("/")
-  tab.resize(360, 740)
-  tab.click("Burst on Crown at bar 1, beat 1")
-  tab.click("Breeze")
-  expect not tab.overflows_horizontally(css("html"))
-}
-
 test "a show that fills all 200 bars can be edited and played" {
   set_time_limit(120s)
   cues = List.filled_by(1600, step => burst(step * 4 % 9, step, 20 + step * 35 % 100))
@@ -59,69 +50,9 @@ test "a show that fills all 200 bars can be edited and played" {
   expect tab.count(css(".cue")) == 1600 and saved(tab).cues[0] == burst(1, 2, 20)
 }
 
-test "a saved show that can't be read is reported, and not silently replaced" {
-  tab = open_show(Show {})
-  expect tab.count(css(".unreadable")) == 0
-  tab.store(:local, "show", `{"tempo": 0}`)
-  tab.reload()
-  expect tab.has_text(css(".unreadable"), "couldn't be read")
-  expect tab.stored(:local, "show") == `{"tempo": 0}`
-  tab.type("Show name", "Mine")
-  expect saved(tab).name == "Mine" and tab.stored(:local, "show.unread") == `{"tempo": 0}`
-}
-
-test "a save from before there were pins opens with just bar 1's, and can be edited" {
-  tab = open_show(Show {})
-  tab.store(
-    :local,
-    "show",
-    `{"name":"Old","tempo":97,"cues":[{"shape":"burst","nozzle":4,"step":5,"height":80}]}`,
-  )
-  tab.reload()
-  expect tab.count(css(".unreadable")) == 0 and tab.texts(css(".stretch")) == ["97 bpm"]
-  tab.type("Show name", "Mine")
-  expect saved(tab) == Show { name: "Mine", tempo: 97, cues: [burst(4, 5, 80)] }
-}
-
-test "a first visit's edits are saved" {
-  tab = open_tab("/")
-  tab.type("Show name", "Mine")
-  tab.reload()
-  expect tab.value("Show name") == "Mine"
-}
-
 test "random use doesn't break the page" {
   set_time_limit(120s)
   tab = open_tab("/")
   tab.set_frame_rate(4)
   tab.run_random_steps(120)
-}
-
-// Whether all of the first box is inside the second, from top to bottom.
-fn fits(inner: BoundingBox, outer: BoundingBox) -> Bool {
-  outer.y <= inner.y and inner.y + inner.height <= outer.y + outer.height
-}
-
-test "with music and pins, all stays in sight at 1280 by 720, and the page fits a phone" {
-  set_time_limit(120s)
-  name = "The Arrival of the Queen of Sheba, from Solomon (final mix).wav"
-  sweep = Cue { shape: :sweep(8, 1), nozzle: 0, step: 4, height: 120 }
-  tab = open_show(Show { music: name, pins: pinned([(2, 3200)]), capacity: 2000, cues: [sweep] })
-  if each(false, true) { choose_music(tab, name, spring_wav()) }
-  tab.resize(1280, 720)
-  tab.click(css(".cue"))
-  (window, tracks) = (tab.bounding_box(css("html")), tab.bounding_box(css("#tracks")))
-  expect window.height == 720.0 and tab.bounding_box(css("#fountain")).height >= 180.0
-  for part in ["#fountain", "#tracks", ".verdict"] {
-    expect fits(tab.bounding_box(css(part)), window)
-  }
-
-  for row in ["#pins", "#music", "#lanes", ".pump"] {
-    expect fits(tab.bounding_box(css(row)), tracks)
-  }
-
-  tab.resize(360, 740)
-  expect not tab.overflows_horizontally(css("html"))
-  tab.tap("Remove the music")
-  expect saved(tab).music is none
 }

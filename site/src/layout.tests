@@ -1,8 +1,10 @@
-import test_tabs { BrowserTab, css, open_blank_tab }
+// What can be seen and reached in windows of different sizes.
+import test_tabs { BoundingBox, BrowserTab, css, open_blank_tab, open_tab }
 import ./hands { over, over_lanes }
-import ./pages { saved, store_show }
+import ./pages { choose_music, open_show, saved, spring_wav, store_show }
+import ./rules/cue { Cue }
 import ./rules/show { Show }
-import ./rules/sketches { burst }
+import ./rules/sketches { burst, pinned }
 
 with test_tabs
 
@@ -44,4 +46,41 @@ test "on a phone that's on its side, swipes reach every track, and a tap places 
   expect seen.size == 9 and most >= 3
   over_lanes(tab, pointer: :finger).click(240.0, 252.0)
   expect saved(tab).cues == [burst(8, 8, 70)]
+}
+
+test "the page fits a phone" {
+  tab = open_tab("/")
+  tab.resize(360, 740)
+  tab.click("Burst on Crown at bar 1, beat 1")
+  tab.click("Breeze")
+  expect not tab.overflows_horizontally(css("html"))
+}
+
+// Whether all of the first box is inside the second, from top to bottom.
+fn fits(inner: BoundingBox, outer: BoundingBox) -> Bool {
+  outer.y <= inner.y and inner.y + inner.height <= outer.y + outer.height
+}
+
+test "with music and pins, all stays in sight at 1280 by 720, and the page fits a phone" {
+  set_time_limit(120s)
+  name = "The Arrival of the Queen of Sheba, from Solomon (final mix).wav"
+  sweep = Cue { shape: :sweep(8, 1), nozzle: 0, step: 4, height: 120 }
+  tab = open_show(Show { music: name, pins: pinned([(2, 3200)]), capacity: 2000, cues: [sweep] })
+  if each(false, true) { choose_music(tab, name, spring_wav()) }
+  tab.resize(1280, 720)
+  tab.click(css(".cue"))
+  (window, tracks) = (tab.bounding_box(css("html")), tab.bounding_box(css("#tracks")))
+  expect window.height == 720.0 and tab.bounding_box(css("#fountain")).height >= 180.0
+  for part in ["#fountain", "#tracks", ".verdict"] {
+    expect fits(tab.bounding_box(css(part)), window)
+  }
+
+  for row in ["#pins", "#music", "#lanes", ".pump"] {
+    expect fits(tab.bounding_box(css(row)), tracks)
+  }
+
+  tab.resize(360, 740)
+  expect not tab.overflows_horizontally(css("html"))
+  tab.tap("Remove the music")
+  expect saved(tab).music is none
 }

@@ -109,7 +109,7 @@ test "however a show is replaced, it outlasts a reload unless its designer chose
   }
 }
 
-test "it asks about any show that has work in it, and about no other" {
+test "the page asks before replacing any show that has work in it, and no other" {
   set_time_limit(120s)
   (way, next) = each(ways)
   overture = sample.show()

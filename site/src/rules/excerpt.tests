@@ -31,7 +31,7 @@ test "an excerpt has the commands that fall in its time, whichever bars their cu
   ]
 }
 
-test "both of its ends follow the pins" {
+test "both of an excerpt's ends follow the pins" {
   pins = pinned([(1, 2350), (5, 11_350), (7, 14_550)])
   show = Show { tempo: 120, pins, cues: [crown_burst(5, 1), crown_burst(6, 3), crown_burst(8, 1)] }
   part = bars_of(show, 5, 6)

@@ -175,19 +175,23 @@ test "a controller that plays any export never misuses a valve, and throws what 
   expect_faithful_export(sketch.show())
 }
 
-test "so does one that plays any chord's export" (phrase: Phrase) {
+test "any chord's export misuses no valve, and throws what its cues ask for" (phrase: Phrase) {
   expect_faithful_export(phrase.show())
 }
 
-test "so does one that plays an export from any bar, at any tempo, on any pump" (passage: Passage) {
+test "an export from any bar, tempo and pump misuses no valve, and throws what its cues ask for" (
+  passage: Passage,
+) {
   expect_faithful_export(passage.show())
 }
 
-test "so does one that plays an export with any pins" (passage: Passage) {
+test "an export with any pins misuses no valve, and throws what its cues ask for" (
+  passage: Passage,
+) {
   expect_faithful_export(passage.pinned_show())
 }
 
-test "so does one that plays the ends of the longest show" {
+test "the longest show's export misuses no valve at its ends, and throws what its cues ask for" {
   last_plume = Cue { shape: :plume(64), nozzle: 4, step: 1599, height: 120 }
   last_sweep = Cue { shape: :sweep(0, 64), nozzle: 8, step: 1599, height: 10 }
   cues = chord(0, [12; 9]) + [last_plume, last_sweep] + chord(1599, [12; 9])

@@ -40,7 +40,10 @@ test "paths are dry up to the limit that's given, and wet beyond it" (
   expect_true_limit(sketch.show(), breeze)
 }
 
-test "that limit is right for any passage too" (passage: Passage, breeze: Breeze) {
+test "in any passage, paths are dry up to the limit that's given, and wet beyond it" (
+  passage: Passage,
+  breeze: Breeze,
+) {
   expect_true_limit(passage.show(), breeze)
 }
 

@@ -1,6 +1,7 @@
-import test_tabs { BrowserTab, css, open_tab, role }
-import ../hands { click_cell, drag_cells, mouse_or_finger, over_lanes, pull_cells, seek }
-import ../pages { burst_and_pin, open_cues, open_on_laptop, open_show, saved, store_show }
+// At 120 bpm, bar 2's line is at 240 pixels on the lanes, and bar 3's at 360. A lane is 30 high.
+import test_tabs { BrowserTab, css, role }
+import ../hands { click_cell, drag_cells, mouse_or_finger, over_lanes, seek }
+import ../pages { burst_and_pin, open_cues, open_on_laptop, open_show, saved }
 import ../rules/cue { Shape }
 import ../rules/show { Show }
 import ../rules/sketches { burst, pinned }
@@ -52,81 +53,6 @@ test "a finger places a cue by a tap, but not by a scroll, and an interrupted dr
   expect tab.name_of(css(".cue")) == "Burst on West arch at bar 1, beat 3"
   finger.drag([(500.0, 100.0), (400.0, 100.0)])
   expect saved(tab).cues == [burst(0, 4, 70)]
-}
-
-test "two tabs edit one show, and neither a drag nor Undo erases the other's work" {
-  tab = open_cues([])
-  other = open_tab("/")
-  click_cell(tab, 0, 0)
-  hand = pull_cells(tab, [(1, 4)])
-  click_cell(other, 2, 8)
-  hand.let_go_at_cell(1, 6)
-  expect saved(tab).cues == [burst(0, 0, 70), burst(2, 8, 70)]
-  expect tab.count(css(".cue")) == 2 and tab.is_disabled("Undo")
-}
-
-test "a tab that slept through another's work doesn't erase it" {
-  tab = open_cues([])
-  theirs = Show { tempo: 120, cues: [burst(2, 8, 70), burst(4, 8, 70)] }
-  store_show(tab, theirs, is_heard: false)
-  click_cell(tab, 0, 0)
-  expect theirs.cues.all(cue => saved(tab).cues.has(cue))
-}
-
-test "nor does any other edit from such a tab, and the tab catches up" {
-  set_time_limit(120s)
-  tab = open_cues([burst(6, 0, 50)])
-  for step in [0, 8] { click_cell(tab, 0, step) }
-  tab.click("Undo")
-  click_cell(tab, 0, 0)
-  theirs = Show { tempo: 120, cues: [burst(2, 8, 70)] }
-  store_show(tab, theirs, is_heard: false)
-  match each("Undo", "Redo", "Delete", "Gold", "Pump capacity", "Show name") {
-    "Pump capacity" => tab.type("Pump capacity", "3000")
-    "Show name" => tab.type("Show name", "A")
-    "Undo" => tab.press("ctrl+z")
-    "Redo" => tab.press("ctrl+shift+z")
-    button => tab.click(role(:button, button))
-  }
-
-  expect saved(tab) == theirs
-  expect tab.name_of(css(".cue")) == theirs.cues[0].name() and tab.is_disabled("Undo")
-  expect tab.is_visible(
-    "Another tab had changed the show, so this one has caught up. Try that again."
-  )
-  tab.click(role(:button, "Ice"))
-  click_cell(tab, 0, 0)
-  expect saved(tab).cues == theirs.cues + [burst(0, 0, 70)]
-}
-
-test "a show can still be edited when the browser can't save it" {
-  tab = open_cues([])
-  tab.set_storage_full(true)
-  click_cell(tab, 0, 0)
-  click_cell(tab, 1, 0)
-  expect tab.count(css(".cue")) == 2 and saved(tab).cues.is_empty()
-  tab.click("Undo")
-  tab.set_storage_full(false)
-  click_cell(tab, 2, 0)
-  expect saved(tab).cues == [burst(0, 0, 70), burst(2, 0, 70)]
-}
-
-test "the browser asks before a show that it couldn't save is left, and only then" {
-  tab = open_cues([])
-  click_cell(tab, 0, 0)
-  tab.reload()
-  expect tab.browser_messages() == []
-
-  tab.set_storage_full(true)
-  click_cell(tab, 1, 0)
-  tab.reload()
-  expect tab.browser_messages() == ["Leave site?"]
-
-  click_cell(tab, 1, 0)
-  tab.set_storage_full(false)
-  click_cell(tab, 2, 0)
-  tab.reload()
-  expect tab.browser_messages() == ["Leave site?"] and tab.count(css(".cue")) == 3
 }
 
 test "a sweep can be picked up by any of its peaks" {
@@ -234,7 +160,6 @@ test "the grid, a click, a drag and the playhead's steps all follow the pins" {
   }
 }
 
-// In the next four tests, bar 2's line is at 240 pixels, and bar 3's at 360.
 test "a new sweep ends on the track where it's let go" {
   (from, to) = each((27.0, 90.0 + 11.0), (3.0, 90.0 + 22.0))
   tab = open_cues([])

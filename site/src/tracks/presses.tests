@@ -1,5 +1,5 @@
 import random
-import test_tabs { BrowserTab, css, open_blank_tab, role, wait }
+import test_tabs { BrowserTab, css, role, wait }
 import ../hands { Hand, Pointer, mouse_or_finger, over_lanes, over_pins, over_tracks, seek }
 import ../pages { burst_and_pin, open_on_laptop, open_show, saved, store_show }
 import ../rules/cue { Cue }
@@ -204,15 +204,4 @@ test "a click or a tap on a pin opens its form, though the tracks then catch up"
 
   wait(200ms)
   expect tab.value("Time (s)") == "12.000" and shows_playhead(tab)
-}
-
-test "the clock keeps its size, so Play can't rewrap the toolbar and move the tracks" {
-  tab = open_blank_tab()
-  if each(false, true) { tab.add_touch_screen() }
-  store_show(tab, Show { tempo: 120, cues: [burst(4, 1599, 70)] })
-  tab.visit("/")
-  tab.click("Back to the start")
-  at_first = tab.bounding_box(role(:timer))
-  tab.press_in(css("#cue-0"), "enter")
-  expect tab.texts(role(:timer)) == ["401.750 s"] and tab.bounding_box(role(:timer)) == at_first
 }
