@@ -1,23 +1,21 @@
-// The show that's being edited, and all that follows from it.
+// The show that's being edited, and all that follows from it. An edit is previewed in a draft, and
+// committing that saves it and then records it for Undo.
 import router
 import storage
 import widgets/toasts
 import ./rules/cue { Cue }
-import ./rules/history { History }
+import ./rules/history { Change, History }
 import ./rules/load
 import ./rules/plan { Plan }
 import ./rules/sample
 import ./rules/show { Show }
 import ./rules/wetness
 
-live store = storage.slot("show", sample.show(), on.outside_change: forget_edits())
+live store = storage.slot("show", sample.show(), on.outside_change: catch_up())
 
-var history = History<Show>.new(max_steps: 200)
+var history = History<Show>.new(depth: 200)
 
-// The name of the run that the latest change was part of, if it was.
-var latest_run: Text? = none
-
-// A drag or a slider works on a draft, which is shown at once, and is saved as one step at the end.
+// What shows in place of the saved show while a drag or a slider is under way.
 var draft: Show? = none
 
 // The position in the show of the cue that's selected.
@@ -45,35 +43,44 @@ task guard_unsaved_show {
   await router.ask_before_leaving("This browser couldn't save the show. Leave anyway?")
 }
 
-// Another tab has changed the show, and Undo mustn't erase its work.
-fn forget_edits() {
-  @history.clear()
-  (@draft, @selection, @latest_run) = (none, none, none)
-}
-
 pub fn preview(make_change: fn(edit Show)) {
   var next = @show
   make_change(edit next)
   @draft = next
 }
 
-// Changes in a row that name the same `run`, such as taps, are undone together.
-pub fn commit(run: Text? = none) { _ = take_step(@draft.take() else return, run, false) }
+pub fn commit(kind: Change = :single) { _ = save_change(@draft.take() else return, kind) }
+
+pub fn change(make_change: fn(edit Show), kind: Change = :single) {
+  preview(make_change)
+  commit(kind: kind)
+}
+
+// A cue that was only in the draft can't stay selected.
+pub fn drop_draft() {
+  @draft = none
+  if @selected is none { @selection = none }
+}
+
+// For when the cues are about to change, so that the selected position may become another's.
+fn drop_draft_and_selection() { (@draft, @selection) = (none, none) }
 
 // Puts another show in this one's place, and returns whether that changed it.
 pub fn replace_show(next: Show) -> Bool {
-  (@draft, @selection) = (none, none)
-  take_step(next, none, true)
+  drop_draft_and_selection()
+  save_change(next, :replacement)
 }
 
-fn take_step(next: Show, run: Text?, is_replacement: Bool) -> Bool {
-  if next == @store.value { return false }
-  if run is none or run != @latest_run { @history.record(@store.value, is_replacement) }
-  @latest_run = run
-  save(next)
+// Returns whether the show has changed. Only then is there something for Undo to take back.
+fn save_change(next: Show, kind: Change) -> Bool {
+  before = copy @store.value
+  if next == before or not save(next) { return false }
+  @history.record(before, kind)
+  true
 }
 
-// A tab that was asleep may not have heard of another's work, and mustn't save over it.
+// Returns false if this tab was asleep and hadn't heard of another's work, which it mustn't save
+// over.
 fn save(next: Show) -> Bool {
   known = copy @store.value
   is_saved = @store.change(stored => {
@@ -83,21 +90,17 @@ fn save(next: Show) -> Bool {
   })
 
   if not is_saved {
-    forget_edits()
+    catch_up()
     toasts.show("Another tab had changed the show, so this one has caught up. Try that again.")
   }
 
   is_saved
 }
 
-pub fn cancel() {
-  @draft = none
-  if @selected is none { @selection = none }
-}
-
-pub fn change(make_change: fn(edit Show), run: Text? = none) {
-  preview(make_change)
-  commit(run)
+// Another tab has changed the show, and neither a draft nor Undo may erase its work.
+fn catch_up() {
+  drop_draft_and_selection()
+  @history.clear()
 }
 
 pub fn select(position: Size?) { @selection = position }
@@ -131,8 +134,6 @@ pub fn redo() {
 }
 
 fn restore(version: Show) {
-  // If a cue has come or gone, the selected position may now be another's.
-  if version.cues.size != @store.value.cues.size or @draft is not none { @selection = none }
-  (@draft, @latest_run) = (none, none)
+  if @has_draft or version.cues.size != @store.value.cues.size { drop_draft_and_selection() }
   _ = save(version)
 }

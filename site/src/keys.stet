@@ -85,7 +85,7 @@ pub fn press_on_lanes(event: KeyEvent) { run(@listener.press(event, arrows) else
 // only half done, or would remove the slider that was to save it.
 pub fn drop_drags() {
   presses.end_all()
-  editor.cancel()
+  editor.drop_draft()
 }
 
 fn run(action: Action, event: KeyEvent) {

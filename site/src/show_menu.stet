@@ -21,7 +21,7 @@ pub view ShowMenu() {
     aria-label="Show name"
     placeholder="Name this show"
     value={editor.show.name}
-    on.input={editor.change(show => show.name = copy value, run: "name")}
+    on.input={editor.change(show => show.name = copy value, kind: :part_of("name"))}
   />
   <Menu class="ghost">
     view label() { "Show" <Icon name={icons.chevron_down}/> }

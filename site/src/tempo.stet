@@ -21,7 +21,7 @@ fn set_tempo(typed: TypedTempo) {
 pub fn tap(time_stamp: F64) {
   @taps.add(time_stamp.round().to_int_clamped())
   tempo = @taps.tempo() else return
-  editor.change(show => show.tempo = tempo, run: "taps from {@taps.times[0]}")
+  editor.change(show => show.tempo = tempo, kind: :part_of("taps from {@taps.times[0]}"))
 }
 
 pub view TempoControls() {

@@ -14,7 +14,7 @@ pub view Slider(label: Str, shown: Str, amount: Int, on.slide: Int, on.settle, .
   }
 
   task drop_drag_on_leaving {
-    on_exit(() => if @is_sliding { editor.cancel() })
+    on_exit(() => if @is_sliding { editor.drop_draft() })
     await until false
   }
 

@@ -71,5 +71,5 @@ pub fn let_go(event: PointerEvent) {
 pub fn interrupt() {
   if not presses.has_cue { return }
   presses.loosen(target => target is :cue(_, _, _))
-  editor.cancel()
+  editor.drop_draft()
 }

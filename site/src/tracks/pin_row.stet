@@ -63,7 +63,7 @@ view Mark(pin: Pin, tempo: Hundredths) {
     on.pointerdown={grab(event)}
     on.pointermove={drag(event)}
     on.pointerup={let_go(event)}
-    on.pointercancel={if own_press(event) is not none { editor.cancel() }}
+    on.pointercancel={if own_press(event) is not none { editor.drop_draft() }}
     on.click={if event.click_count == 0 or @was_click { pins.open_form(pin) }}
     on.keydown={press_key(event)}
   ></button>

@@ -84,7 +84,7 @@ pub fn end_all() { @held.clear() }
 pub fn abandon() {
   if not @are_held { return }
   end_all()
-  editor.cancel()
+  editor.drop_draft()
 }
 
 // A tap's click comes after the finger has lifted, and goes to whatever is there by then.
