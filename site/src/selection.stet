@@ -8,7 +8,7 @@ import ./rules/placing
 import ./rules/water
 
 // Heights are chosen in half meters.
-pub const height_step = 5
+pub const height_notch = 5
 
 live mirror_image = unless_present(editor.selected?.mirrored())
 
@@ -53,12 +53,18 @@ pub fn preview_height(wanted: Int) {
   editor.preview_selected(Cue { ..cue, height })
 }
 
-// A new height or light is also kept for the cues that are placed next.
-pub fn keep_new_height() {
-  cue = editor.selected else return
-  if editor.show != editor.saved_show { brush.choose_height(cue.height) }
+// The selected cue's height is also kept for the cues that are placed next.
+pub fn commit_height() {
+  if editor.selected is some(cue) { brush.choose_height(cue.height) }
+  editor.commit()
 }
 
+pub fn raise(notches: Int) {
+  preview_height((editor.selected?.height else brush.height) + notches * height_notch)
+  commit_height()
+}
+
+// The light is also kept for the cues that are placed next.
 pub fn set_light(light: Light) {
   brush.choose_light(light)
   if editor.selected is some(cue) { editor.preview_selected(Cue { ..cue, light }) }
@@ -68,12 +74,6 @@ pub fn set_light(light: Light) {
 pub fn next_light() {
   light = editor.selected?.light else brush.light
   set_light(Light.all[(Int(light) + 1) % Light.all.size])
-}
-
-pub fn raise(notches: Int) {
-  preview_height((editor.selected?.height else brush.height) + notches * height_step)
-  if editor.selected is some(cue) { brush.choose_height(cue.height) }
-  editor.commit()
 }
 
 pub fn move(steps: Int, lanes: Int) {

@@ -16,6 +16,7 @@ pub view BreezePanel() {
     min="0"
     max={max_speed}
     on.slide={editor.preview(show => show.breeze.speed = value)}
+    on.commit={editor.commit()}
   />
   <div class="segmented compass" role="group" aria-label="Breeze direction">
     for from in Compass.all {

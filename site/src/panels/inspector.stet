@@ -57,9 +57,9 @@ view Look(height: Int, light: Light) {
     amount={height}
     min={water.min_height}
     max={water.max_height}
-    step={selection.height_step}
+    step={selection.height_notch}
     on.slide={selection.preview_height(value)}
-    on.settle={selection.keep_new_height()}
+    on.commit={selection.commit_height()}
   />
   <div class="lights" role="group" aria-label="Light">
     <span class="muted">"Light"</span>
@@ -84,6 +84,7 @@ view Length(cue: Cue) {
     min="1"
     max={max_length}
     on.slide={editor.preview_selected(placing.stretched(cue, value - cue.length(), 0))}
+    on.commit={editor.commit()}
   />
 }
 

@@ -23,6 +23,7 @@ pub view PumpPanel() {
     max={pump.max_capacity}
     step="100"
     on.slide={editor.preview(show => show.capacity = value)}
+    on.commit={editor.commit()}
   />
   <p class="muted needed">
     "To play with no sag, it needs {units.liters_a_minute(@needed)} L/min."

@@ -1,16 +1,15 @@
 import ../editor
 
-// A slider for a part of the show. `on.slide` previews each value, and the last one is saved, just
-// after `on.settle`.
-pub view Slider(label: Str, shown: Str, amount: Int, on.slide: Int, on.settle, ...input) {
+// A slider for a part of the show. `on.slide` previews each value. `on.commit` saves the last, and
+// isn't called if that leaves the show as it was.
+pub view Slider(label: Str, shown: Str, amount: Int, on.slide: Int, on.commit, ...input) {
   var is_sliding = false
 
   // The browser sends no change if a slider ends where it began, so each way to let go comes here.
   fn let_go() {
     if not @is_sliding { return }
     @is_sliding = false
-    on.settle()
-    editor.commit()
+    if editor.show == editor.saved_show { editor.drop_draft() } else { on.commit() }
   }
 
   task drop_drag_on_leaving {

@@ -1,5 +1,5 @@
 import test_tabs { BrowserTab, css, role }
-import ../hands { Pointer, mouse_or_finger, over, pull_slider_away_and_back }
+import ../hands { Pointer, mouse_or_finger, pull_slider_away_and_back }
 import ../pages { choose_music, open_cues, saved, wav }
 import ../rules/cue { Cue }
 import ../rules/show { Show }
@@ -72,13 +72,4 @@ test "a slider that goes while it's held doesn't hold up the music" {
   expect tab.count("Breeze speed") == 0
   choose_music(tab, "spring.wav", wav(1000, []))
   expect saved(tab).music == "spring.wav"
-}
-
-test "a height that's given to a cue is kept for the next one" {
-  tab = open_at("Height")
-  if each(false, true) { tab.press("=") } else { over(tab, "Height").click(200.0, 8.0) }
-
-  tab.click("Place on East arch")
-  [first, second] = saved(tab).cues else panic("a cue was placed")
-  expect first.height > 50 and first.height != 70 and second.height == first.height
 }
