@@ -104,8 +104,8 @@ pub proof fn each_valve_plays_its_part(show: Show, part: Excerpt, nozzle: Nozzle
   if Plan(show) returns plan {
     if schedule.commands(plan.fountain) returns all {
       schedule.each_valve_gets_its_own_openings(show, nozzle)
-      cutting_keeps_valves_apart(all, part, nozzle)
-      cutting_keeps_turns(sent_to(all, nozzle), plan.fountain.valves[nozzle].openings, part)
+      an_excerpt_keeps_valves_apart(all, part, nozzle)
+      an_excerpt_keeps_turns(sent_to(all, nozzle), plan.fountain.valves[nozzle].openings, part)
     }
   }
 }

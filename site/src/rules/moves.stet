@@ -1,8 +1,8 @@
 // Changes the delay of a few openings, but only if that helps and no jet is the worse for it.
 import ./fountain { Fountain, has_same_jets, is_fully_fed }
 import ./jet { Opening }
+import ./lateness
 import ./nozzles { Nozzle }
-import ./timing
 
 // Where an opening is in a fountain, which doesn't change with its delay.
 pub data Place { nozzle: Nozzle, index: Size }
@@ -48,7 +48,7 @@ pub spec fn differs_only_at(before: Fountain, after: Fountain, places: [Place]) 
 
 spec fn fares_no_worse(before: Fountain, was: Opening, after: Fountain, now: Opening) -> Bool {
   before.first_peak(was) <= after.first_peak(now)
-    and not timing.is_late(after, now)
+    and not lateness.is_late(after, now)
     and if is_fully_fed(before, was) { is_fully_fed(after, now) }
 }
 
@@ -130,7 +130,7 @@ pub fn span(fountain: Fountain, places: [Place]) -> (Int, Int) {
 // Makes the first of these moves that harms no jet, and either gathers openings that were apart or
 // brings a jet nearer its beat. Returns false if there's none.
 pub fn make_first_helpful(edit fountain: Fountain, moves: [Move]) -> Bool {
-  proved require timing.is_never_late(fountain)
+  proved require lateness.is_never_late(fountain)
   proved require every move in moves {
     every place in move.places { place.is_in(fountain) }
   }
@@ -165,7 +165,7 @@ pub fn make_first_helpful(edit fountain: Fountain, moves: [Move]) -> Bool {
 
     // The limit is the slowest to check, and few moves get that far.
     is_harmless = standings.all(standing => standing.is_kept_in(fountain))
-      and standings.all(it => timing.excess_ms(fountain, it.place.opening(fountain)) == 0)
+      and standings.all(it => lateness.excess_ms(fountain, it.place.opening(fountain)) == 0)
     if is_harmless and (gathers or standings.any(standing => standing.is_bettered_in(fountain))) {
       // The checks cover every jet that runs alongside, and the lemma covers the rest.
       prove every standing in standings {
@@ -216,7 +216,7 @@ proof fn harm_would_be_nearby(
   from: Int,
   to: Int,
 ) {
-  require timing.is_never_late(before) and differs_only_at(before, after, moved)
+  require lateness.is_never_late(before) and differs_only_at(before, after, moved)
   require every place in moved {
     jet = place.opening(before).jet
     from <= jet.launch() and jet.peak + jet.duration <= to

@@ -1,6 +1,7 @@
 // Works backward from a show's peaks to its valve times, and says what becomes of each jet.
 import ./fountain { Fountain, has_same_jets, is_fully_fed }
 import ./jet { Jet, Opening }
+import ./lateness
 import ./load
 import ./moves
 import ./nozzles
@@ -90,7 +91,7 @@ pub fn Plan.new(show: Show) -> Plan {
 
   claim result.fountain.capacity == show.capacity
   claim every time: Int { result.fountain.flows_at(time).sum() <= show.capacity }
-  claim timing.is_never_late(result.fountain)
+  claim lateness.is_never_late(result.fountain)
 
   // No flow that a jet ever gets has a rise that would put its peak over 150 ms late.
   claim every nozzle, valve in result.fountain.valves {
@@ -163,7 +164,7 @@ pub fn Plan.new(show: Show) -> Plan {
 fn assign(jets: [Jet], capacity: pump.Capacity) -> Fountain {
   proved require every i in 1..jets.size { jets[i - 1].peak <= jets[i].peak }
   claim result.capacity == capacity
-  claim timing.is_never_late(result)
+  claim lateness.is_never_late(result)
   claim plays_only(result, jets)
   claim every jet in jets { is_played(result, jet) or is_crowded_out(result, jet) }
 
@@ -198,7 +199,7 @@ proof fn delays_skip_no_jet(before: Fountain, after: Fountain, jets: [Jet]) {
 }
 
 fn outcome_of(fountain: Fountain, jet: Jet) -> Outcome {
-  proved require timing.is_never_late(fountain)
+  proved require lateness.is_never_late(fountain)
   claim result.jet == jet
   claim result.falls_short() == not plays_in_full(fountain, jet)
   claim result.falls_short() == is_deprived(fountain, jet)

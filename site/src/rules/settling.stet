@@ -1,12 +1,12 @@
-// The rounds in timing.stet move every jet at once, and can leave some early that needn't be. This
-// goes on from there, moving one set at a time until no move helps. A set is the jets of one height
-// and one length that are due together.
+// The rounds in timing.stet move every jet at once, and they and the trims can leave some early
+// that needn't be. This goes on from there, moving one set at a time until no move helps. A set is
+// the jets of one height and one length that are due together.
 import ./fountain { Fountain, has_same_jets }
 import ./jet { Jet }
+import ./lateness
 import ./load { Level }
 import ./moves { Move, Place, are_together, share_a_delay, sum_falls }
 import ./pump
-import ./timing
 import ./water
 
 part proofs/settling
@@ -15,7 +15,7 @@ fn set_of(jet: Jet) -> (Int, Int, Int) { (jet.peak, jet.flow, jet.duration) }
 
 // proofs/settling.stet shows why this ends.
 pub fn settle(aimed: Fountain) -> Fountain {
-  proved require timing.is_never_late(aimed)
+  proved require lateness.is_never_late(aimed)
   claim moves.is_no_worse(aimed, result)
   claim terminates
 
@@ -80,7 +80,7 @@ fn sets_among(fountain: Fountain, places: [Place]) -> Map<(Int, Int, Int), List<
 
 // Makes the best move that there is for this set, or returns false if there's none.
 fn move_set(edit fountain: Fountain, set: [Place]) -> Bool {
-  proved require timing.is_never_late(fountain) and is_whole_set(fountain, set)
+  proved require lateness.is_never_late(fountain) and is_whole_set(fountain, set)
   claim moves.is_no_worse(old fountain, fountain)
   claim if result { helps(old fountain, fountain) } else { fountain == old fountain }
 
@@ -201,7 +201,7 @@ fn best_between(
   var delay = min(on_beat, last)
   for level in levels[1..] {
     if delay < first or level.time >= jet.launch() + last + jet.duration { break }
-    delay = min(delay, time_saved(fountain, jet, places, level) + timing.max_late_ms)
+    delay = min(delay, time_saved(fountain, jet, places, level) + lateness.max_late_ms)
   }
 
   if delay >= first { (delay, on_beat - delay) } else { none }

@@ -175,7 +175,7 @@ pub fn chord(step: Int, meters: [Int]) -> List<Cue> {
   List.filled_by(meters.size, nozzle => burst(nozzle, step, 10 * meters[nozzle]))
 }
 
-// Six crowded bars, from bar 17, in which cutting back one late jet's delay makes another late.
+// Six crowded bars, from bar 17, in which trimming one late jet's delay makes another late.
 pub fn tangle() -> Show {
   cues: List<Cue> = [
     Cue { shape: :plume(46), nozzle: 6, step: 130, height: 100 },

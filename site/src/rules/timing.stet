@@ -1,41 +1,16 @@
-// A jet that sags has less far to rise, so it would peak ahead of its beat. This delays all such
-// jets at once, which puts most of them back on it. settling.stet sees to the rest.
-import ./cutting
+// A jet that sags has less far to rise, so it would peak ahead of its beat. Three stages mend that:
+// 1. The rounds here delay all such jets at once, which puts most of them back on it.
+// 2. trimming.stet shortens each delay that the rounds leave late.
+// 3. settling.stet moves the jets that are still early.
+// `retime` does the first two, and plan.stet goes on to the third.
 import ./fountain { Fountain, has_same_jets, is_fully_fed }
 import ./jet { Opening }
+import ./lateness
+import ./trimming
 
 // Moving a jet changes which others it shares the pump with, so the delays are found in rounds.
 // Most shows settle in one or two, and some never do.
 const max_rounds = 8
-
-// A delayed jet whose sag lifts has further to rise again. That water may be this late.
-pub const max_late_ms = 150
-
-// Its first water is late, or its highest is later than the limit allows.
-pub spec fn is_late(fountain: Fountain, opening: Opening) -> Bool {
-  fountain.first_peak(opening) > opening.jet.peak or any time in opening.start()..opening.end() {
-    opening.late_ms(fountain.flow_of(opening, time)) > max_late_ms
-  }
-}
-
-pub spec fn is_never_late(fountain: Fountain) -> Bool {
-  every valve in fountain.valves {
-    every opening in valve.openings { not is_late(fountain, opening) }
-  }
-}
-
-// How much sooner an opening would have to start, with the flows that it gets now, not to be late.
-pub fn excess_ms(fountain: Fountain, opening: Opening) -> Int {
-  claim 0 <= result <= opening.delay
-  claim (result > 0) == is_late(fountain, opening)
-
-  if opening.delay == 0 { return 0 }
-  first = max(0, -fountain.early_ms(opening))
-
-  // No water is later than its delay, so most openings needn't be followed to their ends.
-  if opening.delay <= max_late_ms { return first }
-  max(first, opening.late_ms(fountain.highest_flow(opening)) - max_late_ms)
-}
 
 // No opening is delayed, and the pump feeds them all in full.
 pub spec fn needs_no_delay(fountain: Fountain) -> Bool {
@@ -45,7 +20,7 @@ pub spec fn needs_no_delay(fountain: Fountain) -> Bool {
 }
 
 pub fn retime(undelayed: Fountain) -> Fountain {
-  claim is_never_late(result)
+  claim lateness.is_never_late(result)
   claim has_same_jets(undelayed, result)
   claim if needs_no_delay(undelayed) { result == undelayed }
 
@@ -56,7 +31,7 @@ pub fn retime(undelayed: Fountain) -> Fountain {
     fountain = next
   }
 
-  cutting.cut_back(fountain)
+  trimming.trim_delays(fountain)
 }
 
 fn aim_at_beats(fountain: Fountain) -> Fountain {

@@ -44,7 +44,7 @@ fn opening_times(plan: Plan) -> List<Int> { played(plan).map(it => it.opens()) }
 fn earliness(plan: Plan) -> List<Int> { played(plan).map(it => plan.fountain.early_ms(it)) }
 
 // How late each jet's highest water peaks, from a look at every millisecond.
-fn lateness(plan: Plan) -> List<Int> {
+fn highest_late_ms(plan: Plan) -> List<Int> {
   played(plan).map(opening => {
     jet = opening.jet
     flows = List.filled_by(jet.duration, ms => plan.fountain.flows_at(opening.start() + ms))
@@ -55,7 +55,7 @@ fn lateness(plan: Plan) -> List<Int> {
 
 test "a pyramid's arches aren't delayed so far that their highest water is a beat late" {
   plan = plan_chord([10, 11, 11, 11, 12, 11, 11, 11, 10])
-  expect lateness(plan).filter(late_ms => late_ms > 150) == []
+  expect highest_late_ms(plan).filter(late_ms => late_ms > 150) == []
   expect opening_times(plan) == [2492, 2791, 2791, 2791, 2356, 2791, 2791, 2791, 2492]
 }
 
@@ -67,10 +67,10 @@ test "a plume doesn't hold back the bursts of its height, and isn't delayed with
   expect played(plan)[4].closes() == 4356 and earliness(plan) == [0; 9]
 }
 
-test "a delay that would break the limit is cut back to it, and not dropped" {
+test "a delay that would break the limit is trimmed to it, and not dropped" {
   plan = plan_chord([6, 12, 12, 12, 12, 12, 12, 12, 6])
   expect opening_times(plan) == [2814, 3051, 3051, 3051, 3051, 3051, 3051, 3051, 2814]
-  expect earliness(plan)[1..8] == [22; 7] and lateness(plan)[1..8] == [150; 7]
+  expect earliness(plan)[1..8] == [22; 7] and highest_late_ms(plan)[1..8] == [150; 7]
 }
 
 test "a pyramid's low bursts wait until its crown has closed, and land on the beat" {
@@ -89,13 +89,13 @@ test "a pyramid of four heights is early with a small pump, since the limit outr
   plan = plan_chord([4, 5, 8, 8, 9, 8, 8, 5, 4], capacity: 5000)
   expect opening_times(plan) == [3095, 3060, 2796, 2796, 2566, 2796, 2796, 3060, 3095]
   expect earliness(plan) == [311, 139, 117, 117, 0, 117, 117, 139, 311]
-  expect lateness(plan) == [78, 150, 150, 150, 0, 150, 150, 150, 78]
+  expect highest_late_ms(plan) == [78, 150, 150, 150, 0, 150, 150, 150, 78]
 }
 
 test "bursts that can't all land on the beat come near it, each with its mirror image" {
   plan = plan_chord([8, 9, 10, 11, 12, 11, 10, 9, 8])
   expect earliness(plan) == [5, 76, 0, 0, 0, 0, 0, 76, 5]
-  expect lateness(plan) == [150, 150, 55, 0, 0, 0, 55, 150, 150]
+  expect highest_late_ms(plan) == [150, 150, 55, 0, 0, 0, 55, 150, 150]
   expect opening_times(plan) == opening_times(plan).reversed()
 }
 

@@ -5,15 +5,15 @@ spec fn part_of(commands: [Command], part: Excerpt) -> [Command] {
   commands.filter(it => part.includes(it)).map(it => part.retimed(it))
 }
 
-proof fn cutting_keeps_valves_apart(commands: [Command], part: Excerpt, nozzle: Int) {
+proof fn an_excerpt_keeps_valves_apart(commands: [Command], part: Excerpt, nozzle: Int) {
   claim sent_to(part_of(commands, part), nozzle) == part_of(sent_to(commands, nozzle), part)
 
   if commands.size > 0 {
-    cutting_keeps_valves_apart(commands[..commands.size - 1], part, nozzle)
+    an_excerpt_keeps_valves_apart(commands[..commands.size - 1], part, nozzle)
   }
 }
 
-proof fn cutting_keeps_turns(commands: [Command], openings: [Opening], part: Excerpt) {
+proof fn an_excerpt_keeps_turns(commands: [Command], openings: [Opening], part: Excerpt) {
   require takes_turns(commands) and commands.size == 2 * openings.size
   require every pair, opening in openings {
     commands[2 * pair].time == opening.opens()
@@ -30,7 +30,7 @@ proof fn cutting_keeps_turns(commands: [Command], openings: [Opening], part: Exc
   opening = openings.last() else return
   spec earlier = commands[..commands.size - 2]
   spec (first, second) = (commands[commands.size - 2], commands[commands.size - 1])
-  cutting_keeps_turns(earlier, openings[..openings.size - 1], part)
+  an_excerpt_keeps_turns(earlier, openings[..openings.size - 1], part)
   prove commands == earlier + [first, second]
   if opening.opens() < part.end and part.start < opening.closes() {
     prove kept == part_of(earlier, part) + [part.retimed(first), part.retimed(second)]

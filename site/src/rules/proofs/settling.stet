@@ -1,5 +1,6 @@
 // Why settling comes to an end. No move takes a jet further from its beat, so the jets' total
-// earliness never grows. A move either cuts that, or leaves fewer jets straggling from their sets.
+// earliness never grows. A move either lowers that, or leaves fewer jets straggling from their
+// sets.
 part of settling
 
 spec fn are_all_places(fountain: Fountain, places: [Place]) -> Bool {
