@@ -32,8 +32,8 @@ pub live can_redo = @history.can_redo()
 
 pub live plan = Plan(@show)
 pub live selected_outcomes = @plan.outcomes.filter(outcome => outcome.jet.cue == @selection)
-pub live stretches = load.stretches(@plan.fountain)
-pub live peak_demand = @stretches.map(stretch => stretch.demand).max() else 0
+pub live periods = load.periods(@plan.fountain)
+pub live peak_demand = @periods.map(period => period.demand).max() else 0
 pub live arcs = wetness.arcs(@plan.fountain)
 pub live wet_paths = wetness.wet_paths(@arcs, @show.breeze)
 

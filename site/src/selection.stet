@@ -91,7 +91,7 @@ fn reshape(cue: Cue) {
 }
 
 pub fn place_at_playhead(nozzle: Nozzle) {
-  step = editor.grid.nearest_step(player.time) else return
+  step = editor.grid.nearest_step_in_show(player.time) else return
   editor.add_cue(brush.cue_at(nozzle, step))
   if not player.is_playing { player.seek_step(step) }
 }

@@ -30,7 +30,7 @@ fn Pace.time_of_part(self, part: Int, parts: Int) -> Int {
   @pin.time + gone * @ms / (@steps * parts)
 }
 
-fn Pace.nearest(self, time: Int) -> Int {
+fn Pace.nearest_step(self, time: Int) -> Int {
   @pin.step() + (2 * (time - @pin.time) * @steps + @ms).floor_div(2 * @ms)
 }
 
@@ -99,18 +99,18 @@ pub fn Grid.steps_at(self, time: F64) -> F64 {
   F64(pace.pin.step()) + (time - F64(pace.pin.time)) * F64(pace.steps) / F64(pace.ms)
 }
 
-// The step that's closest to this time, even if that's outside the show.
-pub fn Grid.nearest(self, time: Int) -> Int { @pace_at_time(time).nearest(time) }
+// The step that's closest to this time, even if that's in the lead-in or past the last bar.
+pub fn Grid.nearest_step_anywhere(self, time: Int) -> Int { @pace_at_time(time).nearest_step(time) }
 
-// The step that's closest to this time, unless the last bar is over.
-pub fn Grid.nearest_step(self, time: Int) -> Step? {
+// The closest step that a cue can start on, or none once the last bar is over.
+pub fn Grid.nearest_step_in_show(self, time: Int) -> Step? {
   if time >= @time_of(max_bars * steps_per_bar) { return none }
-  beat.within_show(@nearest(time))
+  beat.within_show(@nearest_step_anywhere(time))
 }
 
 // The bar whose line is closest to this time, or the earlier of two. It may be past the last bar.
 pub fn Grid.nearest_bar(self, time: Time) -> Int {
-  bar = max(0, @nearest(time)) / steps_per_bar + 1
+  bar = max(0, @nearest_step_anywhere(time)) / steps_per_bar + 1
   if time - @time_of_bar(bar) <= @time_of_bar(bar + 1) - time { bar } else { bar + 1 }
 }
 
@@ -119,7 +119,7 @@ pub fn Grid.nudged(self, time: Time, is_later: Bool) -> Int {
   claim if is_later { result > time } else { result < time }
 
   proof nearest_is_within_a_step(self, time)
-  @time_of(@nearest(time) + if is_later { 1 } else { -1 })
+  @time_of(@nearest_step_anywhere(time) + if is_later { 1 } else { -1 })
 }
 
 pub proof fn pinned_bars_fall_on_their_times(grid: Grid) {
@@ -206,7 +206,7 @@ proof fn pace_holds_to_both_ends(grid: Grid, count: Size, step: Int) {
 }
 
 proof fn pace_has_its_nearest(pace: Pace, time: Time) {
-  spec step = pace.nearest(time)
+  spec step = pace.nearest_step(time)
   claim pace.time_of(step - 1) < time < pace.time_of(step + 1)
   claim step.abs() < 100_000
   claim if time >= pace.pin.time { step >= pace.pin.step() } else { step <= pace.pin.step() }
@@ -218,7 +218,7 @@ proof fn pace_has_its_nearest(pace: Pace, time: Time) {
 }
 
 proof fn nearest_is_within_a_step(grid: Grid, time: Time) {
-  spec step = grid.nearest(time)
+  spec step = grid.nearest_step_anywhere(time)
   claim grid.time_of(step - 1) < time < grid.time_of(step + 1)
 
   spec count = grid.pins.partition_point(pin => pin.time <= time)

@@ -5,8 +5,11 @@ const steady = Grid { tempo: 120 }
 expect steady.time_of(0) == 2000
 expect steady.time_of(8) == 4000
 expect Grid { tempo: 70 }.time_of(1400) == 602_000
-expect [0, 2124, 2125, 401_999].filter_map(time => steady.nearest_step(time)) == [0, 0, 1, 1599]
-expect steady.nearest_step(402_000) is none
+
+expect [0, 2124, 2125, 401_999].filter_map(time => steady.nearest_step_in_show(time))
+  == [0, 0, 1, 1599]
+
+expect steady.nearest_step_in_show(402_000) is none
 
 test "a tempo moves only what's after the last pin, and a pin only what's beside it" {
   steps = [0, 9, 32, 44, 56]
@@ -21,7 +24,7 @@ test "a tempo moves only what's after the last pin, and a pin only what's beside
 
 test "a step is the nearest one to its own time" (step: Step, tempo: Tempo, drawn: Pinned) {
   for grid in [Grid { tempo }, Grid { tempo, pins: drawn.pins() }] {
-    expect grid.nearest_step(grid.time_of(step)) == step
+    expect grid.nearest_step_in_show(grid.time_of(step)) == step
     expect (grid.steps_at(F64(grid.time_of(step))) - F64(step)).abs() < 0.01
   }
 }

@@ -3,12 +3,12 @@ import ./fountain { Fountain }
 import ./nozzles
 import ./water
 
-// A stretch of time in which no jet starts or stops.
-pub data Stretch { start: Int, end: Int, demand: Int, delivered: Int }
+// A time during which no jet starts or stops.
+pub data Period { start: Int, end: Int, demand: Int, delivered: Int }
 
-// The stretches in which any water runs, in order.
-pub fn stretches(fountain: Fountain) -> List<Stretch> {
-  claim every stretch in result { stretch.delivered <= fountain.capacity }
+// The periods in which any water runs, in order.
+pub fn periods(fountain: Fountain) -> List<Period> {
+  claim every period in result { period.delivered <= fountain.capacity }
 
   var moments = List<Int>()
   for valve in fountain.valves {
@@ -16,12 +16,12 @@ pub fn stretches(fountain: Fountain) -> List<Stretch> {
   }
 
   moments.sort()
-  var found = List<Stretch>()
+  var found = List<Period>()
   for i in 1..moments.size {
     (start, end) = (moments[i - 1], moments[i])
     demand = fountain.demand_at(start)
     if start < end and demand > 0 {
-      found.push(Stretch { start, end, demand, delivered: fountain.flows_at(start).sum() })
+      found.push(Period { start, end, demand, delivered: fountain.flows_at(start).sum() })
     }
   }
 

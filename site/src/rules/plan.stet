@@ -236,7 +236,7 @@ proof fn flows_are_the_nozzles(fountain: Fountain, opening: Opening, flow: Flow)
 
 // The smallest pump on which no jet would sag.
 pub fn capacity_needed(show: Show) -> Int {
-  load.stretches(assign(show.jets(), show.capacity)).map(stretch => stretch.demand).max() else 0
+  load.periods(assign(show.jets(), show.capacity)).map(period => period.demand).max() else 0
 }
 
 // Says how a jet falls short.

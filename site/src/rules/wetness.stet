@@ -14,9 +14,9 @@ pub data WetPath { key side: Side, liters: F64, cues: List<Size> }
 
 pub fn arcs(fountain: Fountain) -> List<Arc> {
   var found = Map<(Nozzle, Flow), Arc>()
-  for stretch in load.stretches(fountain) {
-    minutes = F64(stretch.end - stretch.start) / 60_000.0
-    for drop in spray.launched_at(fountain, stretch.start) {
+  for period in load.periods(fountain) {
+    minutes = F64(period.end - period.start) / 60_000.0
+    for drop in spray.launched_at(fountain, period.start) {
       (nozzle, flow) = (drop.nozzle, drop.flow)
       edit arc = found.get_or_insert((nozzle, flow), Arc { nozzle, flow })
       arc.liters += F64(flow) / 10.0 * minutes

@@ -28,7 +28,7 @@ pub fn press_lane(event: PointerEvent) {
   may_take_cue = begin(event)
   at = presses.point_of(event)
   is_in_lead_in = scale.steps_at(at.x, editor.grid) < -1.0
-  nearest = if is_in_lead_in { none } else { editor.grid.nearest_step(scale.time_at(at.x)) }
+  nearest = if is_in_lead_in { none } else { editor.grid.nearest_step_in_show(scale.time_at(at.x)) }
   step = nearest else return editor.select(none)
   if not may_take_cue { return }
 
@@ -53,8 +53,10 @@ pub fn drag(event: PointerEvent) {
   lanes = scale.lane_at(to.y) - scale.nozzle_at(press.from.y)
   editor.preview_selected(match purpose {
     :tapping => return
-    :drawing =>
-      placing.ending_at(cue, editor.grid.nearest(scale.time_at(to.x)), scale.nozzle_at(to.y))
+    :drawing => {
+      step = editor.grid.nearest_step_anywhere(scale.time_at(to.x))
+      placing.ending_at(cue, step, scale.nozzle_at(to.y))
+    }
     :moving => placing.moved(cue, steps, lanes)
     :stretching => placing.stretched(cue, steps, lanes)
   })

@@ -24,7 +24,7 @@ pub view Lanes() {
     on.keydown={keys.press_on_lanes(event)}
   >
     <svg aria-hidden="true">
-      <Grid/>
+      <BeatLines/>
       for i, outcome in editor.plan.outcomes key i {
         <JetTrace outcome={outcome} cue={editor.show.cues[outcome.jet.cue]}/>
       }
@@ -35,7 +35,7 @@ pub view Lanes() {
   </div>
 }
 
-view Grid() {
+view BeatLines() {
   fn lines_every(steps: Int) -> Text {
     var path = ""
     for step in 0..player.bar_count * beat.steps_per_bar by steps {
