@@ -1,8 +1,8 @@
 import test_tabs { css, open_tab, role, wait }
 import ./hands { click_cell, drag_cells, seek }
 import ./pages { open_cues, open_show, saved }
+import ./rules/builders { burst, chord }
 import ./rules/show { Show }
-import ./rules/sketches { burst, chord }
 
 with test_tabs
 

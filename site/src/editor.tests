@@ -2,8 +2,8 @@
 import test_tabs { BrowserTab, css, open_tab, role }
 import ./hands { click_cell, pull_cells }
 import ./pages { burst_and_pin, open_cues, open_on_laptop, open_show, saved, store_show }
+import ./rules/builders { burst }
 import ./rules/show { Show }
-import ./rules/sketches { burst }
 
 with test_tabs
 

@@ -1,8 +1,8 @@
 import test_tabs { BrowserTab, css, open_tab, role, wait }
 import ./hands { click_cell, pull_cells, pull_slider_to_end, seek }
 import ./pages { open_cues, saved, store_show }
+import ./rules/builders { burst }
 import ./rules/cue { Cue, Light }
-import ./rules/sketches { burst }
 
 with test_tabs
 

@@ -2,9 +2,9 @@
 import test_tabs { BoundingBox, BrowserTab, css, open_blank_tab, open_tab }
 import ./hands { over, over_lanes }
 import ./pages { choose_music, open_show, saved, spring_wav, store_show }
+import ./rules/builders { burst, pinned }
 import ./rules/cue { Cue }
 import ./rules/show { Show }
-import ./rules/sketches { burst, pinned }
 
 with test_tabs
 

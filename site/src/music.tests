@@ -3,8 +3,8 @@ import ./hands { over_lanes, seek }
 import ./pages {
   burst_and_pin, choose_music, open_cues, open_on_laptop, open_show, saved, spring_wav, wav,
 }
+import ./rules/builders { burst, pinned }
 import ./rules/show { Show }
-import ./rules/sketches { burst, pinned }
 
 with test_tabs
 

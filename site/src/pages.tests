@@ -2,9 +2,9 @@
 // presses and drags.
 import json
 import test_tabs { BrowserTab, css, open_blank_tab }
+import ./rules/builders { burst, pinned }
 import ./rules/cue { Cue }
 import ./rules/show { Show }
-import ./rules/sketches { burst, pinned }
 
 // Saves a show as another tab would. A page that's asleep doesn't hear of it.
 pub fn store_show(tab: BrowserTab, show: Show, is_heard: Bool = true) {

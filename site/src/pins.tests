@@ -2,8 +2,8 @@ import csv
 import test_tabs { BrowserTab, css, open_tab, role, wait }
 import ./hands { over_lanes, seek }
 import ./pages { open_cues, open_show, saved }
+import ./rules/builders { burst, pinned }
 import ./rules/show { Show }
-import ./rules/sketches { burst, pinned }
 
 with test_tabs
 

@@ -1,8 +1,8 @@
 import test_tabs { BrowserTab, css, open_tab }
 import ./pages { open_cues, open_show, saved }
+import ./rules/builders { burst, chord, pinned }
 import ./rules/cue { Cue }
 import ./rules/show { Show }
-import ./rules/sketches { burst, chord, pinned }
 
 with test_tabs
 

@@ -1,8 +1,8 @@
 import test_tabs { css }
 import ./hands { click_cell, over }
 import ./pages { burst_and_pin, open_on_laptop, saved }
+import ./rules/builders { burst }
 import ./rules/show { Show }
-import ./rules/sketches { burst }
 
 with test_tabs
 

@@ -1,7 +1,7 @@
 import test_tabs { BrowserTab, css, open_tab }
 import ./hands { click_cell }
 import ./pages { open_cues, open_show, saved, store_show }
-import ./rules/sketches { burst, pinned }
+import ./rules/builders { burst, pinned }
 
 with test_tabs
 

@@ -2,9 +2,9 @@ import test_tabs { BrowserTab, TestColor, css, wait }
 import ./hands { seek }
 import ./pages { open_cues, open_show }
 import ./rules/breeze { Breeze }
+import ./rules/builders { burst }
 import ./rules/park { Spot }
 import ./rules/show { Show }
-import ./rules/sketches { burst }
 
 with test_tabs
 

@@ -1,6 +1,6 @@
 import test_tabs { css, wait }
 import ./pages { open_cues, saved }
-import ./rules/sketches { burst }
+import ./rules/builders { burst }
 
 with test_tabs
 

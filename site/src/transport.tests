@@ -1,7 +1,7 @@
 import test_tabs { css, open_blank_tab, role }
 import ./pages { store_show }
+import ./rules/builders { burst }
 import ./rules/show { Show }
-import ./rules/sketches { burst }
 
 with test_tabs
 

@@ -1,10 +1,10 @@
 import test_tabs { BrowserTab, css, role }
 import ../pages { burst_and_pin, open_cues, open_on_laptop, open_show, saved }
 import ../rules/breeze { Breeze, Compass }
+import ../rules/builders { burst }
 import ../rules/cue { Cue, Shape }
 import ../rules/park { Side }
 import ../rules/show { Show }
-import ../rules/sketches { burst }
 
 with test_tabs
 

@@ -1,8 +1,8 @@
 import test_tabs { css }
 import ../hands { click_cell }
 import ../pages { open_cues, open_show, saved }
+import ../rules/builders { burst }
 import ../rules/show { Show }
-import ../rules/sketches { burst }
 
 with test_tabs
 

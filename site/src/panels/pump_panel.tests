@@ -2,10 +2,10 @@ import csv
 import test_tabs { css, open_tab, role }
 import ../hands { click_cell }
 import ../pages { open_cues, open_show, saved }
+import ../rules/builders { burst, chord }
 import ../rules/cue { Cue }
 import ../rules/nozzles
 import ../rules/show { Show }
-import ../rules/sketches { burst, chord }
 
 with test_tabs
 

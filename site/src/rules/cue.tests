@@ -1,5 +1,6 @@
 import ./beat { Tempo }
-import ./sketches { Pinned, pinned }
+import ./builders { pinned }
+import ./generators { RandomPins }
 
 // At 120 beats a minute, this peaks at 3 s, and each step is 250 ms.
 fn on_crown(shape: Shape) -> Cue { Cue { shape, nozzle: 4, step: 4, height: 50 } }
@@ -40,7 +41,7 @@ test "a cue is named by where it is" {
 test "every jet of any cue asks for its height, and has time to rise" (
   cue: Cue,
   tempo: Tempo,
-  drawn: Pinned,
+  drawn: RandomPins,
 ) {
   for one in cue.jets(0, Grid { tempo }) + cue.jets(0, Grid { tempo, pins: drawn.pins() }) {
     expect water.reach(one.flow) == cue.height

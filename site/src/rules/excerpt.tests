@@ -1,8 +1,8 @@
+import ./builders { burst, chord, pinned }
 import ./cue { Cue }
 import ./plan { Plan }
 import ./sheet
 import ./show { Show }
-import ./sketches { burst, chord, pinned }
 
 fn step_at(bar: Int, beat_number: Int) -> Int { 8 * (bar - 1) + 2 * (beat_number - 1) }
 fn crown_burst(bar: Int, beat_number: Int) -> Cue { burst(4, step_at(bar, beat_number), 80) }

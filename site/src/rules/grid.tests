@@ -1,4 +1,6 @@
-import ./sketches { Pinned, modeled_time, pinned }
+import ./builders { pinned }
+import ./generators { RandomPins }
+import ./grid_model { modeled_time }
 
 const steady = Grid { tempo: 120 }
 
@@ -22,21 +24,24 @@ test "a tempo moves only what's after the last pin, and a pin only what's beside
   expect steps.map(step => grid.time_of(step)) == [2350, 4637, 10_483, 13_533, 18_550]
 }
 
-test "a step is the nearest one to its own time" (step: Step, tempo: Tempo, drawn: Pinned) {
+test "a step is the nearest one to its own time" (step: Step, tempo: Tempo, drawn: RandomPins) {
   for grid in [Grid { tempo }, Grid { tempo, pins: drawn.pins() }] {
     expect grid.nearest_step_in_show(grid.time_of(step)) == step
     expect (grid.steps_at(F64(grid.time_of(step))) - F64(step)).abs() < 0.01
   }
 }
 
-test "every step is where a plain model has it" (tempo: Tempo, drawn: Pinned) {
+test "every step is where a plain model has it" (tempo: Tempo, drawn: RandomPins) {
   grid = Grid { tempo, pins: drawn.pins() }
   for step in 0..1700 {
     expect grid.time_of(step) == modeled_time(tempo, grid.pins, step, 1)
   }
 }
 
-test "the nearest bar is the first of those whose lines are closest" (tempo: Tempo, drawn: Pinned) {
+test "the nearest bar is the first of those whose lines are closest" (
+  tempo: Tempo,
+  drawn: RandomPins,
+) {
   grid = Grid { tempo, pins: drawn.pins() }
   expect grid.nearest_bar(0) == 1
   for bar in 1..=205 {
@@ -49,7 +54,7 @@ test "the nearest bar is the first of those whose lines are closest" (tempo: Tem
 
 test "nudges from the start of the clock stop on every step, there and back" (
   tempo: Tempo,
-  drawn: Pinned,
+  drawn: RandomPins,
 ) {
   for grid in [Grid { tempo }, Grid { tempo, pins: drawn.pins() }] {
     var time = 0

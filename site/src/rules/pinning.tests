@@ -1,4 +1,4 @@
-import ./sketches { pinned }
+import ./builders { pinned }
 
 test "a bar can be pinned up to the ends of its range, and not a millisecond past them" {
   pins = pinned([(3, 6000)])
@@ -20,7 +20,8 @@ expect describe_allowed(pinned([(3, 6000)]), 2) == "Bar 2 can be pinned from 3.2
 type Few = Int where 1 <= it <= 6
 type Edit = pin(bar: Few, seconds: u8) | unpin(bar: Few)
 
-// The ticket's words, for a time by each bar's number.
+// README.md's limits on pins, for a time by each bar's number. The bars of each stretch average 1.2
+// s to 6 s, and bar 1 starts from 2 s to 62 s.
 fn is_a_show(times: Map<Int, Int>) -> Bool {
   bars = times.keys().sorted()
   for i in 1..bars.size {

@@ -1,5 +1,6 @@
+import ./builders { burst }
 import ./cue { Cue }
-import ./sketches { Passage, Sketch, burst }
+import ./generators { Passage, Sketch }
 
 test "a taller jet opens earlier for the same beat" {
   plan = Plan(Show { cues: [burst(0, 0, 20), burst(1, 0, 120)] })

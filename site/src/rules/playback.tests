@@ -1,13 +1,15 @@
 // Plays an exported CSV as a controller would, on README.md's model of the fountain, and compares
 // what happens with the show's cues. It works out its own times, flows and heights.
 import csv
+import ./builders { chord, pinned }
 import ./cue { Cue }
 import ./excerpt { Bars, Excerpt }
+import ./generators { Passage, Phrase, Sketch }
+import ./grid_model { modeled_time }
 import ./nozzles
 import ./plan { Plan }
 import ./sheet
 import ./show { Show }
-import ./sketches { Passage, Phrase, Sketch, chord, modeled_time, pinned }
 import ./units { Seconds, Tenths }
 
 // A jet as the designer asked for it, or as the export describes it. Valves are numbered from 1.

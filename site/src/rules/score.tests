@@ -1,4 +1,4 @@
-import ./sketches { burst, pinned }
+import ./builders { burst, pinned }
 
 test "a chime sounds at the peak and not at the valve's opening, and a bar's first tick is higher" {
   heard = notes(Show { tempo: 120, cues: [burst(4, 1, 50)] })

@@ -1,6 +1,6 @@
+import ./builders { burst }
 import ./cue { Cue }
 import ./plan { Plan }
-import ./sketches { burst }
 
 fn exported(show: Show) -> Text { to_csv(rows(show, Plan(show))) }
 

@@ -1,8 +1,9 @@
 import ./breeze { Breeze }
+import ./builders { pinned }
 import ./cue { Cue }
+import ./generators { Passage }
 import ./plan { Plan }
 import ./sheet
-import ./sketches { Passage, pinned }
 
 // Designers keep files like this one, so it's written out here and not made by `encode`.
 const kept = `{"fountain_show":{"name":"Fête","tempo":90,"capacity":2500,`

@@ -1,6 +1,6 @@
+import ./builders { burst }
 import ./plan { Plan }
 import ./show { Show }
-import ./sketches { burst }
 
 test "a burst flies on after its valve closes, until each drop has landed" {
   // Water leaves from 990 ms to 1,290 ms, and each drop is in the air for 2,020 ms.

@@ -1,8 +1,9 @@
+import ./builders { burst, chord, tangle }
+import ./cue
+import ./generators { Passage, Sketch }
 import ./plan { Plan }
 import ./show { Show }
-import ./sketches { Passage, Sketch, burst, chord, tangle }
 import ./water
-import ./cue
 
 test "bursts that sag open later, and still peak on their beat" {
   plan = Plan(Show { capacity: 2000, cues: List.filled_by(4, nozzle => burst(nozzle, 0, 50)) })

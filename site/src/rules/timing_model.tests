@@ -1,8 +1,9 @@
 // Checks any show's timing against README.md's rule, by trying every millisecond. It shares only
 // the formula for a rise with the planner.
+import ./builders { chord, tangle }
+import ./generators { Passage, Phrase, Sketch }
 import ./plan { Plan }
 import ./show { Show }
-import ./sketches { Passage, Phrase, Sketch, chord, tangle }
 import ./water
 
 // `latest` is the last start that would leave the valve its rest.

@@ -1,8 +1,9 @@
 import ./breeze { Compass }
+import ./builders { burst }
 import ./cue { Cue }
+import ./generators { Passage, Sketch }
 import ./plan { Plan }
 import ./show { Show }
-import ./sketches { Passage, Sketch, burst }
 
 // A low burst, and a 5 m plume that runs for 6 s, and so throws 9.91 liters.
 fn two_arcs() -> List<Arc> {

@@ -3,9 +3,9 @@ import random
 import test_tabs { css }
 import ../hands { over_lanes }
 import ../pages { open_show, saved, store_show }
+import ../rules/builders { pinned }
 import ../rules/cue { Cue, Kind, Shape }
 import ../rules/show { Show }
-import ../rules/sketches { pinned }
 
 with test_tabs
 

@@ -2,9 +2,9 @@
 import test_tabs { BrowserTab, css, role }
 import ../hands { click_cell, drag_cells, mouse_or_finger, over_lanes, seek }
 import ../pages { burst_and_pin, open_cues, open_on_laptop, open_show, saved }
+import ../rules/builders { burst, pinned }
 import ../rules/cue { Shape }
 import ../rules/show { Show }
-import ../rules/sketches { burst, pinned }
 
 with test_tabs
 

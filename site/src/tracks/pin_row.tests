@@ -1,8 +1,8 @@
 import test_tabs { css }
 import ../hands { over_pins }
 import ../pages { burst_and_pin, open_on_laptop, open_show, saved, store_show }
+import ../rules/builders { pinned }
 import ../rules/show { Show }
-import ../rules/sketches { pinned }
 
 with test_tabs
 

@@ -2,9 +2,9 @@ import random
 import test_tabs { BrowserTab, css, role, wait }
 import ../hands { Hand, Pointer, mouse_or_finger, over_lanes, over_pins, over_tracks, seek }
 import ../pages { burst_and_pin, open_on_laptop, open_show, saved, store_show }
+import ../rules/builders { burst, pinned }
 import ../rules/cue { Cue }
 import ../rules/show { Show }
-import ../rules/sketches { burst, pinned }
 
 with test_tabs
 

@@ -1,9 +1,9 @@
 import test_tabs { css, role, wait }
 import ../hands { seek }
 import ../pages { open_cues, open_show }
+import ../rules/builders { burst, chord }
 import ../rules/cue { Cue, Shape }
 import ../rules/show { Show }
-import ../rules/sketches { burst, chord }
 
 with test_tabs
 

@@ -1,7 +1,7 @@
-// Shows for tests. Cues that are drawn from a whole show's length would seldom meet, so a sketch
-// crowds its cues into two bars, on a small pump.
+// Random shows and pins, for tests to take as parameters. Cues that are drawn from a whole show's
+// length would seldom meet, so a Sketch, a Phrase and a Passage each crowd theirs together.
 import random
-import ./beat { Tempo }
+import ./beat
 import ./cue { Cue, Kind, Shape, max_length }
 import ./nozzles { Nozzle }
 import ./pinning { Pin, Pins }
@@ -18,6 +18,7 @@ type Brisk = Hundredths where 90 <= it <= 200
 
 data Mark { kind: Kind, nozzle: Nozzle, last: Nozzle, step: Early, length: Brief, height: Height }
 
+// Any few cues within two bars, on a small pump.
 pub type Sketch { tempo: Brisk, capacity: Weak, marks: List<Mark> } where marks.size <= 16
 
 pub fn Sketch.show(self) -> Show {
@@ -88,13 +89,13 @@ pub fn Passage.show(self) -> Show {
 }
 
 pub fn Passage.pinned_show(self) -> Show {
-  Show { ..@show(), pins: Pinned { seed: @seed ^ 0x5555 }.pins() }
+  Show { ..@show(), pins: RandomPins { seed: @seed ^ 0x5555 }.pins() }
 }
 
 // Pins from the seed, on few of the bars or on all, with stretches that are often at a limit.
-pub type Pinned { seed: u32 }
+pub type RandomPins { seed: u32 }
 
-pub fn Pinned.pins(self) -> Pins {
+pub fn RandomPins.pins(self) -> Pins {
   var dice = random.new(@seed)
   draw_pins(edit dice)
 }
@@ -110,21 +111,6 @@ fn draw_pins(edit dice: random.Rng) -> Pins {
   }
 
   pins
-}
-
-// When the point that's `part / parts` half beats in falls, from the words of README.md alone.
-pub fn modeled_time(tempo: Tempo, pins: [Pin], part: Int, parts: Int) -> Int {
-  var pin = pins[0]
-  for next in pins[1..] {
-    if part < 8 * (next.bar - 1) * parts {
-      gone = part - 8 * (pin.bar - 1) * parts
-      return pin.time + (next.time - pin.time) * gone / (8 * (next.bar - pin.bar) * parts)
-    }
-
-    pin = next
-  }
-
-  pin.time + (part - 8 * (pin.bar - 1) * parts) * 3_000_000 / (tempo.units * parts)
 }
 
 // Any number in the range, and often one of its ends.
@@ -154,43 +140,4 @@ test "passages sag in each corner of what a show can be, and some are skipped or
   expect fountains.any(
     it => it.valves.any(valve => not valve.openings.is_sorted_by(o => o.jet.peak))
   )
-}
-
-pub fn burst(nozzle: Nozzle, step: Int, height: Height) -> Cue {
-  Cue { shape: :burst, nozzle, step, height }
-}
-
-// Pins each bar at its time, in turn.
-pub fn pinned(times: [(Int, Int)]) -> Pins {
-  var pins = pinning.at_first
-  for (bar, time) in times {
-    pins = pinning.with_pin(pins, bar, time) else panic("that time isn't allowed")
-  }
-
-  pins
-}
-
-// Bursts that are due together, with heights in meters from west to east.
-pub fn chord(step: Int, meters: [Int]) -> List<Cue> {
-  List.filled_by(meters.size, nozzle => burst(nozzle, step, 10 * meters[nozzle]))
-}
-
-// Six crowded bars, from bar 17, in which trimming one late jet's delay makes another late.
-pub fn tangle() -> Show {
-  cues: List<Cue> = [
-    Cue { shape: :plume(46), nozzle: 6, step: 130, height: 100 },
-    Cue { shape: :sweep(5, 5), nozzle: 4, step: 139, height: 75 },
-    Cue { shape: :sweep(3, 7), nozzle: 4, step: 143, height: 45 },
-    burst(0, 146, 50),
-    burst(4, 147, 45),
-    burst(2, 149, 10),
-    burst(8, 149, 70),
-    burst(0, 150, 25),
-    burst(1, 151, 20),
-    Cue { shape: :sweep(1, 5), nozzle: 4, step: 153, height: 35 },
-    burst(8, 156, 20),
-    Cue { shape: :sweep(2, 4), nozzle: 6, step: 157, height: 25 },
-  ]
-
-  Show { tempo: 200, capacity: 2000, cues }
 }
