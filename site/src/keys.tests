@@ -1,7 +1,7 @@
 import test_tabs { BrowserTab, css, open_tab, role, wait }
 import ./hands { click_cell, pull_cells, pull_slider_to_end, seek }
 import ./pages { open_cues, saved, store_show }
-import ./rules/builders { burst }
+import ./rules/builders { burst, plume, sweep }
 import ./rules/cue { Cue, Light }
 
 with test_tabs
@@ -47,13 +47,12 @@ test "a cue in the middle of a show is given a light by keys alone" {
 
 test "keys alone change every part of a cue that's between two others, to any light" {
   set_time_limit(120s)
-  sweep = Cue { shape: :sweep(4, 4), nozzle: 2, step: 4, height: 50 }
-  tab = open_cues([burst(0, 0, 50), sweep, burst(8, 8, 50)])
+  tab = open_cues([burst(0, 0, 50), sweep(2, 4, 50, last: 4, length: 4), burst(8, 8, 50)])
   tab.focus(css("#cue-1"))
   for key in ["right", "down", "shift+right", "shift+down", "="] { tab.press(key) }
   for light in Light.all[1..] + [Light.ice] {
     tab.press("l")
-    changed = Cue { shape: :sweep(6, 5), nozzle: 3, step: 5, height: 55, light }
+    changed = Cue { ..sweep(3, 5, 55, last: 6, length: 5), light }
     expect saved(tab).cues == [burst(0, 0, 50), changed, burst(8, 8, 50)]
   }
 }
@@ -134,7 +133,7 @@ test "whatever key is pressed while a slider is held, what then shows has been s
   )
 
   // With the plume selected, the playhead is at the burst, which the key 1 then selects.
-  tab = open_cues([Cue { shape: :plume(4), nozzle: 2, step: 0, height: 50 }, burst(0, 4, 50)])
+  tab = open_cues([plume(2, 0, 50, length: 4), burst(0, 4, 50)])
   (show, witness) = (saved(tab), open_tab("/"))
   for it in [tab, witness] { it.click(check) }
   for key in general.map(it => it.keys.replace("mod", "ctrl").replace("plus", "=")) + ["1", "2"] {

@@ -2,7 +2,7 @@
 import test_tabs { BoundingBox, BrowserTab, css, open_blank_tab, open_tab }
 import ./hands { over, over_lanes }
 import ./pages { choose_music, open_show, saved, spring_wav, store_show }
-import ./rules/builders { burst, pinned }
+import ./rules/builders { burst, pinned, sweep }
 import ./rules/cue { Cue }
 import ./rules/show { Show }
 
@@ -64,8 +64,8 @@ fn fits(inner: BoundingBox, outer: BoundingBox) -> Bool {
 test "with music and pins, all stays in sight at 1280 by 720, and the page fits a phone" {
   set_time_limit(120s)
   name = "The Arrival of the Queen of Sheba, from Solomon (final mix).wav"
-  sweep = Cue { shape: :sweep(8, 1), nozzle: 0, step: 4, height: 120 }
-  tab = open_show(Show { music: name, pins: pinned([(2, 3200)]), capacity: 2000, cues: [sweep] })
+  cues: List<Cue> = [sweep(0, 4, 120, last: 8, length: 1)]
+  tab = open_show(Show { music: name, pins: pinned([(2, 3200)]), capacity: 2000, cues })
   if each(false, true) { choose_music(tab, name, spring_wav()) }
   tab.resize(1280, 720)
   tab.click(css(".cue"))

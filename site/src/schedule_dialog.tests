@@ -1,7 +1,6 @@
 import test_tabs { BrowserTab, css, open_tab }
 import ./pages { open_cues, open_show, saved }
-import ./rules/builders { burst, chord, pinned }
-import ./rules/cue { Cue }
+import ./rules/builders { burst, chord, pinned, plume }
 import ./rules/show { Show }
 
 with test_tabs
@@ -51,8 +50,8 @@ test "an empty show has nothing to download" {
 
 // Bursts at bars 2, 9 and 14, and a plume of four beats at bar 10, beat 3.
 fn rehearsal() -> Show {
-  plume = Cue { shape: :plume(8), nozzle: 4, step: 76, height: 80 }
-  Show { tempo: 120, cues: [burst(4, 8, 80), burst(4, 64, 80), burst(4, 104, 80), plume] }
+  held = plume(4, 76, 80, length: 8)
+  Show { tempo: 120, cues: [burst(4, 8, 80), burst(4, 64, 80), burst(4, 104, 80), held] }
 }
 
 fn choose_bars(tab: BrowserTab, from: Str, to: Str) {
@@ -164,8 +163,8 @@ test "choosing bars changes nothing, and they're blank when the schedule is open
 }
 
 test "the page names each cut, and says when a valve needs a wait between runs" {
-  held = Cue { shape: :plume(64), nozzle: 4, step: 48, height: 80 }
-  later = Cue { shape: :plume(16), nozzle: 0, step: 72, height: 80 }
+  held = plume(4, 48, 80, length: 64)
+  later = plume(0, 72, 80, length: 16)
   tab = open_excerpt(Show { tempo: 120, cues: [held, later] }, "9", "9")
   tab.click(css("summary", text: "2 jets are cut short by the excerpt's start or end."))
   expect tab.texts(css(".cuts li")) == [
@@ -184,7 +183,7 @@ test "the page names each cut, and says when a valve needs a wait between runs" 
 // Every valve is cut at both ends of bars 9 to 10, and some fall short.
 fn crowded() -> Show {
   plumes = List.filled_by(18, i => {
-    Cue { shape: :plume(8), nozzle: i % 9, step: if i < 9 { 56 } else { 78 }, height: 80 }
+    plume(i % 9, if i < 9 { 56 } else { 78 }, 80, length: 8)
   })
 
   Show { tempo: 120, cues: plumes }

@@ -1,7 +1,7 @@
 import test_tabs { css }
 import ./hands { click_cell, over }
 import ./pages { burst_and_pin, open_on_laptop, saved }
-import ./rules/builders { burst }
+import ./rules/builders { burst, plume }
 import ./rules/show { Show }
 
 with test_tabs
@@ -18,10 +18,7 @@ test "the key that raises a cue gives its height to the next one, even if it can
 }
 
 test "a height that's given to a cue is kept for the next one" {
-  tab = open_on_laptop(Show {
-    tempo: 120,
-    cues: [Cue { shape: :plume(4), nozzle: 2, step: 0, height: 50 }],
-  })
+  tab = open_on_laptop(Show { tempo: 120, cues: [plume(2, 0, 50, length: 4)] })
 
   tab.click(css(".cue"))
   if each(false, true) { tab.press("=") } else { over(tab, "Height").click(200.0, 8.0) }

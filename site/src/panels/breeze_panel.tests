@@ -1,7 +1,7 @@
 import test_tabs { BrowserTab, css, role }
 import ../pages { burst_and_pin, open_cues, open_on_laptop, open_show, saved }
 import ../rules/breeze { Breeze, Compass }
-import ../rules/builders { burst }
+import ../rules/builders { burst, plume, sweep }
 import ../rules/cue { Cue, Shape }
 import ../rules/park { Side }
 import ../rules/show { Show }
@@ -10,7 +10,7 @@ with test_tabs
 
 test "a breeze wets the downwind path, and names the cue that's to blame" {
   // The plume throws 9.91 liters. At 10 m/s its mist drifts 8.7 m, and 30% of it leaves the pool.
-  tab = open_cues([burst(1, 2, 10), Cue { shape: :plume(24), nozzle: 4, step: 0, height: 50 }])
+  tab = open_cues([burst(1, 2, 10), plume(4, 0, 50, length: 24)])
   tab.click("Breeze")
   tab.click("From the north")
   expect tab.texts(css(".verdict")) == ["The paths stay dry up to 6.3 m/s."]
@@ -47,7 +47,7 @@ fn verdict_in_sight(tab: BrowserTab) -> Text {
 }
 
 test "a wet path is named where it can be seen on a small screen" {
-  tab = open_cues([Cue { shape: :plume(24), nozzle: 4, step: 0, height: 50 }])
+  tab = open_cues([plume(4, 0, 50, length: 24)])
   tab.resize(1280, 720)
   tab.click("Breeze")
   tab.click("From the north")
@@ -71,8 +71,8 @@ test "from any direction, the verdict names just the paths that get wet" {
 }
 
 test "the verdict stays in sight when the cue that's to blame is a sweep that sags" {
-  sweep = Cue { shape: :sweep(8, 1), nozzle: 0, step: 4, height: 120 }
-  tab = open_show(Show { tempo: 200, capacity: 2000, breeze: Breeze { speed: 100 }, cues: [sweep] })
+  cues: List<Cue> = [sweep(0, 4, 120, last: 8, length: 1)]
+  tab = open_show(Show { tempo: 200, capacity: 2000, breeze: Breeze { speed: 100 }, cues })
   tab.resize(1280, 720)
   tab.click("Breeze 2 wet")
   tab.click(css(".cue"))

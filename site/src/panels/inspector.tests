@@ -1,7 +1,7 @@
 import test_tabs { css }
 import ../hands { click_cell }
 import ../pages { open_cues, open_show, saved }
-import ../rules/builders { burst }
+import ../rules/builders { burst, plume }
 import ../rules/show { Show }
 
 with test_tabs
@@ -28,8 +28,7 @@ test "with nothing selected, the settings are for the next cue alone" {
   click_cell(tab, 0, 0)
   tab.type("Length", "7")
   expect tab.is_visible("3½ beats")
-  expect saved(tab).cues
-    == [burst(2, 4, 50), Cue { shape: :plume(7), nozzle: 0, step: 0, height: 35, light: :rose }]
+  expect saved(tab).cues == [burst(2, 4, 50), Cue { ..plume(0, 0, 35, length: 7), light: :rose }]
 }
 
 test "a cue is mirrored only once, repeated a bar later, and deleted" {

@@ -2,7 +2,7 @@ import csv
 import test_tabs { css, open_tab, role }
 import ../hands { click_cell }
 import ../pages { open_cues, open_show, saved }
-import ../rules/builders { burst, chord }
+import ../rules/builders { burst, chord, plume }
 import ../rules/cue { Cue }
 import ../rules/nozzles
 import ../rules/show { Show }
@@ -12,8 +12,8 @@ with test_tabs
 test "each jet that sags or is skipped is named, and a larger pump mends only the sag" {
   // The first three ask for 125.3 + 2 × 99.1 = 323.5 L/min. They get 77% of that, and so 60% of
   // their heights.
-  plume = Cue { shape: :plume(8), nozzle: 4, step: 0, height: 80 }
-  cues: List<Cue> = [plume, burst(0, 4, 50), burst(8, 4, 50), burst(1, 16, 50), burst(1, 17, 50)]
+  held = plume(4, 0, 80, length: 8)
+  cues: List<Cue> = [held, burst(0, 4, 50), burst(8, 4, 50), burst(1, 16, 50), burst(1, 17, 50)]
   tab = open_show(Show { tempo: 120, capacity: 2500, cues })
   skipped = "Burst on West spire at bar 3, beat 1½ West spire is skipped: its valve must first close and rest for 200 ms."
   expect tab.texts(css(".findings li")) == [

@@ -1,18 +1,16 @@
 import test_tabs { BrowserTab, css, role }
 import ../hands { Pointer, mouse_or_finger, pull_slider_away_and_back }
 import ../pages { choose_music, open_cues, saved, wav }
-import ../rules/cue { Cue }
+import ../rules/builders { plume }
 import ../rules/show { Show }
 
 with test_tabs
 
 const sliders: List<Text> = ["Pump capacity", "Breeze speed", "Height", "Length"]
 
-const plume = Cue { shape: :plume(4), nozzle: 2, step: 0, height: 50 }
-
 // Opens a show whose one cue is selected, with this slider showing.
 fn open_at(slider: Str, on_phone: Bool = false) -> BrowserTab {
-  tab = open_cues([plume])
+  tab = open_cues([plume(2, 0, 50, length: 4)])
   if on_phone { tab.resize(390, 800) } else { tab.resize(1280, 720) }
   tab.click(css(".cue"))
   if slider == "Breeze speed" { tab.click("Breeze") }

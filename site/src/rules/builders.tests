@@ -1,5 +1,5 @@
 // Short ways to write the cues, pins and shows that tests spell out by hand.
-import ./cue { Cue }
+import ./cue { Cue, Length }
 import ./nozzles { Nozzle }
 import ./pinning { Pins }
 import ./show { Show }
@@ -7,6 +7,14 @@ import ./water { Height }
 
 pub fn burst(nozzle: Nozzle, step: Int, height: Height) -> Cue {
   Cue { shape: :burst, nozzle, step, height }
+}
+
+pub fn plume(nozzle: Nozzle, step: Int, height: Height, length: Length) -> Cue {
+  Cue { shape: :plume(length), nozzle, step, height }
+}
+
+pub fn sweep(nozzle: Nozzle, step: Int, height: Height, last: Nozzle, length: Length) -> Cue {
+  Cue { shape: :sweep(last, length), nozzle, step, height }
 }
 
 // Pins each bar at its time, in turn.
@@ -27,18 +35,18 @@ pub fn chord(step: Int, meters: [Int]) -> List<Cue> {
 // Six crowded bars, from bar 17, in which trimming one late jet's delay makes another late.
 pub fn tangle() -> Show {
   cues: List<Cue> = [
-    Cue { shape: :plume(46), nozzle: 6, step: 130, height: 100 },
-    Cue { shape: :sweep(5, 5), nozzle: 4, step: 139, height: 75 },
-    Cue { shape: :sweep(3, 7), nozzle: 4, step: 143, height: 45 },
+    plume(6, 130, 100, length: 46),
+    sweep(4, 139, 75, last: 5, length: 5),
+    sweep(4, 143, 45, last: 3, length: 7),
     burst(0, 146, 50),
     burst(4, 147, 45),
     burst(2, 149, 10),
     burst(8, 149, 70),
     burst(0, 150, 25),
     burst(1, 151, 20),
-    Cue { shape: :sweep(1, 5), nozzle: 4, step: 153, height: 35 },
+    sweep(4, 153, 35, last: 1, length: 5),
     burst(8, 156, 20),
-    Cue { shape: :sweep(2, 4), nozzle: 6, step: 157, height: 25 },
+    sweep(6, 157, 25, last: 2, length: 4),
   ]
 
   Show { tempo: 200, capacity: 2000, cues }

@@ -1,5 +1,5 @@
 import ./beat { Tempo }
-import ./builders { pinned }
+import ./builders { pinned, plume, sweep }
 import ./generators { RandomPins }
 
 // At 120 beats a minute, this peaks at 3 s, and each step is 250 ms.
@@ -24,13 +24,13 @@ test "a sweep spreads its peaks evenly, in either direction" {
 
 test "across a pin, a sweep is evenly spaced in beats, and a plume keeps its length in beats" {
   grid = Grid { tempo: 120, pins: pinned([(2, 6000)]) }
-  sweep = Cue { shape: :sweep(8, 8), nozzle: 0, step: 4, height: 80 }
-  expect sweep.jets(0, grid).map(jet => jet.peak)
+  across = sweep(0, 4, 80, last: 8, length: 8)
+  expect across.jets(0, grid).map(jet => jet.peak)
     == [4000, 4500, 5000, 5500, 6000, 6250, 6500, 6750, 7000]
-  expect Cue { ..sweep, shape: :sweep(3, 8) }.jets(0, grid).map(jet => jet.peak)
+  expect sweep(0, 4, 80, last: 3, length: 8).jets(0, grid).map(jet => jet.peak)
     == [4000, 5333, 6333, 7000]
-  plume = jet.Opening { jet: Cue { ..sweep, shape: :plume(8) }.jets(0, grid)[0] }
-  expect (plume.opens(), plume.closes()) == (2643, 5643)
+  held = jet.Opening { jet: plume(0, 4, 80, length: 8).jets(0, grid)[0] }
+  expect (held.opens(), held.closes()) == (2643, 5643)
 }
 
 test "a cue is named by where it is" {

@@ -1,4 +1,4 @@
-import ./builders { burst, chord, pinned }
+import ./builders { burst, chord, pinned, plume }
 import ./cue { Cue }
 import ./plan { Plan }
 import ./sheet
@@ -8,7 +8,7 @@ fn step_at(bar: Int, beat_number: Int) -> Int { 8 * (bar - 1) + 2 * (beat_number
 fn crown_burst(bar: Int, beat_number: Int) -> Cue { burst(4, step_at(bar, beat_number), 80) }
 
 fn crown_plume(bar: Int, beat_number: Int, beats: Int) -> Cue {
-  Cue { shape: :plume(2 * beats), nozzle: 4, step: step_at(bar, beat_number), height: 80 }
+  plume(4, step_at(bar, beat_number), 80, length: 2 * beats)
 }
 
 fn rows_in(show: Show, part: Excerpt) -> List<sheet.Row> {

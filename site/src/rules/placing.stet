@@ -61,16 +61,3 @@ pub fn repeated(cue: Cue) -> Cue? {
   bars = cue.length() / beat.steps_per_bar + 1
   Cue { ..cue, step: try beat.Step.of(cue.step + bars * beat.steps_per_bar) }
 }
-
-test "a repeat clears the cue, and isn't made past the last bar" {
-  plume = Cue { shape: :plume(8), nozzle: 5, step: 3, height: 50 }
-  expect repeated(plume)?.step == 19
-  expect repeated(Cue { ..plume, step: 1584 }) is none
-}
-
-test "a sweep stops at the edge of the tracks" {
-  sweep = Cue { shape: :sweep(2, 4), nozzle: 5, step: 3, height: 50 }
-  expect moved(sweep, -9, -9) == Cue { ..sweep, shape: :sweep(0, 4), nozzle: 3, step: 0 }
-  expect moved(sweep, 2, 9) == Cue { ..sweep, shape: :sweep(5, 4), nozzle: 8, step: 5 }
-  expect stretched(sweep, -9, 9) == Cue { ..sweep, shape: :sweep(8, 1) }
-}

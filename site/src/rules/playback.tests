@@ -1,8 +1,7 @@
 // Plays an exported CSV as a controller would, on README.md's model of the fountain, and compares
 // what happens with the show's cues. It works out its own times, flows and heights.
 import csv
-import ./builders { chord, pinned }
-import ./cue { Cue }
+import ./builders { chord, pinned, plume, sweep }
 import ./excerpt { Bars, Excerpt }
 import ./generators { Passage, Phrase, Sketch }
 import ./grid_model { modeled_time }
@@ -194,8 +193,8 @@ test "an export with any pins misuses no valve, and throws what its cues ask for
 }
 
 test "the longest show's export misuses no valve at its ends, and throws what its cues ask for" {
-  last_plume = Cue { shape: :plume(64), nozzle: 4, step: 1599, height: 120 }
-  last_sweep = Cue { shape: :sweep(0, 64), nozzle: 8, step: 1599, height: 10 }
+  last_plume = plume(4, 1599, 120, length: 64)
+  last_sweep = sweep(8, 1599, 10, last: 0, length: 64)
   cues = chord(0, [12; 9]) + [last_plume, last_sweep] + chord(1599, [12; 9])
   expect_faithful_export(Show { tempo: each(40, 200), capacity: each(2000, 13_814, 14_000), cues })
   slowest = pinned([(1, 62_000), (200, 1_256_000)])

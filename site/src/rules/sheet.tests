@@ -1,18 +1,17 @@
-import ./builders { burst }
-import ./cue { Cue }
+import ./builders { burst, plume }
 import ./plan { Plan }
 
 fn exported(show: Show) -> Text { to_csv(rows(show, Plan(show))) }
 
 test "the export lists the commands of all the valves by time" {
-  plume = Cue { shape: :plume(4), nozzle: 4, step: 0, height: 50 }
-  expect exported(Show { tempo: 120, cues: [burst(0, 0, 20), plume] }).lines() == [
-    `time_s,valve,nozzle,action,setting_l_min,peak_s,cue,shortfall`,
-    `0.910,5,Crown,open,99.1,2.000,"Plume on Crown at bar 1, beat 1",`,
-    `1.281,1,West arch,open,62.7,2.000,"Burst on West arch at bar 1, beat 1",`,
-    `1.581,1,West arch,close,0.0,2.000,"Burst on West arch at bar 1, beat 1",`,
-    `1.910,5,Crown,close,0.0,2.000,"Plume on Crown at bar 1, beat 1",`,
-  ]
+  expect exported(Show { tempo: 120, cues: [burst(0, 0, 20), plume(4, 0, 50, length: 4)] }).lines()
+    == [
+      `time_s,valve,nozzle,action,setting_l_min,peak_s,cue,shortfall`,
+      `0.910,5,Crown,open,99.1,2.000,"Plume on Crown at bar 1, beat 1",`,
+      `1.281,1,West arch,open,62.7,2.000,"Burst on West arch at bar 1, beat 1",`,
+      `1.581,1,West arch,close,0.0,2.000,"Burst on West arch at bar 1, beat 1",`,
+      `1.910,5,Crown,close,0.0,2.000,"Plume on Crown at bar 1, beat 1",`,
+    ]
 }
 
 test "the export marks the opening of a jet that sags" {

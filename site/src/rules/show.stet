@@ -108,15 +108,3 @@ pub fn Show.end(self) -> Time {
   landed = @grid().time_of(@last_step()) + burst_ms + 2 * water.max_rise_ms
   max(landed, @grid().time_of_bar(max(4, @last_pinned_bar()) + 1))
 }
-
-test "the tracks go on past the end of any show" (show: Show) {
-  music_end = each(0, 62_000, 902_000)
-  expect max(show.end(), music_end) < show.tracks_end(music_end)
-}
-
-test "jets are in the order of their peaks, whatever order their cues were placed in" {
-  late = Cue { shape: :burst, nozzle: 0, step: 3, height: 50 }
-  sweep = Cue { shape: :sweep(2, 4), nozzle: 1, step: 0, height: 50 }
-  expect Show { cues: [late, sweep] }.jets().map(jet => (jet.cue, jet.peak))
-    == [(1, 2000), (0, 2900), (1, 3200)]
-}

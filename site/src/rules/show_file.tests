@@ -1,5 +1,5 @@
 import ./breeze { Breeze }
-import ./builders { pinned }
+import ./builders { burst, pinned, plume, sweep }
 import ./cue { Cue }
 import ./generators { Passage }
 import ./plan { Plan }
@@ -18,9 +18,9 @@ test "a file that was saved earlier opens, with each kind of cue, and can be exp
   expect (show.name, show.tempo, show.capacity) == ("Fête", 90, 2500)
   expect show.breeze == Breeze { speed: 35, from: :east }
   expect show.cues == [
-    Cue { shape: :burst, nozzle: 4, step: 0, height: 80 },
-    Cue { shape: :sweep(8, 6), nozzle: 1, step: 3, height: 55, light: :jade },
-    Cue { shape: :plume(12), nozzle: 0, step: 1599, height: 120, light: :rose },
+    burst(4, 0, 80),
+    Cue { ..sweep(1, 3, 55, last: 8, length: 6), light: :jade },
+    Cue { ..plume(0, 1599, 120, length: 12), light: :rose },
   ]
 }
 

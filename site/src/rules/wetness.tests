@@ -1,14 +1,12 @@
 import ./breeze { Compass }
-import ./builders { burst }
-import ./cue { Cue }
+import ./builders { burst, plume }
 import ./generators { Passage, Sketch }
 import ./plan { Plan }
 import ./show { Show }
 
 // A low burst, and a 5 m plume that runs for 6 s, and so throws 9.91 liters.
 fn two_arcs() -> List<Arc> {
-  plume = Cue { shape: :plume(24), nozzle: 4, step: 0, height: 50 }
-  arcs(Plan(Show { tempo: 120, cues: [burst(1, 2, 10), plume] }).fountain)
+  arcs(Plan(Show { tempo: 120, cues: [burst(1, 2, 10), plume(4, 0, 50, length: 24)] }).fountain)
 }
 
 fn report(breeze: Breeze) -> List<(Side, Text, List<Size>)> {

@@ -2,7 +2,7 @@
 import test_tabs { BrowserTab, css, role }
 import ../hands { click_cell, drag_cells, mouse_or_finger, over_lanes, seek }
 import ../pages { burst_and_pin, open_cues, open_on_laptop, open_show, saved }
-import ../rules/builders { burst, pinned }
+import ../rules/builders { burst, pinned, plume, sweep }
 import ../rules/cue { Shape }
 import ../rules/show { Show }
 
@@ -56,14 +56,14 @@ test "a finger places a cue by a tap, but not by a scroll, and an interrupted dr
 }
 
 test "a sweep can be picked up by any of its peaks" {
-  tab = open_cues([Cue { shape: :sweep(4, 8), nozzle: 0, step: 0, height: 50 }])
+  tab = open_cues([sweep(0, 0, 50, last: 4, length: 8)])
   drag_cells(tab, [(2, 4), (3, 7)])
   expect saved(tab).cues.map(it => it.name())
     == ["Sweep from West spire to East lily at bar 1, beat 2½"]
 }
 
 test "a burst can be pulled out from under a plume, even one that's selected" {
-  tab = open_cues([burst(0, 4, 50), Cue { shape: :plume(8), nozzle: 0, step: 0, height: 50 }])
+  tab = open_cues([burst(0, 4, 50), plume(0, 0, 50, length: 8)])
   click_cell(tab, 0, 0)
   drag_cells(tab, [(0, 4), (1, 4)])
   expect saved(tab).cues.map(it => it.nozzle) == [1, 0]
@@ -165,7 +165,7 @@ test "a new sweep ends on the track where it's let go" {
   tab = open_cues([])
   tab.click("Sweep")
   over_lanes(tab).drag([(240.0, from), (360.0, to)])
-  expect saved(tab).cues == [Cue { shape: :sweep(3, 8), nozzle: 0, step: 8, height: 70 }]
+  expect saved(tab).cues == [sweep(0, 8, 70, last: 3, length: 8)]
 }
 
 test "a burst that's drawn or moved within Crown's track stays on it" {
@@ -180,21 +180,21 @@ test "a plume that's drawn from just after one bar line to just before the next 
   tab = open_cues([])
   tab.click("Plume")
   over_lanes(tab).drag([(246.0, 12.0), (354.0, 12.0)])
-  expect saved(tab).cues == [Cue { shape: :plume(8), nozzle: 0, step: 8, height: 70 }]
+  expect saved(tab).cues == [plume(0, 8, 70, length: 8)]
 }
 
 test "a click that strays over a track's edge places the usual sweep" {
   tab = open_cues([])
   tab.click("Sweep")
   over_lanes(tab).drag([(246.0, 28.0), (249.0, 31.0)])
-  expect saved(tab).cues == [Cue { shape: :sweep(8, 8), nozzle: 0, step: 8, height: 70 }]
+  expect saved(tab).cues == [sweep(0, 8, 70, last: 8, length: 8)]
 }
 
 test "a press that strays 6 pixels and comes back draws a plume of half a beat" {
   tab = open_on_laptop(Show { tempo: 120 })
   tab.click("Plume")
   over_lanes(tab).drag([(240.0, 132.0), (240.0, 138.0), (240.0, 132.0)])
-  expect saved(tab).cues == [Cue { shape: :plume(1), nozzle: 4, step: 8, height: 70 }]
+  expect saved(tab).cues == [plume(4, 8, 70, length: 1)]
 }
 
 test "a second finger places nothing while the first is dragging a cue" {

@@ -2,8 +2,7 @@ import random
 import test_tabs { BrowserTab, css, role, wait }
 import ../hands { Hand, Pointer, mouse_or_finger, over_lanes, over_pins, over_tracks, seek }
 import ../pages { burst_and_pin, open_on_laptop, open_show, saved, store_show }
-import ../rules/builders { burst, pinned }
-import ../rules/cue { Cue }
+import ../rules/builders { burst, pinned, plume, sweep }
 import ../rules/show { Show }
 
 with test_tabs
@@ -14,8 +13,11 @@ fn crown() -> Show {
 }
 
 fn with_pin_and_plume() -> Show {
-  plume = Cue { shape: :plume(4), nozzle: 6, step: 36, height: 50 }
-  Show { ..crown(), pins: pinned([(6, 12_000)]), cues: crown().cues + [plume] }
+  Show {
+    ..crown(),
+    pins: pinned([(6, 12_000)]),
+    cues: crown().cues + [plume(6, 36, 50, length: 4)],
+  }
 }
 
 // The playhead is left at 14 s, a third of a second before it reaches the edge.
@@ -110,8 +112,10 @@ type Ending = let_go | escape | delete | other_tab | interrupted | turned
 data Trial { spot: Spot, pointer: Pointer, right: F64, down: F64, ending: Ending }
 
 fn one_of_each() -> Show {
-  sweep = Cue { shape: :sweep(2, 4), nozzle: 0, step: 32, height: 50 }
-  Show { ..with_pin_and_plume(), cues: with_pin_and_plume().cues + [sweep] }
+  Show {
+    ..with_pin_and_plume(),
+    cues: with_pin_and_plume().cues + [sweep(0, 32, 50, last: 2, length: 4)],
+  }
 }
 
 // Holds a press from 14 s on, and gives the show that's saved after it.

@@ -1,7 +1,7 @@
 import test_tabs { css, role, wait }
 import ../hands { seek }
 import ../pages { open_cues, open_show }
-import ../rules/builders { burst, chord }
+import ../rules/builders { burst, chord, plume, sweep }
 import ../rules/cue { Cue, Shape }
 import ../rules/show { Show }
 
@@ -56,8 +56,7 @@ test "the tracks follow the playhead, which stops once the water has landed" {
 }
 
 test "a plume is drawn from its first peak to its last, and a sweep has a dot at each" {
-  plume = Cue { shape: :plume(6), nozzle: 0, step: 4, height: 75 }
-  tab = open_cues([plume, Cue { shape: :sweep(2, 4), nozzle: 4, step: 0, height: 50 }])
+  tab = open_cues([plume(0, 4, 75, length: 6), sweep(4, 0, 50, last: 2, length: 4)])
   expect tab.bounding_box(css(".plume")).width == 6.0 * 15.0 + 20.0
   expect tab.texts(css(".plume")) == ["7.5"]
   for (x, y) in [(120, 132), (150, 102), (180, 72)] {
