@@ -118,11 +118,20 @@ fn one_of_each() -> Show {
   }
 }
 
+// A finger on a sweep's peak scrolls the tracks, and Chromium can add that scroll's last pixel
+// after they've been put back. It has come by the end of a seek, so this then starts again.
+fn rewind_tracks_and_seek(tab: BrowserTab, seconds: F64) {
+  for _ in 0..3 {
+    tab.scroll_by(css("#tracks"), -5000.0, 0.0)
+    seek(tab, seconds)
+    if tab.bounding_box(css("#lanes")).x != 99.0 { return }
+  }
+}
+
 // Holds a press from 14 s on, and gives the show that's saved after it.
 fn show_after(tab: BrowserTab, trial: Trial, is_playing: Bool) -> Show {
   store_show(tab, one_of_each())
-  tab.scroll_by(css("#tracks"), -5000.0, 0.0)
-  seek(tab, 14.0)
+  rewind_tracks_and_seek(tab, 14.0)
   if is_playing { tab.click("Play") }
 
   hand = over_tracks(tab, pointer: trial.pointer)
