@@ -1,6 +1,6 @@
 #lanes {
   position: relative;
-  background: repeating-linear-gradient(#ffffff06 0 30px, transparent 30px 60px);
+  background: repeating-linear-gradient(#ffffff06 0 var(--lane-height), transparent 0 calc(2 * var(--lane-height)));
   isolation: isolate;
   cursor: crosshair;
   outline: none;

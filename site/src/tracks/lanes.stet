@@ -16,7 +16,7 @@ pub view Lanes() {
   <div
     id="lanes"
     tabindex="-1"
-    style.height="{scale.height}px"
+    style.height="{scale.all_lanes_height}px"
     on.pointerdown={if event.target_is_self { gestures.press_lane(event) }}
     on.pointermove={gestures.drag(event)}
     on.pointerup={gestures.let_go(event)}
@@ -39,13 +39,13 @@ view BeatLines() {
   fn lines_every(steps: Int) -> Text {
     var path = ""
     for step in 0..player.bar_count * beat.steps_per_bar by steps {
-      path.add("M{scale.x_of_step(step, editor.grid)} 0V{scale.height}")
+      path.add("M{scale.x_of_step(step, editor.grid)} 0V{scale.all_lanes_height}")
     }
 
     path
   }
 
-  <rect class="lead-in" width={scale.x_of_step(0, editor.grid)} height={scale.height}/>
+  <rect class="lead-in" width={scale.x_of_step(0, editor.grid)} height={scale.all_lanes_height}/>
   <path class="beats" d={lines_every(beat.steps_per_beat)}/>
   <path class="bars" d={lines_every(beat.steps_per_bar)}/>
 }

@@ -4,7 +4,7 @@ import ../rules/beat
 import ../rules/waveform { levels_a_second }
 import ./scale
 
-const middle = 15.0
+const middle = scale.music_height / 2.0
 
 // It's drawn in pieces, so that the browser paints only those that are in sight.
 const levels_a_piece = 10 * levels_a_second

@@ -1,10 +1,10 @@
-#pins { position: relative; height: 22px; outline: none }
+#pins { position: relative; height: var(--pins-height); outline: none }
 
 .pin {
   position: absolute;
   z-index: 1;
   width: 28px;
-  height: 22px;
+  height: var(--pins-height);
   min-width: 0;
   min-height: 0;
   margin-left: -14px;

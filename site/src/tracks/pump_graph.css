@@ -1,4 +1,4 @@
-svg { display: block; width: 100%; height: 56px; background: #00000030 }
+svg { display: block; width: 100%; height: var(--graph-height); background: #00000030 }
 .delivered { fill: var(--water); opacity: 0.5 }
 .unmet { fill: var(--short) }
 .capacity { stroke: var(--muted-foreground); stroke-dasharray: 3 4 }

@@ -3,7 +3,7 @@ import ../editor
 import ../rules/load { Period }
 import ./scale
 
-const height = 56.0
+const height = scale.graph_height
 const headroom = 6.0
 
 pub view PumpGraph() {

@@ -1,11 +1,19 @@
-// Where times and nozzles are on the tracks, in pixels.
+// The sizes of the tracks, and where times and nozzles are on them, in pixels.
 import ../rules/grid { Grid }
 import ../rules/nozzles { Nozzle }
 
 const pixels_a_second = 60.0
 
+// Each size is written only here. tracks.stet gives them to the style sheets as CSS variables, so
+// that a row, its label and what's drawn in it all agree.
+pub const names_width = 100.0
+pub const ruler_height = 24.0
+pub const pins_height = 22.0
+pub const music_height = 30.0
 pub const lane_height = 30.0
-pub const height = lane_height * F64(nozzles.count)
+pub const graph_height = 56.0
+
+pub const all_lanes_height = lane_height * F64(nozzles.count)
 
 pub fn x_of(time: Int) -> F64 { F64(time) * pixels_a_second / 1000.0 }
 pub fn x_of_step(step: Int, grid: Grid) -> F64 { x_of(grid.time_of(step)) }

@@ -12,10 +12,7 @@ import ./music_row { MusicRow }
 import ./pin_row { PinRow }
 import ./presses
 import ./pump_graph { PumpGraph }
-import ./scale
-
-// The names stay at the left, and cover this much of the tracks.
-const names_width = 100.0
+import ./scale { names_width }
 
 pub view Tracks() {
   // If the tracks shrank during a drag, they could scroll away under the pointer.
@@ -36,8 +33,16 @@ pub view Tracks() {
     await until false
   }
 
-  <div id="tracks">
-    <div class="names" style.width="{names_width}px">
+  <div
+    id="tracks"
+    style.--names-width="{names_width}px"
+    style.--ruler-height="{scale.ruler_height}px"
+    style.--pins-height="{scale.pins_height}px"
+    style.--music-height="{scale.music_height}px"
+    style.--lane-height="{scale.lane_height}px"
+    style.--graph-height="{scale.graph_height}px"
+  >
+    <div class="names">
       <span class="corner">"Bar"</span>
       <div class="pins"><PinPopover/></div>
       <span class="waveform">"Music"</span>
@@ -69,7 +74,6 @@ view Name(nozzle: Nozzle) {
     aria-label="Place on {nozzles.name(nozzle)}"
     data-tip="Place a cue at the playhead"
     data-tip-side="right"
-    style.height="{scale.lane_height}px"
     on.click={selection.place_at_playhead(nozzle)}
   >
     {nozzles.name(nozzle)}

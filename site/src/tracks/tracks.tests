@@ -96,3 +96,21 @@ test "nothing covers the badge of any kind of cue, on any track, and each is bes
     }
   }
 }
+
+test "each row of the tracks is level with its label, and as high" {
+  tab = open_cues([])
+  for (label, row, height) in [
+    (".corner", ".ruler", 24.0),
+    (".pins", "#pins", 22.0),
+    (".waveform", "#music", 30.0),
+    (".pump", ".roll > svg", 56.0),
+  ] {
+    (left, right) = (tab.bounding_box(css(".names {label}")), tab.bounding_box(css(row)))
+    expect (row, left.y, left.height, right.height) == (row, right.y, height, height)
+  }
+
+  lanes = tab.bounding_box(css("#lanes"))
+  expect (lanes.x, lanes.height) == (100.0, 270.0)
+  expect tab.bounding_boxes(css(".name")).map(name => (name.y - lanes.y, name.height))
+    == List.filled_by(9, nozzle => (30.0 * F64(nozzle), 30.0))
+}
