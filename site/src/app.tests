@@ -6,6 +6,28 @@ import ./rules/show { Show }
 
 with test_tabs
 
+test "README.md's example goes from an empty show to the rows that it gives" {
+  tab = open_tab("/")
+  for target in ["Show", "New empty show"] { tab.click(target) }
+  tab.type("Beats a minute", "120")
+  tab.press("enter")
+  click_cell(tab, 4, 8)
+  expect tab.texts(css(".cue")) == ["7"]
+  for _ in 0..2 { tab.press("=") }
+  tab.click("Plume")
+  drag_cells(tab, [(0, 16), (0, 24)])
+  for target in ["Valve schedule", "Download CSV"] { tab.click(target) }
+  file = tab.downloads()[0]
+  expect file.name == "untitled-show-valves.csv"
+  expect file.text().lines() == [
+    `time_s,valve,nozzle,action,setting_l_min,peak_s,cue,shortfall`,
+    `2.643,5,Crown,open,125.3,4.000,"Burst on Crown at bar 2, beat 1",`,
+    `2.943,5,Crown,close,0.0,4.000,"Burst on Crown at bar 2, beat 1",`,
+    `4.643,1,West arch,open,125.3,6.000,"Plume on West arch at bar 3, beat 1",`,
+    `6.643,1,West arch,close,0.0,6.000,"Plume on West arch at bar 3, beat 1",`,
+  ]
+}
+
 test "the page opens on water in the air, and Play starts from the top" {
   tab = open_tab("/")
   expect tab.texts(role(:timer)) != ["0.000 s"]
